@@ -1,0 +1,50 @@
+import ./record { Boxes, Place, Window }
+
+fn receipt(boxes: Boxes) -> Entry {
+  place = Place { shelf: "A1", lot: "amox" }
+  Entry { kind: :receive, place, boxes, window: Window { earliest: 0, latest: 0 } }
+}
+
+// Scanner 1 makes a record between two of scanner 0's, and each has seen those before it.
+fn three_records() -> Journal {
+  var journal = Journal(2)
+  journal.enter(0, receipt(1))
+  journal.enter(1, receipt(2))
+  journal.enter(0, receipt(3))
+  journal
+}
+
+test "a record that arrives twice is kept once" {
+  var journal = three_records()
+  for record in three_records().records { journal.merge(record) }
+  expect journal == three_records()
+}
+
+test "a record is refused until all that it had seen has arrived" {
+  records = three_records().records
+  var journal = Journal(2)
+  for record in reverse records { journal.merge(record) }
+  expect journal.held() == [1, 0]
+  journal.merge(records[2])
+  expect journal.held() == [1, 0]
+  for record in records { journal.merge(record) }
+  expect journal.held() == [2, 1]
+}
+
+test "truncating forgets the newest records, which can then be merged again" {
+  var journal = three_records()
+  journal.truncate(1)
+  expect journal.held() == [1, 0]
+  for record in three_records().records { journal.merge(record) }
+  expect journal == three_records()
+}
+
+test "finds what another journal lacks, oldest first" {
+  journal = three_records()
+  expect journal.missing_from([0, 0], 2) == [0, 1]
+  expect journal.missing_from([1, 0], 9) == [1, 2]
+  expect journal.missing_from([2, 5], 9) == []
+}
+
+expect three_records().last_seen_by(0) == []
+expect three_records().last_seen_by(2) == [0, 1]

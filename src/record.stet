@@ -1,0 +1,40 @@
+// What a scanner records: a count, a receipt or a withdrawal, with its time and what it had seen.
+
+pub type Boxes = u32
+
+// A scanner's position in the stockroom's list of scanners.
+pub type Scanner = Size
+
+// Minutes since midnight on the first day.
+pub type Minute = Int where it >= 0
+
+// The bounds on when something happened. Both ends are included.
+pub data Window { earliest: Minute, latest: Minute } where earliest <= latest
+
+// Stock is tracked apart for each lot on each shelf.
+pub data Place { shelf: Text, lot: Text }
+
+pub type Kind = count | receive | withdraw
+
+// What the clerk enters.
+pub data Entry { kind: Kind, place: Place, boxes: Boxes, window: Window }
+
+// Says who made a record, and how many of each scanner's records it held just before.
+pub data Stamp { scanner: Scanner, seen: List<Size> } where scanner < seen.size
+
+pub data Record { stamp: Stamp, entry: Entry }
+
+// Each scanner numbers its own records from 1.
+pub fn Stamp.number(self) -> Int { @seen[@scanner] + 1 }
+
+pub fn Stamp.had_seen(self, other: Stamp) -> Bool {
+  @seen.get(other.scanner) is some(held) and other.number() <= held
+}
+
+test "a scanner has seen the records that it held, and no others" {
+  stamp = Stamp { scanner: 0, seen: [1, 2] }
+  expect stamp.had_seen(Stamp { scanner: 0, seen: [0, 0] })
+  expect stamp.had_seen(Stamp { scanner: 1, seen: [0, 1] })
+  expect not stamp.had_seen(Stamp { scanner: 1, seen: [0, 2] })
+  expect not stamp.had_seen(stamp)
+}
