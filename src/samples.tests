@@ -1,4 +1,5 @@
 // Builds journals for tests, with no network.
+import random
 import ./journal { Journal }
 import ./order { Event, Timeline }
 import ./record { Boxes, Entry, Kind, Place, Scanner, Window }
@@ -36,3 +37,20 @@ pub fn Room.merged(self, scanner: Scanner = 0) -> Journal {
 }
 
 pub fn Room.events(self) -> List<Event> { Timeline.of(@merged()).events.get(here) else [] }
+
+// A few records, with small numbers so that windows overlap and counts often add up. The clocks are
+// honest, since the nth record's window includes minute n.
+pub fn random_room(edit rng: random.Rng) -> Room {
+  var room = Room {}
+  slack = rng.between(1, 8)
+  for minute in 10..rng.between(13, 17) {
+    scanner = rng.below(3)
+    if rng.chance(0.3) { room.tell(rng.below(3), scanner) }
+    kind = [Kind.count, :count, :receive, :withdraw][rng.below(4)]
+    minutes = (minute - rng.below(slack), minute + rng.below(slack))
+    place = if rng.chance(0.1) { elsewhere } else { here }
+    room.enter(scanner, kind, Boxes(rng.between(1, 4)), minutes, place)
+  }
+
+  room
+}

@@ -1,0 +1,157 @@
+// How much stock a history leaves, over all of its allowed orderings.
+import ./history { History, is_allowed }
+import ./order { Event }
+import ./selection { Choice, Item, Need, Span }
+
+// What the movements that come after a rank add to the stock, in one ordering.
+pub spec fn net_after(rank: Int, ranks: [Int], events: [Event]) -> Int {
+  last = events.last() else return 0
+  at = events.size - 1
+  is_after = ranks.get(at) is some(own) and own > rank
+  net_after(rank, ranks, events[..at]) + if is_after { last.change() } else { 0 }
+}
+
+spec fn is_last_count(last: Int, ranks: [Int], events: [Event]) -> Bool {
+  is_allowed(ranks, events)
+    and 0 <= last < events.size
+    and events[last].is_count()
+    and every at, event in events { ranks[at] <= ranks[last] or not event.is_count() }
+}
+
+// Whether this is a count that no other is known to follow.
+spec fn may_be_baseline(count: Event, events: [Event]) -> Bool {
+  count.is_count() and every event in events { not (event.is_count() and count.precedes(event)) }
+}
+
+// Whether an event comes after a count.
+fn follows(event: Event, count: Event) -> Choice {
+  if event.precedes(count) { :no } else if count.precedes(event) { :yes } else { :open }
+}
+
+// The stock now, or none if the place was never counted.
+pub fn quantity(history: History) -> Span? {
+  // Every allowed ordering's last count, with the movements after it, gives a number in the range.
+  claim every ranks: List<Int> {
+    every last, count in history.events {
+      if is_last_count(last, ranks, history.events) {
+        result is some(span)
+          and span.low <= count.boxes + net_after(ranks[last], ranks, history.events) <= span.high
+      }
+    }
+  }
+
+  // Neither end applies a movement on top of a count that it's known to precede.
+  claim if result is some(span) {
+    any count in history.events {
+      may_be_baseline(count, history.events) and span.low >= floor(count, history.events)
+    }
+  }
+
+  claim if result is some(span) {
+    any count in history.events {
+      may_be_baseline(count, history.events) and span.high <= ceiling(count, history.events)
+    }
+  }
+
+  candidates = baselines(history.events)
+  spans = candidates.map(count => quantity_from(count, candidates, history))
+  lowest = try spans.min_by(span => span.low)
+  highest = try spans.max_by(span => span.high)
+  Span { low: lowest.low, high: highest.high }
+}
+
+// These two leave out every movement that's known to precede the count, and apply every one that's
+// known to follow it.
+spec fn floor(count: Event, events: [Event]) -> Int {
+  count.boxes + events.sum(event => {
+    if event.precedes(count) {
+      0
+    } else if count.precedes(event) {
+      event.change()
+    } else {
+      min(event.change(), 0)
+    }
+  })
+}
+
+spec fn ceiling(count: Event, events: [Event]) -> Int {
+  count.boxes + events.sum(event => {
+    if event.precedes(count) {
+      0
+    } else if count.precedes(event) {
+      event.change()
+    } else {
+      max(event.change(), 0)
+    }
+  })
+}
+
+// The counts that may be the last.
+fn baselines(events: [Event]) -> List<Event> {
+  claim every count in result { events.has(count) and may_be_baseline(count, events) }
+  claim every count in events { result.has(count) or not may_be_baseline(count, events) }
+
+  // Searching from the end finds a later count at once.
+  counts = events.filter(event => event.is_count())
+  counts.filter(count => counts.find_last_where(other => count.precedes(other)) is none)
+}
+
+// The stock in the orderings where `count` comes after the other counts.
+fn quantity_from(count: Event, others: [Event], history: History) -> Span {
+  proved require every other in others { other.is_count() and history.events.has(other) }
+  claim every ranks: List<Int> {
+    every last, event in history.events {
+      if event == count and is_last_count(last, ranks, history.events) {
+        result.low <= count.boxes + net_after(ranks[last], ranks, history.events) <= result.high
+      }
+    }
+  }
+
+  claim floor(count, history.events) <= result.low
+  claim result.high <= ceiling(count, history.events)
+
+  items = history.events.map(event => Item {
+    weight: event.change(),
+    choice: follows_last(event, count, others),
+  })
+
+  needs = later_too(history, 0)
+  net = selection.span(items, needs)
+  prove every ranks: List<Int> {
+    every last, event in history.events {
+      if event == count and is_last_count(last, ranks, history.events) {
+        net.low <= net_after(ranks[last], ranks, history.events) <= net.high
+      }
+    }
+  } by {
+    prove selection.is_selection(picked_after(ranks[last], ranks), items, needs)
+    total_is_net(items, 1, ranks[last], ranks, history.events)
+  }
+
+  Span { low: count.boxes + net.low, high: count.boxes + net.high }
+}
+
+// What precedes any count precedes the last one.
+fn follows_last(event: Event, last: Event, others: [Event]) -> Choice {
+  known = follows(event, last)
+  if known is :open and others.any(other => event.precedes(other)) { :no } else { known }
+}
+
+// If an event comes after a count, so do those that follow it. Their items begin at `first_item`.
+fn later_too(history: History, first_item: Size) -> List<Need> {
+  history.links.map(link => Need { from: first_item + link.earlier, to: first_item + link.later })
+}
+
+// An ordering picks the events that come after a rank.
+spec fn picked_after(rank: Int, ranks: [Int]) -> [Bool] { ranks.map(own => own > rank) }
+
+proof fn total_is_net(items: [Item], sign: Int, rank: Int, ranks: [Int], events: [Event]) {
+  require items.size == events.size, sign == 1 or sign == -1
+  require every at, item in items { item.weight == sign * events[at].change() }
+  claim selection.total(picked_after(rank, ranks), items) == sign * net_after(rank, ranks, events)
+
+  rest = items.size - 1
+  if rest >= 0 {
+    total_is_net(items[..rest], sign, rank, ranks, events[..rest])
+  }
+}

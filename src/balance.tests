@@ -1,0 +1,54 @@
+import random
+import ./model
+import ./samples { Room, here, random_room }
+
+fn stock(room: Room) -> Span? { quantity(History.of(room.events())) }
+
+test "forty are counted, and five are withdrawn before, after or nobody knows when" {
+  (minutes, low, high) = each(((0, 9), 40, 40), ((21, 30), 35, 35), ((5, 25), 35, 40))
+  var room = Room {}
+  room.enter(0, :count, 40, (10, 20))
+  room.enter(1, :withdraw, 5, minutes)
+  expect stock(room) == Span { low, high }
+}
+
+test "a withdrawal that the counter had seen isn't applied again" {
+  var room = Room {}
+  room.enter(1, :withdraw, 5)
+  room.tell(1, 0)
+  room.enter(0, :count, 40)
+  expect stock(room) == Span { low: 40, high: 40 }
+}
+
+test "a receipt can't follow a count unless the same scanner's later withdrawal does" {
+  var room = Room {}
+  room.enter(0, :count, 40)
+  room.enter(1, :receive, 10)
+  room.enter(1, :withdraw, 10)
+  expect stock(room) == Span { low: 30, high: 40 }
+}
+
+test "either of two counts may be the baseline" {
+  var room = Room {}
+  room.enter(0, :count, 40)
+  room.enter(1, :count, 38)
+  expect stock(room) == Span { low: 38, high: 40 }
+}
+
+test "there's no quantity without a count, and it may go below zero" {
+  var room = Room {}
+  expect stock(room) is none
+  room.enter(1, :withdraw, 5)
+  expect stock(room) is none
+  room.enter(0, :count, 3)
+  expect stock(room) == Span { low: -2, high: 3 }
+}
+
+test "the range is exactly that of trying every ordering" (seed: u32) {
+  var rng = random.new(seed)
+  for _ in 0..10 {
+    room = random_room(edit rng)
+    stocks = model.orderings(room.merged().records, here).filter_map(model.stock_after)
+    expect stock(room)?.low == stocks.min() and stock(room)?.high == stocks.max()
+  }
+}

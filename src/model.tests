@@ -1,0 +1,42 @@
+// A slow model, written from the spec, that tries every ordering. It calls none of the program.
+import ./record { Place, Record }
+
+// Every order in which the records could have happened, with just one place's records kept.
+pub fn orderings(records: [Record], place: Place) -> List<List<Record>> {
+  orderings_from(0, records).map(ordering => ordering.filter(record => record.entry.place == place))
+}
+
+fn orderings_from(now: Int, left: [Record]) -> List<List<Record>> {
+  if left.is_empty() { return [[]] }
+  if left.any(record => record.entry.window.latest < now) { return [] }
+
+  var found = List<List<Record>>()
+  for next in left {
+    saw_one_that_is_left = left.any(other => {
+      other.stamp.seen[other.stamp.scanner] < next.stamp.seen[other.stamp.scanner]
+    })
+
+    if saw_one_that_is_left { continue }
+    others = left.filter(other => other != next)
+    for rest in orderings_from(max(now, next.entry.window.earliest), others) {
+      found.push([next] + rest)
+    }
+  }
+
+  found
+}
+
+// The stock on the books after these records, in this order.
+pub fn stock_after(ordering: [Record]) -> Int? {
+  var stock: Int? = none
+  for record in ordering {
+    boxes = Int(record.entry.boxes)
+    stock = match record.entry.kind {
+      :count => boxes
+      :receive => stock.map(had => had + boxes)
+      :withdraw => stock.map(had => had - boxes)
+    }
+  }
+
+  stock
+}
