@@ -137,6 +137,57 @@ fn follows_last(event: Event, last: Event, others: [Event]) -> Choice {
   if known is :open and others.any(other => event.precedes(other)) { :no } else { known }
 }
 
+// What the count at `to` found, less what the one at `from` and the movements between them leave,
+// in one ordering.
+pub spec fn excess(from: Int, to: Int, ranks: [Int], events: [Event]) -> Int {
+  if ranks.size != events.size or not (0 <= from < events.size and 0 <= to < events.size) {
+    return 0
+  }
+
+  moved = net_after(ranks[from], ranks, events) - net_after(ranks[to], ranks, events)
+  events[to].boxes - (events[from].boxes + moved)
+}
+
+// The same, over all the allowed orderings.
+pub fn excess_span(from: Size, to: Size, history: History) -> Span {
+  require from < history.events.size, to < history.events.size
+  require history.events[from].precedes(history.events[to])
+  claim every ranks: List<Int> {
+    if is_allowed(ranks, history.events) {
+      result.low <= excess(from, to, ranks, history.events) <= result.high
+    }
+  }
+
+  // Each event has two items: whether it follows the first count, and whether it follows the
+  // second.
+  events = history.events
+  items = items_after(events[from], -1, events) + items_after(events[to], 1, events)
+  first_too = List.filled_by(events.size, at => Need { from: events.size + at, to: at })
+  needs = later_too(history, 0) + later_too(history, events.size) + first_too
+  net = selection.span(items, needs)
+  counted = Int(events[to].boxes) - Int(events[from].boxes)
+  prove every ranks: List<Int> {
+    if is_allowed(ranks, events) {
+      net.low <= excess(from, to, ranks, events) - counted <= net.high
+    }
+  } by {
+    first = items[..events.size]
+    second = items[events.size..]
+    after_first = picked_after(ranks[from], ranks)
+    after_second = picked_after(ranks[to], ranks)
+    prove selection.is_selection(after_first + after_second, items, needs)
+    selection.total_of_joined(after_first, first, after_second, second)
+    total_is_net(first, -1, ranks[from], ranks, events)
+    total_is_net(second, 1, ranks[to], ranks, events)
+  }
+
+  Span { low: counted + net.low, high: counted + net.high }
+}
+
+fn items_after(count: Event, sign: Int, events: [Event]) -> List<Item> {
+  events.map(event => Item { weight: sign * event.change(), choice: follows(event, count) })
+}
+
 // If an event comes after a count, so do those that follow it. Their items begin at `first_item`.
 fn later_too(history: History, first_item: Size) -> List<Need> {
   history.links.map(link => Need { from: first_item + link.earlier, to: first_item + link.later })

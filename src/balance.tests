@@ -52,3 +52,20 @@ test "the range is exactly that of trying every ordering" (seed: u32) {
     expect stock(room)?.low == stocks.min() and stock(room)?.high == stocks.max()
   }
 }
+
+test "the excess between two counts is exactly that of trying every ordering" (seed: u32) {
+  var rng = random.new(seed)
+  for _ in 0..10 {
+    room = random_room(edit rng)
+    orderings = model.orderings(room.merged().records, here)
+    history = History.of(room.events())
+    for from, first in history.events {
+      for to, second in history.events {
+        if not (first.is_count() and second.is_count() and first.precedes(second)) { continue }
+        excesses = orderings.map(ordering => model.excess_in(ordering, first.stamp, second.stamp))
+        span = excess_span(from, to, history)
+        expect span.low == excesses.min() and span.high == excesses.max()
+      }
+    }
+  }
+}

@@ -1,5 +1,5 @@
 // A slow model, written from the spec, that tries every ordering. It calls none of the program.
-import ./record { Place, Record }
+import ./record { Place, Record, Stamp }
 
 // Every order in which the records could have happened, with just one place's records kept.
 pub fn orderings(records: [Record], place: Place) -> List<List<Record>> {
@@ -39,4 +39,17 @@ pub fn stock_after(ordering: [Record]) -> Int? {
   }
 
   stock
+}
+
+// How many more boxes the count `to` found than the count `from` and the movements since leave.
+pub fn excess_in(ordering: [Record], from: Stamp, to: Stamp) -> Int {
+  first = position(ordering, from)
+  last = position(ordering, to)
+  movements = ordering[first..last].filter(record => record.entry.kind is not :count)
+  expected = stock_after([ordering[first]] + movements) else panic("`from` is a count")
+  Int(ordering[last].entry.boxes) - expected
+}
+
+pub fn position(ordering: [Record], stamp: Stamp) -> Int {
+  ordering.find_where(record => record.stamp == stamp) else panic("every record is in an ordering")
 }

@@ -29,6 +29,26 @@ pub spec fn total(picked: [Bool], items: [Item]) -> Int {
   total(picked, items[..at]) + if picked.get(at) == true { last.weight } else { 0 }
 }
 
+pub proof fn total_of_joined(picked: [Bool], items: [Item], more_picked: [Bool], more: [Item]) {
+  require picked.size == items.size
+  claim total(picked + more_picked, items + more) == total(picked, items) + total(more_picked, more)
+
+  if more.is_empty() {
+    extra_picks_are_ignored(picked, more_picked, items)
+  } else {
+    total_of_joined(picked, items, more_picked, more[..more.size - 1])
+  }
+}
+
+proof fn extra_picks_are_ignored(picked: [Bool], extra: [Bool], items: [Item]) {
+  require picked.size >= items.size
+  claim total(picked + extra, items) == total(picked, items)
+
+  if not items.is_empty() {
+    extra_picks_are_ignored(picked, extra, items[..items.size - 1])
+  }
+}
+
 // The least and the greatest total. Some selection reaches each end, as long as an item is only
 // open if it could go either way, and the open weights add up to less than 2^32.
 pub fn span(items: [Item], needs: [Need]) -> Span {

@@ -1,0 +1,129 @@
+// Finds pairs of counts between which stock went missing, or turned up, in every allowed ordering.
+import ./balance
+import ./history { History, is_allowed }
+import ./order { Event }
+import ./selection { Span }
+
+pub type Side = shortage | surplus
+
+// `from` and `to` are the positions of the two counts.
+pub data Gap { from: Size, to: Size, boxes: Span }
+
+// Whether every allowed ordering is off between the two counts, by a number that's in `boxes`.
+spec fn is_certain(gap: Gap, side: Side, events: [Event]) -> Bool {
+  gap.from < events.size
+    and events[gap.from].is_count()
+    and gap.to < events.size
+    and events[gap.to].is_count()
+    and events[gap.from].precedes(events[gap.to])
+    and gap.boxes.low > 0
+    and every ranks: List<Int> {
+      if is_allowed(ranks, events) {
+        excess = balance.excess(gap.from, gap.to, ranks, events)
+        gap.boxes.low <= (if side is :shortage { -excess } else { excess }) <= gap.boxes.high
+      }
+    }
+}
+
+spec fn is_never_after(a: Size, b: Size, events: [Event]) -> Bool {
+  a < events.size and b < events.size and every ranks: List<Int> {
+    if is_allowed(ranks, events) { ranks[a] <= ranks[b] }
+  }
+}
+
+// Whether each gap has ended before the next begins, so that no two are about the same boxes.
+spec fn are_apart(gaps: [Gap], events: [Event]) -> Bool {
+  every at in 1..gaps.size { is_never_after(gaps[at - 1].to, gaps[at].from, events) }
+}
+
+// The gaps that show the most boxes to be off by the time of the count at `end`.
+data Trail { end: Size, gaps: List<Gap> = [], boxes: Int = 0 }
+
+spec fn is_sound(trail: Trail, side: Side, events: [Event]) -> Bool {
+  trail.end < events.size
+    and events[trail.end].is_count()
+    and are_apart(trail.gaps, events)
+    and every gap in trail.gaps {
+      is_certain(gap, side, events) and is_never_after(gap.to, trail.end, events)
+    }
+}
+
+// Any two counts may be compared, and not only neighbors, since one withdrawal could otherwise
+// excuse a drop at each of several counts.
+pub fn find(side: Side, history: History) -> List<Gap> {
+  claim every gap in result { is_certain(gap, side, history.events) }
+  claim are_apart(result, history.events)
+
+  levels = listed_levels(side, history.events)
+  var trails = List<Trail>()
+  for at, event in history.events {
+    invariant every trail in trails { is_sound(trail, side, history.events) }
+
+    if event.is_count() { trails.push(best_trail(at, trails, levels, side, history)) }
+  }
+
+  best = trails.max_by(trail => trail.boxes) else return []
+  best.gaps
+}
+
+// Of equally good last gaps, this takes the one that begins latest, as it says most about when.
+fn best_trail(end: Size, trails: [Trail], levels: [Int], side: Side, history: History) -> Trail {
+  proved require end < history.events.size and history.events[end].is_count()
+  proved require every trail in trails { is_sound(trail, side, history.events) }
+  claim is_sound(result, side, history.events)
+
+  events = history.events
+  var best = Trail { end }
+  for trail in trails {
+    invariant best.end == end and is_sound(best, side, events)
+
+    if trail.boxes > best.boxes and events[trail.end].precedes(events[end]) {
+      best = Trail { ..trail, end }
+    }
+  }
+
+  for trail in reverse trails {
+    invariant best.end == end and is_sound(best, side, events)
+
+    from = trail.end
+    could_be_better = trail.boxes + levels[end] - levels[from] > best.boxes
+    if not could_be_better or not events[from].precedes(events[end]) { continue }
+    gap = gap_between(from, end, side, history) else continue
+    boxes = trail.boxes + gap.boxes.low
+    if boxes > best.boxes { best = Trail { end, gaps: trail.gaps + [gap], boxes } }
+  }
+
+  best
+}
+
+fn gap_between(from: Size, to: Size, side: Side, history: History) -> Gap? {
+  proved require from < history.events.size and history.events[from].is_count()
+  proved require to < history.events.size and history.events[to].is_count()
+  proved require history.events[from].precedes(history.events[to])
+  claim if result is some(gap) {
+    gap.from == from and gap.to == to and is_certain(gap, side, history.events)
+  }
+
+  excess = balance.excess_span(from, to, history)
+  boxes = match side {
+    :shortage => Span { low: -excess.high, high: -excess.low }
+    :surplus => excess
+  }
+
+  if boxes.low > 0 { Gap { from, to, boxes } } else { none }
+}
+
+// Two counts' levels differ by the gap between them in the listed order. That order is allowed, so
+// no more than that can be certain, which rules out most pairs cheaply.
+fn listed_levels(side: Side, events: [Event]) -> List<Int> {
+  var levels = List<Int>(), moved = 0
+  for event in events {
+    moved += event.change()
+    levels.push(match side {
+      :shortage => moved - event.boxes
+      :surplus => event.boxes - moved
+    })
+  }
+
+  levels
+}

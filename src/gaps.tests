@@ -1,0 +1,44 @@
+import ./record { Boxes }
+import ./samples { Room }
+
+// Scanner 0 makes these counts in turn.
+fn counted(counts: [Boxes]) -> Room {
+  var room = Room {}
+  for boxes in counts { room.enter(0, :count, boxes) }
+  room
+}
+
+fn described(side: Side, room: Room) -> List<Text> {
+  events = room.events()
+  find(side, History.of(events)).map(gap => {
+    "{events[gap.from].boxes} to {events[gap.to].boxes}: {gap.boxes.low}..{gap.boxes.high}"
+  })
+}
+
+test "each gap is reported once, between the closest counts" {
+  room = counted([40, 38, 38, 35, 36])
+  expect described(:shortage, room) == ["40 to 38: 2..2", "38 to 35: 3..3"]
+  expect described(:surplus, room) == ["35 to 36: 1..1"]
+}
+
+test "a withdrawal that may lie between two counts explains a drop of up to its size" {
+  found = each(34, 35, 36)
+  var room = counted([40, Boxes(found)])
+  room.enter(1, :withdraw, 5)
+  expect described(:shortage, room).join("") == if found == 34 { "40 to 34: 1..6" } else { "" }
+  expect described(:surplus, room) == []
+}
+
+test "one withdrawal can't explain two drops" {
+  var room = counted([40, 35, 30])
+  room.enter(1, :withdraw, 5)
+  expect described(:shortage, room) == ["40 to 30: 5..10"]
+}
+
+test "of two counts at once that miss the same boxes, only the worse is reported" {
+  var room = Room {}
+  room.enter(0, :count, 40, (0, 0))
+  room.enter(1, :count, 39, (5, 9))
+  room.enter(2, :count, 10, (5, 9))
+  expect described(:shortage, room) == ["40 to 10: 30..30"]
+}
