@@ -51,3 +51,15 @@ fn last_before(event: Event, chain: [Size], events: [Event]) -> Size? {
 
   chain.get(chain.partition_point(at => events[at].precedes(event)) - 1)
 }
+
+// Whether the order is known between the event at `position` and every other event in these chains.
+pub fn is_settled(position: Size, chains: [List<Size>], events: [Event]) -> Bool {
+  for chain in chains {
+    before = chain.get(chain.partition_point(at => at < position) - 1)
+    after = chain.get(chain.partition_point(at => at <= position))
+    if before is some(at) and not events[at].precedes(events[position]) { return false }
+    if after is some(at) and not events[position].precedes(events[at]) { return false }
+  }
+
+  true
+}

@@ -53,3 +53,13 @@ pub fn excess_in(ordering: [Record], from: Stamp, to: Stamp) -> Int {
 pub fn position(ordering: [Record], stamp: Stamp) -> Int {
   ordering.find_where(record => record.stamp == stamp) else panic("every record is in an ordering")
 }
+
+// Whether every count but the first finds just what the books say.
+pub fn explains_every_count(ordering: [Record]) -> Bool {
+  for at, record in ordering {
+    books = stock_after(ordering[..at]) else continue
+    if record.entry.kind is :count and books != record.entry.boxes { return false }
+  }
+
+  true
+}

@@ -1,0 +1,80 @@
+import random
+import ./model
+import ./samples { Room, here, random_room }
+
+fn findings(room: Room) -> List<Finding> { find(room.events()).map(found => found.finding) }
+
+test "a first count has nothing to differ from" {
+  var room = Room {}
+  room.enter(0, :receive, 50)
+  room.enter(0, :count, 40)
+  expect findings(room) == []
+}
+
+test "each count is a new baseline, so an old shortage isn't carried on" {
+  var room = Room {}
+  room.enter(0, :count, 40)
+  room.enter(0, :withdraw, 5)
+  room.enter(0, :count, 33)
+  room.enter(0, :withdraw, 3)
+  room.enter(0, :count, 30)
+  expect findings(room) == [:gap(:shortage, Span { low: 2, high: 2 })]
+}
+
+test "a count that's either two short or three over isn't called a shortage" {
+  var room = Room {}
+  room.enter(0, :count, 40)
+  room.enter(0, :count, 38)
+  room.enter(1, :withdraw, 5)
+  expect findings(room) == [:mismatch]
+}
+
+test "two counts at once that disagree are a mismatch" {
+  var room = Room {}
+  room.enter(0, :count, 40)
+  room.enter(1, :count, 38)
+  expect findings(room) == [:mismatch]
+}
+
+test "it says so when there are too many orderings to try" {
+  set_time_limit(120s)
+  var room = Room {}
+  room.enter(0, :count, 999)
+  room.enter(0, :count, 998)
+  for _ in 0..100 {
+    room.enter(1, :withdraw, 2)
+    room.enter(2, :withdraw, 4)
+  }
+
+  expect findings(room) == [:undecided]
+}
+
+test "nothing is reported just when some ordering explains every count" (seed: u32) {
+  var rng = random.new(seed)
+  for _ in 0..10 {
+    room = random_room(edit rng)
+    orderings = model.orderings(room.merged().records, here)
+    expect findings(room).is_empty() == orderings.any(model.explains_every_count)
+    expect not findings(room).has(:undecided)
+  }
+}
+
+test "every ordering has each gap, and no two on one side overlap" (seed: u32, side: Side) {
+  var rng = random.new(seed)
+  for _ in 0..10 {
+    room = random_room(edit rng)
+    found = find(room.events())
+    for ordering in model.orderings(room.merged().records, here) {
+      var last_end = 0
+      for difference in found {
+        :gap(own_side, boxes) = difference.finding else continue
+        if own_side != side { continue }
+        (from, to) = (difference.counts[0].stamp, difference.counts[1].stamp)
+        excess = model.excess_in(ordering, from, to)
+        expect 0 < boxes.low <= (if side is :surplus { excess } else { -excess }) <= boxes.high
+        expect last_end <= model.position(ordering, from)
+        last_end = model.position(ordering, to)
+      }
+    }
+  }
+}
