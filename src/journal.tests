@@ -1,9 +1,4 @@
-import ./record { Boxes, Place, Window }
-
-fn receipt(boxes: Boxes) -> Entry {
-  place = Place { shelf: "A1", lot: "amox" }
-  Entry { kind: :receive, place, boxes, window: Window { earliest: 0, latest: 0 } }
-}
+import ./samples { receipt }
 
 // Scanner 1 makes a record between two of scanner 0's, and each has seen those before it.
 fn three_records() -> Journal {

@@ -7,6 +7,10 @@ import ./record { Boxes, Entry, Kind, Place, Scanner, Window }
 pub const here = Place { shelf: "A1", lot: "amox" }
 pub const elsewhere = Place { shelf: "B2", lot: "amox" }
 
+pub fn receipt(boxes: Boxes) -> Entry {
+  Entry { kind: :receive, place: here, boxes, window: Window { earliest: 0, latest: 0 } }
+}
+
 // Three scanners, which only hear of each other's records when a test says so.
 pub data Room { journals: List<Journal> = List.filled(3, Journal(3)) }
 

@@ -1,0 +1,70 @@
+// The rules that each scanner follows to share its records.
+//
+// It keeps asking its peers in turn for what it lacks. Nothing is acknowledged and nothing is
+// remembered about a peer, so the next request makes up for any lost message or crash.
+import ./journal { Journal }
+import ./record { Entry, Record, Scanner }
+
+const records_per_message = 100
+
+pub type Message = request(held: List<Size>) | reply(records: List<Record>)
+pub data Packet { from: Scanner, to: Scanner, message: Message }
+
+pub type Node {
+  scanner: Scanner,
+  pub readonly journal: Journal,
+  pub readonly saved: Size = 0,  // how many of the journal's records are on disk
+  last_asked: Scanner,
+}
+  claim @saved <= @journal.records.size
+
+  // A saved record is never lost or changed.
+  claim every method {
+    @saved >= old @saved and @journal.records[..old @saved] == (old @journal.records)[..old @saved]
+  }
+
+pub fn Node.new(scanner: Scanner, scanners: Size) -> Node {
+  Node { scanner, journal: Journal(scanners), last_asked: scanner }
+}
+
+// A new record is saved before any peer can hear of it. Otherwise a crash could lose it, and its
+// number would be given to a different record.
+pub fn Node.enter(edit self, entry: Entry) {
+  claim @saved == @journal.records.size == old @journal.records.size + 1
+  claim @journal.records[@saved - 1].entry == entry
+
+  @journal.enter(@scanner, entry)
+  @save()
+}
+
+pub fn Node.save(edit self) { @saved = @journal.records.size }
+
+// Forgets the records that have arrived since the last save.
+pub fn Node.crash(edit self) {
+  @journal.truncate(@saved)
+  @last_asked = @scanner
+}
+
+// Returns none if there's nobody else to ask.
+pub fn Node.ask_next_peer(edit self) -> Packet? {
+  held = @journal.held()
+  if held.size < 2 { return none }
+  @last_asked = (@last_asked + 1) % held.size
+  if @last_asked == @scanner { @last_asked = (@last_asked + 1) % held.size }
+  Packet { from: @scanner, to: @last_asked, message: :request(held) }
+}
+
+// Returns the packet to send back, if any.
+pub fn Node.receive(edit self, packet: Packet) -> Packet? {
+  match packet.message {
+    :request(held) => {
+      records = @journal.missing_from(held, records_per_message).map(at => @journal.records[at])
+      if records.is_empty() { return none }
+      Packet { from: @scanner, to: packet.from, message: :reply(records) }
+    }
+    :reply(records) => {
+      for record in records { @journal.merge(record) }
+      none
+    }
+  }
+}
