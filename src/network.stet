@@ -1,0 +1,117 @@
+// Runs the nodes on a simulated network, which loses, repeats, delays and reorders their packets.
+// Its ticks have nothing to do with the minutes in records.
+import random
+import ./node { Node, Packet }
+import ./record { Entry, Scanner }
+
+// A network that lost everything could never bring the nodes together.
+pub type Percent = Int where 0 <= it <= 99
+
+pub data Faults { loss: Percent = 0, repeats: Percent = 0, max_delay: u8 = 0 }
+
+pub data Totals {
+  ticks: Int = 0,
+  sent: Int = 0,
+  lost: Int = 0,
+  repeated: Int = 0,
+  crashes: Int = 0,
+  forgotten: Int = 0,  // records that a crash dropped before they were saved
+}
+
+pub data Device { node: Node, is_running: Bool = true, is_online: Bool = true }
+
+fn Device.is_reachable(self) -> Bool { @is_running and @is_online }
+
+pub type Network {
+  pub readonly devices: List<Device>,
+  pub readonly totals: Totals = Totals {},
+  in_flight: Map<Int, List<Packet>> = Map(),  // by the tick when they arrive
+  faults: Faults,
+  rng: random.Rng,
+}
+
+pub fn Network.new(scanners: Size, faults: Faults, seed: Int) -> Network {
+  devices = List.filled_by(scanners, scanner => Device { node: Node(scanner, scanners) })
+  Network { devices, faults, rng: random.new(seed) }
+}
+
+pub fn Network.enter(edit self, scanner: Scanner, entry: Entry) {
+  require @devices[scanner].is_running
+
+  @devices[scanner].node.enter(entry)
+}
+
+pub fn Network.set_online(edit self, scanner: Scanner, is_online: Bool) {
+  @devices[scanner].is_online = is_online
+}
+
+pub fn Network.crash(edit self, scanner: Scanner) {
+  edit device = @devices[scanner]
+  @totals.crashes += 1
+  @totals.forgotten += device.node.journal.records.size - device.node.saved
+  device.node.crash()
+  device.is_running = false
+}
+
+pub fn Network.restart(edit self, scanner: Scanner) { @devices[scanner].is_running = true }
+
+// Nodes save at the start of a tick, so a crash loses whatever arrived in the last one.
+pub fn Network.tick(edit self) {
+  @totals.ticks += 1
+  for scanner in 0..@devices.size {
+    if @devices[scanner].is_running { @devices[scanner].node.save() }
+    if not @devices[scanner].is_reachable() { continue }
+    if @devices[scanner].node.ask_next_peer() is some(request) { @send(request) }
+  }
+
+  // A reply that isn't delayed arrives in the same tick as its request.
+  while @in_flight.swap_remove(@totals.ticks) is some(due) {
+    for packet in due { @deliver(packet) }
+  }
+}
+
+// Ticks until the nodes that can reach each other have saved the same records.
+pub fn Network.sync(edit self) {
+  while not @is_in_sync() { @tick() }
+}
+
+// Brings every node back, and syncs them.
+pub fn Network.heal(edit self) {
+  for scanner in 0..@devices.size {
+    @restart(scanner)
+    @set_online(scanner, true)
+  }
+
+  @sync()
+}
+
+fn Network.is_in_sync(self) -> Bool {
+  first = @devices.first_where(device => device.is_reachable()) else return true
+  held = first.node.journal.held()
+  @devices.all(device => {
+    not device.is_reachable()
+      or (device.node.saved == held.sum() and device.node.journal.held() == held)
+  })
+}
+
+fn Network.send(edit self, packet: Packet) {
+  copies = if @rng.below(100) < @faults.repeats { 2 } else { 1 }
+  @totals.sent += 1
+  @totals.repeated += copies - 1
+  for _ in 0..copies {
+    if @rng.below(100) < @faults.loss {
+      @totals.lost += 1
+    } else {
+      arrival = @totals.ticks + @rng.between(0, @faults.max_delay)
+      @in_flight.get_or_insert(arrival, []).push(packet)
+    }
+  }
+}
+
+fn Network.deliver(edit self, packet: Packet) {
+  if not @devices[packet.to].is_reachable() {
+    @totals.lost += 1
+  } else if @devices[packet.to].node.receive(packet) is some(reply) {
+    @send(reply)
+  }
+}
