@@ -11,6 +11,17 @@ pub type Minute = Int where it >= 0
 // The bounds on when something happened. Both ends are included.
 pub data Window { earliest: Minute, latest: Minute } where earliest <= latest
 
+// The hours carry on past 24 on later days.
+pub fn Window.text(self) -> Text {
+  if @earliest == @latest {
+    clock_time(@earliest)
+  } else {
+    "{clock_time(@earliest)}..{clock_time(@latest)}"
+  }
+}
+
+fn clock_time(minute: Minute) -> Text { "{(minute / 60).zero_pad(2)}:{(minute % 60).zero_pad(2)}" }
+
 // Stock is tracked apart for each lot on each shelf.
 pub data Place { shelf: Text, lot: Text }
 

@@ -11,6 +11,10 @@ pub data Need { from: Size, to: Size }
 // Both ends are included.
 pub data Span { low: Int, high: Int }
 
+pub fn Span.text(self) -> Text {
+  if @low == @high { "{@low}" } else { "{@low}..{@high}" }
+}
+
 pub spec fn keeps_choices(picked: [Bool], items: [Item]) -> Bool {
   every at, item in items {
     item.choice is :open or picked.get(at) == (item.choice is :yes)

@@ -1,0 +1,140 @@
+// What one scanner's records say: quantities, unexplained differences and shelves to recount.
+import unicode
+import ./balance
+import ./differences { Difference }
+import ./history { History }
+import ./journal { Journal }
+import ./order { Event, Timeline }
+import ./record { Place, Scanner }
+import ./selection { Span }
+
+// Why a lot is worth recounting, most pressing first.
+pub table Reason | text: Str {
+  shortage       | "shortage"
+  below_zero     | "may be below zero"
+  mismatch       | "counts don't add up"
+  surplus        | "surplus"
+  undecided      | "counts not fully checked"
+  uncertain      | "order unknown"
+  never_counted  | "never counted"
+}
+
+pub data Lot {
+  place: Place,
+  quantity: Span?,
+  net_movement: Int,
+  differences: List<Difference>,
+  recount: Reason?,
+}
+
+pub data Report { lots: List<Lot>, suspect_clocks: List<Scanner> }
+
+pub fn Report.of(journal: Journal) -> Report {
+  timeline = Timeline.of(journal)
+  var lots = timeline.events.map((place, events) => Lot.of(place, events))
+  lots.sort_by(lot => (lot.place.shelf[..], lot.place.lot[..]))
+  Report { lots, suspect_clocks: timeline.suspect_clocks }
+}
+
+fn Lot.of(place: Place, events: [Event]) -> Lot {
+  quantity = balance.quantity(History.of(events))
+  found = differences.find(events)
+  var reasons = found.filter(difference => not was_recounted(difference, events)).map(reason_for)
+  if doubt_about(quantity) is some(reason) { reasons.push(reason) }
+  Lot {
+    place,
+    quantity,
+    net_movement: events.sum(event => event.change()),
+    differences: found,
+    recount: Reason.all.first_where(reason => reasons.has(reason)),
+  }
+}
+
+// A later count either confirms the stock, or has a difference of its own.
+fn was_recounted(difference: Difference, events: [Event]) -> Bool {
+  recount = events.find_last_where(event => {
+    event.is_count() and difference.counts.all(count => count.precedes(event))
+  })
+
+  recount is not none
+}
+
+fn reason_for(difference: Difference) -> Reason {
+  match difference.finding {
+    :gap(:shortage, _) => :shortage
+    :gap(:surplus, _) => :surplus
+    :mismatch => :mismatch
+    :undecided => :undecided
+  }
+}
+
+fn doubt_about(quantity: Span?) -> Reason? {
+  span = quantity else return :never_counted
+  if span.low < 0 { :below_zero } else if span.low < span.high { :uncertain } else { none }
+}
+
+// `names` are the scanners' names.
+pub fn Report.text(self, names: [Text]) -> Text {
+  var sections: List<Text> = [
+    section("Stock", @lots.map(lot => lot.row(lot.quantity_text()))),
+    section(
+      "Unexplained differences",
+      @lots.flat_map(lot => lot.differences.map(found => lot.row(describe(found, names)))),
+    ),
+    section("Shelves to recount", @recount_rows()),
+  ]
+
+  if not @suspect_clocks.is_empty() {
+    suspects = @suspect_clocks.map(scanner => names[scanner]).join(", ")
+    sections.push("Times ignored, as they contradict what was seen\n  {suspects}\n")
+  }
+
+  sections.join("")
+}
+
+fn section(title: Str, rows: [List<Text>]) -> Text {
+  if rows.is_empty() { return "{title}\n  none\n" }
+  "{title}\n" + unicode.format_table(rows, []).lines().map(line => "  {line}\n").join("")
+}
+
+fn Lot.row(self, detail: Str) -> List<Text> { [@place.shelf, @place.lot, detail] }
+
+fn Lot.quantity_text(self) -> Text {
+  if @quantity is some(span) { span.text() } else { "unknown (net movement {@net_movement})" }
+}
+
+fn describe(difference: Difference, names: [Text]) -> Text {
+  counts = difference.counts
+  first = describe_count(counts[0], names)
+  last = describe_count(counts[counts.size - 1], names)
+  all = if counts.size == 2 {
+    "both {first} and {last}"
+  } else {
+    "all {counts.size} counts from {first} to {last}"
+  }
+
+  match difference.finding {
+    :gap(side, boxes) => "{side.name} of {boxes.text()} between {first} and {last}"
+    :mismatch => "no ordering fits {all}"
+    :undecided => "too many orderings to tell if one fits {all}"
+  }
+}
+
+fn describe_count(count: Event, names: [Text]) -> Text {
+  "{names[count.stamp.scanner]}'s {count.boxes} at {count.window.text()}"
+}
+
+// A row for each shelf, in the order of their most pressing reasons.
+fn Report.recount_rows(self) -> List<List<Text>> {
+  var shelves = Map<Text, List<Text>>()
+  for reason in Reason.all {
+    for lot in @lots {
+      if lot.recount != reason { continue }
+      shelves.get_or_insert(lot.place.shelf, []).push("{lot.place.lot} ({reason.text})")
+    }
+  }
+
+  shelves.map((shelf, lots) => shelf_row(shelf, lots))
+}
+
+fn shelf_row(shelf: Str, lots: [Text]) -> List<Text> { [shelf, lots.join(", ")] }
