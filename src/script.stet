@@ -1,0 +1,115 @@
+// Reads the scripts that drive the simulation. README.md describes their lines.
+import ./record { Boxes, Entry, Kind, Minute, Place, Scanner, Window }
+
+pub type Action = offline | online | crash | restart | report
+pub type Step = enter(Scanner, Entry) | act(Scanner, Action) | tick(u16) | sync
+pub data Script { names: List<Text>, steps: List<Step> }
+
+pub data Invalid { line_number: Int, message: Text }
+type Problem { message: Text }
+
+pub fn parse(text: Str) -> Script {
+  var script = Script { names: [], steps: [] }, crashed = Set<Scanner>()
+  for at, line in text.lines() {
+    words = line.words().list()
+    if words.is_empty() or words[0].starts_with("#") { continue }
+    script.add_line(words, edit crashed) catch problem {
+      fail Invalid { line_number: at + 1, message: problem.message }
+    }
+  }
+
+  if script.names.is_empty() { fail Invalid { line_number: 1, message: no_scanners } }
+  script
+}
+
+const no_scanners = "a script begins with: scanners NAME..."
+
+fn Script.add_line(edit self, words: [Str], edit crashed: Set<Scanner>) {
+  if words.any(word => word.chars.any(char => char.is_unsafe_to_print())) {
+    fail Problem { message: "the line has a control character" }
+  }
+
+  if @names.is_empty() {
+    @names = parse_names(words)
+    return
+  }
+
+  step = parse_step(words, @names)
+  if step is :enter(scanner, _) | :act(scanner, :crash | :report) and crashed.has(scanner) {
+    fail Problem { message: "{@names[scanner]} has crashed, and needs a restart first" }
+  }
+
+  if step is :act(scanner, :crash) { crashed.add(scanner) }
+  if step is :act(scanner, :restart) { _ = crashed.swap_remove(scanner) }
+  @steps.push(step)
+}
+
+fn parse_names(words: [Str]) -> List<Text> {
+  if words[0] != "scanners" or words.size < 2 { fail Problem { message: no_scanners } }
+  var names = Set<Text>()
+  for name in words[1..] {
+    if names.has(name) { fail Problem { message: "two scanners are named {name}" } }
+    names.add(name)
+  }
+
+  names.keys()
+}
+
+fn parse_step(words: [Str], names: [Text]) -> Step {
+  verb = words[0]
+  if Kind.from_name(verb) is some(kind) {
+    [_, name, shelf, lot, boxes, time] =
+      words else fail expected("{verb} SCANNER SHELF LOT BOXES TIME")
+    scanner = parse_scanner(name, names)
+    place = Place { shelf, lot }
+    return :enter(scanner, Entry {
+      kind,
+      place,
+      boxes: parse_boxes(boxes),
+      window: parse_window(time),
+    })
+  }
+
+  if Action.from_name(verb) is some(action) {
+    [_, name] = words else fail expected("{verb} SCANNER")
+    return :act(parse_scanner(name, names), action)
+  }
+
+  match words {
+    ["sync"] => :sync
+    ["sync", ..] => fail expected("nothing after sync")
+    ["tick", digits] if digits.to_u64() is some(number) and u16.of(number) is some(ticks) =>
+      :tick(ticks)
+    ["tick", ..] => fail expected("a number of ticks from 0 to {u16.max_value()}")
+    ["scanners", ..] => fail Problem { message: "the scanners are already named" }
+    else => fail Problem { message: "no such step: {verb}" }
+  }
+}
+
+fn expected(form: Str) -> Problem { Problem { message: "expected {form}" } }
+
+fn parse_scanner(word: Str, names: [Text]) -> Scanner {
+  names.find_where(name => name == word) else fail Problem { message: "no such scanner: {word}" }
+}
+
+fn parse_boxes(word: Str) -> Boxes {
+  if word.to_u64() is some(number) and Boxes.of(number) is some(boxes) { return boxes }
+  fail expected("a number of boxes from 0 to {u32.max_value()}")
+}
+
+fn parse_window(word: Str) -> Window {
+  (first, last) = word.cut_text("..")
+  (some(earliest), some(latest)) = (parse_minute(first), parse_minute(last else first))
+    else fail expected("a time such as 09:00 or 09:00..09:05")
+
+  if latest < earliest { fail Problem { message: "{word} ends before it begins" } }
+  Window { earliest, latest }
+}
+
+fn parse_minute(text: Str) -> Minute? {
+  (hours_text, some(minutes_text)) = text.cut(':') else return none
+  hours = try hours_text.to_u64()
+  minutes = try minutes_text.to_u64()
+  if minutes_text.size != 2 or minutes >= 60 { return none }
+  Minute.of(i128(hours) * 60 + i128(minutes))
+}

@@ -1,0 +1,41 @@
+fn problem_with(lines: Str) -> Text {
+  _ = parse("scanners ann bob\n{lines}") catch e { return "{e.line_number}: {e.message}" }
+  "none"
+}
+
+test "reads each kind of step, and skips comments" {
+  script =
+    parse("# hi\nscanners ann bob\n\n count bob A1 #7 40 9:00..33:05\r\noffline ann\ntick 3\nsync")
+  window = Window { earliest: 540, latest: 1985 }
+  entry = Entry { kind: :count, place: Place { shelf: "A1", lot: "#7" }, boxes: 40, window }
+  expect script.names == ["ann", "bob"]
+  expect script.steps == [:enter(1, entry), :act(0, :offline), :tick(3), :sync]
+}
+
+test "a script has to name its scanners first" {
+  expect parse(each("", "sync", "scanners")) fails Invalid { line_number: 1, .. }
+  expect parse("scanners ann ann") fails Invalid { message: "two scanners are named ann", .. }
+}
+
+test problem_with {
+  "count ann A1 amox 4294967295 09:00"  => "none"
+  "count ann A1 amox 4294967296 09:00"  => "2: expected a number of boxes from 0 to 4294967295"
+  "withdraw ann A1 amox -1 09:00"       => "2: expected a number of boxes from 0 to 4294967295"
+  "count ann A1 amox 1 09:60"           => "2: expected a time such as 09:00 or 09:00..09:05"
+  "count ann A1 amox 1 09:5"            => "2: expected a time such as 09:00 or 09:00..09:05"
+  "count ann A1 amox 1 09:00.."         => "2: expected a time such as 09:00 or 09:00..09:05"
+  "count ann A1 amox 1 09:01..09:00"    => "2: 09:01..09:00 ends before it begins"
+  "count cy A1 amox 1 09:00"            => "2: no such scanner: cy"
+  "receive ann A1 1 09:00"              => "2: expected receive SCANNER SHELF LOT BOXES TIME"
+  "crash"                               => "2: expected crash SCANNER"
+  "tick 65536"                          => "2: expected a number of ticks from 0 to 65535"
+  "sync ann"                            => "2: expected nothing after sync"
+  "scanners cy"                         => "2: the scanners are already named"
+  "steal ann"                           => "2: no such step: steal"
+  "crash \u{1b}"                        => "2: the line has a control character"
+  "crash ann\ncount ann A1 amox 1 9:00" => "3: ann has crashed, and needs a restart first"
+  "crash ann\nreport ann"               => "3: ann has crashed, and needs a restart first"
+  "crash ann\nrestart ann\nreport ann"  => "none"
+}
+
+expect parse_minute("999999999999999999:00") is none
