@@ -1,0 +1,56 @@
+// Plays a script on the simulated network.
+import ./network { Faults, Network, Totals }
+import ./record { Scanner }
+import ./report { Report }
+import ./script { Script }
+
+// `report` is what every scanner says at the end, and `text` is all that there is to print.
+pub data Outcome { report: Report, text: Text }
+
+// When the script ends, every scanner is brought back to share its records.
+pub fn play(script: Script, faults: Faults, seed: Int) -> Outcome {
+  var network = Network(script.names.size, faults, seed), text = ""
+  for step in script.steps {
+    match step {
+      :enter(scanner, entry) => network.enter(scanner, entry)
+      :act(scanner, :offline) => network.set_online(scanner, false)
+      :act(scanner, :online) => network.set_online(scanner, true)
+      :act(scanner, :crash) => network.crash(scanner)
+      :act(scanner, :restart) => network.restart(scanner)
+      :act(scanner, :report) => {
+        text.add("== {script.names[scanner]} holds {records_held(network, scanner)} ==\n")
+        text.add("{report_of(network, scanner).text(script.names)}\n")
+      }
+      :tick(ticks) => for _ in 0..ticks { network.tick() }
+      :sync => network.sync()
+    }
+  }
+
+  network.heal()
+  report = report_of(network, 0)
+  for scanner in 1..script.names.size {
+    if report_of(network, scanner) != report { panic("scanners that are in sync always agree") }
+  }
+
+  text.add("== Every scanner holds {records_held(network, 0)} ==\n")
+  text.add(report.text(script.names))
+  text.add(describe(network.totals))
+  Outcome { report, text }
+}
+
+fn report_of(network: Network, scanner: Scanner) -> Report {
+  Report.of(network.devices[scanner].node.journal)
+}
+
+fn records_held(network: Network, scanner: Scanner) -> Text {
+  network.devices[scanner].node.journal.records.size.with_noun("record", "records")
+}
+
+fn describe(totals: Totals) -> Text {
+  """
+    Network
+      ticks {totals.ticks}, packets sent {totals.sent}, repeated {totals.repeated}, lost {totals.lost}
+      crashes {totals.crashes}, unsaved records dropped and fetched again {totals.forgotten}
+
+    """
+}
