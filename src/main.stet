@@ -5,6 +5,7 @@ import system
 import ./network { Faults, Percent }
 import ./playback
 import ./script
+import ./workday { Shape }
 
 // Merges scanners' stock counts and movements over a simulated network.
 data Options {
@@ -17,6 +18,8 @@ data Options {
 
 type Command =
   | run(script: cli.File?)  // play a script, from a file or standard input
+  | simulate(Shape)         // play a random workday, and show the true stock beside the report
+  | generate(Shape)         // print that workday's script
 
 Options is cli.Cli { command as "COMMAND" }
 
@@ -24,6 +27,11 @@ fn output_of(options: Options) -> Text {
   faults = Faults { loss: options.loss, repeats: options.repeats, max_delay: options.max_delay }
   match options.command {
     :run(file) => playback.play(script.parse(read_text(file)), faults, options.seed).text
+    :simulate(shape) => {
+      day = workday.generate(shape, options.seed)
+      playback.play(day.script, faults, options.seed).text + day.truth_text()
+    }
+    :generate(shape) => workday.generate(shape, options.seed).script.text()
   }
 }
 

@@ -83,3 +83,15 @@ test "a bad script exits with 1, and a bad file or option with 2" with scenarios
     expect run_command("run --loss 100").exit_code == 2
   })
 }
+
+test "simulate prints what running the generated script does, and then the truth" with scenarios {
+  with_tool(() => {
+    generated = run_command("generate --seed 7 --records 30")
+    ran = run_command("run --seed 7", input: generated.stdout)
+    simulated = run_command("simulate --seed 7 --records 30")
+    (report, truth) = simulated.stdout.cut_text("What is really on the shelves\n")
+    expect report == ran.stdout and report.starts_with("== Every scanner holds 30 records ==")
+    expect truth?.lines().size == 6
+    expect run_command("simulate --scanners 0").exit_code == 2
+  })
+}

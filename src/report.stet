@@ -92,7 +92,7 @@ pub fn Report.text(self, names: [Text]) -> Text {
   sections.join("")
 }
 
-fn section(title: Str, rows: [List<Text>]) -> Text {
+pub fn section(title: Str, rows: [List<Text>]) -> Text {
   if rows.is_empty() { return "{title}\n  none\n" }
   "{title}\n" + unicode.format_table(rows, []).lines().map(line => "  {line}\n").join("")
 }

@@ -1,9 +1,24 @@
-// Reads the scripts that drive the simulation. README.md describes their lines.
+// Reads and writes the scripts that drive the simulation. README.md describes their lines.
 import ./record { Boxes, Entry, Kind, Minute, Place, Scanner, Window }
 
 pub type Action = offline | online | crash | restart | report
 pub type Step = enter(Scanner, Entry) | act(Scanner, Action) | tick(u16) | sync
 pub data Script { names: List<Text>, steps: List<Step> }
+
+pub fn Script.text(self) -> Text {
+  var text = "scanners {@names.join(" ")}\n"
+  for step in @steps {
+    text.add(match step {
+      :enter(scanner, Entry { kind, place, boxes, window }) =>
+        "{kind.name} {@names[scanner]} {place.shelf} {place.lot} {boxes} {window.text()}\n"
+      :act(scanner, action) => "{action.name} {@names[scanner]}\n"
+      :tick(ticks) => "tick {ticks}\n"
+      :sync => "sync\n"
+    })
+  }
+
+  text
+}
 
 pub data Invalid { line_number: Int, message: Text }
 type Problem { message: Text }
