@@ -54,20 +54,20 @@ pub fn find(side: Side, history: History) -> List<Gap> {
   claim every gap in result { is_certain(gap, side, history.events) }
   claim are_apart(result, history.events)
 
-  levels = listed_levels(side, history.events)
+  survey = Survey.of(side, history.events)
   var trails = List<Trail>()
   for at, event in history.events {
     invariant every trail in trails { is_sound(trail, side, history.events) }
 
-    if event.is_count() { trails.push(best_trail(at, trails, levels, side, history)) }
+    if event.is_count() { trails.push(best_trail(at, trails, survey, side, history)) }
   }
 
   best = trails.max_by(trail => trail.boxes) else return []
   best.gaps
 }
 
-// Of equally good last gaps, this takes the one that begins latest, as it says most about when.
-fn best_trail(end: Size, trails: [Trail], levels: [Int], side: Side, history: History) -> Trail {
+// Either carries an earlier trail on as it is, or adds a gap to one.
+fn best_trail(end: Size, trails: [Trail], survey: Survey, side: Side, history: History) -> Trail {
   proved require end < history.events.size and history.events[end].is_count()
   proved require every trail in trails { is_sound(trail, side, history.events) }
   claim is_sound(result, side, history.events)
@@ -82,18 +82,9 @@ fn best_trail(end: Size, trails: [Trail], levels: [Int], side: Side, history: Hi
     }
   }
 
-  for trail in reverse trails {
-    invariant best.end == end and is_sound(best, side, events)
-
-    from = trail.end
-    could_be_better = trail.boxes + levels[end] - levels[from] > best.boxes
-    if not could_be_better or not events[from].precedes(events[end]) { continue }
-    gap = gap_between(from, end, side, history) else continue
-    boxes = trail.boxes + gap.boxes.low
-    if boxes > best.boxes { best = Trail { end, gaps: trail.gaps + [gap], boxes } }
-  }
-
-  best
+  start = survey.best_start(end, best.boxes, trails, events) else return best
+  gap = gap_between(trails[start].end, end, side, history) else panic("the survey found this gap")
+  Trail { end, gaps: trails[start].gaps + [gap], boxes: trails[start].boxes + gap.boxes.low }
 }
 
 fn gap_between(from: Size, to: Size, side: Side, history: History) -> Gap? {
@@ -104,17 +95,74 @@ fn gap_between(from: Size, to: Size, side: Side, history: History) -> Gap? {
     gap.from == from and gap.to == to and is_certain(gap, side, history.events)
   }
 
-  excess = balance.excess_span(from, to, history)
-  boxes = match side {
-    :shortage => Span { low: -excess.high, high: -excess.low }
-    :surplus => excess
-  }
-
+  boxes = boxes_off(side, balance.excess_span(from, to, history))
   if boxes.low > 0 { Gap { from, to, boxes } } else { none }
 }
 
-// Two counts' levels differ by the gap between them in the listed order. That order is allowed, so
-// no more than that can be certain, which rules out most pairs cheaply.
+fn boxes_off(side: Side, excess: Span) -> Span {
+  match side {
+    :shortage => Span { low: -excess.high, high: -excess.low }
+    :surplus => excess
+  }
+}
+
+// Chooses which counts to compare, without going through the whole history for each pair.
+data Survey {
+  side: Side,
+  levels: List<Int>,
+  unordered: List<List<Size>>,  // for each count, the movements that may be on either side of it
+}
+
+fn Survey.of(side: Side, events: [Event]) -> Survey {
+  var unordered = List.filled(events.size, List<Size>())
+  for position, count in events {
+    if not count.is_count() { continue }
+    for at, event in events {
+      if event.is_count() or event.precedes(count) or count.precedes(event) { continue }
+      unordered[position].push(at)
+    }
+  }
+
+  Survey { side, levels: listed_levels(side, events), unordered }
+}
+
+// The trail that shows the most boxes once a gap up to `end` is added, if that's more than
+// `to_beat`. In a tie it's the latest, whose gap says most about when the boxes went.
+fn Survey.best_start(self, end: Size, to_beat: Int, trails: [Trail], events: [Event]) -> Size? {
+  claim if result is some(at) {
+    at < trails.size and events[trails[at].end].precedes(events[end])
+  }
+
+  var start: Size? = none, most = to_beat
+  for at, trail in reverse trails {
+    // The listed order is allowed, so no more can be certain than it shows.
+    could_be_better = trail.boxes + @levels[end] - @levels[trail.end] > most
+    if not could_be_better or not events[trail.end].precedes(events[end]) { continue }
+    boxes = trail.boxes + @least_gap(trail.end, end, events)
+    if boxes > most {
+      start = at
+      most = boxes
+    }
+  }
+
+  start
+}
+
+// Only the movements around the two counts can make a gap smaller than it is in the listed order.
+fn Survey.least_gap(self, from: Size, to: Size, events: [Event]) -> Int {
+  var nearby = (@unordered[from] + @unordered[to] + [from, to]).sorted()
+  nearby.dedup()
+  part = History.of(nearby.map(at => events[at]))
+  first = nearby.partition_point(at => at < from)
+  second = nearby.partition_point(at => at < to)
+  part_levels = listed_levels(@side, part.events)
+  excused = part_levels[second]
+    - part_levels[first]
+    - boxes_off(@side, balance.excess_span(first, second, part)).low
+  @levels[to] - @levels[from] - excused
+}
+
+// Two counts' levels differ by the gap between them, if the events happened in the listed order.
 fn listed_levels(side: Side, events: [Event]) -> List<Int> {
   var levels = List<Int>(), moved = 0
   for event in events {

@@ -1,5 +1,6 @@
+import random
 import ./record { Boxes }
-import ./samples { Room }
+import ./samples { Room, random_room }
 
 // Scanner 0 makes these counts in turn.
 fn counted(counts: [Boxes]) -> Room {
@@ -41,4 +42,24 @@ test "of two counts at once that miss the same boxes, only the worse is reported
   room.enter(1, :count, 39, (5, 9))
   room.enter(2, :count, 10, (5, 9))
   expect described(:shortage, room) == ["40 to 10: 30..30"]
+}
+
+test "the survey agrees with the whole history, and no larger gap is missed" (
+  seed: u32,
+  side: Side,
+) {
+  var rng = random.new(seed)
+  for _ in 0..20 {
+    history = History.of(random_room(edit rng).events())
+    survey = Survey.of(side, history.events)
+    reported = find(side, history).sum(gap => gap.boxes.low)
+    for from, first in history.events {
+      for to, second in history.events {
+        if not (first.is_count() and second.is_count() and first.precedes(second)) { continue }
+        least = boxes_off(side, balance.excess_span(from, to, history)).low
+        expect survey.least_gap(from, to, history.events) == least
+        expect reported >= least
+      }
+    }
+  }
 }
