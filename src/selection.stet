@@ -54,7 +54,7 @@ proof fn extra_picks_are_ignored(picked: [Bool], extra: [Bool], items: [Item]) {
 }
 
 // The least and the greatest total. Some selection reaches each end, as long as an item is only
-// open if it could go either way, and the open weights add up to less than 2^32.
+// open if it could go either way.
 pub fn span(items: [Item], needs: [Need]) -> Span {
   claim every picked: List<Bool> {
     if is_selection(picked, items, needs) { result.low <= total(picked, items) <= result.high }
@@ -63,7 +63,7 @@ pub fn span(items: [Item], needs: [Need]) -> Span {
   claim items.sum(item => item.least()) <= result.low
   claim result.high <= items.sum(item => item.most())
 
-  open = needs.filter(need => items[need.from].choice is :open and items[need.to].choice is :open)
+  open = open_needs(items, needs)
   lowered = shifted(items, open, -1)
   raised = shifted(items, open, 1)
   proof plain_sums_bound(items)
@@ -101,6 +101,18 @@ proof fn plain_sums_bound(items: [Item]) {
   }
 
   if not items.is_empty() { plain_sums_bound(items[..items.size - 1]) }
+}
+
+// The needs between open items. No more than a u32 can move along one, so each is repeated often
+// enough to carry all the open weight. That's once, short of billions of boxes.
+fn open_needs(items: [Item], needs: [Need]) -> List<Need> {
+  claim every need in result { needs.has(need) }
+
+  open = needs.filter(need => items[need.from].choice is :open and items[need.to].choice is :open)
+  weight = items.sum(item => item.most() - item.least())
+  var repeated = List<Need>()
+  for _ in 0..weight.ceil_div(u32.max_value()) { repeated.extend(open) }
+  repeated
 }
 
 type Direction = Int where it == 1 or it == -1

@@ -28,3 +28,10 @@ test "the span is exactly that of trying every selection" (
   found = span(items, pairs.map(((from, to)) => Need { from, to }))
   expect found.low == totals.min() and found.high == totals.max()
 }
+
+test "the span is exact when the weights add up to more than 32 bits" {
+  most = Int(u32.max_value())
+  items = [most, most, -most, -most].map(weight => Item { weight, choice: :open })
+  needs = List.filled_by(3, from => Need { from, to: from + 1 })
+  expect span(items, needs) == Span { low: -2 * most, high: 0 }
+}
