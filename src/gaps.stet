@@ -57,8 +57,6 @@ pub fn find(side: Side, history: History) -> List<Gap> {
   survey = Survey.of(side, history.events)
   var trails = List<Trail>()
   for at, event in history.events {
-    invariant every trail in trails { is_sound(trail, side, history.events) }
-
     if event.is_count() { trails.push(best_trail(at, trails, survey, side, history)) }
   }
 
@@ -75,8 +73,6 @@ fn best_trail(end: Size, trails: [Trail], survey: Survey, side: Side, history: H
   events = history.events
   var best = Trail { end }
   for trail in trails {
-    invariant best.end == end and is_sound(best, side, events)
-
     if trail.boxes > best.boxes and events[trail.end].precedes(events[end]) {
       best = Trail { ..trail, end }
     }

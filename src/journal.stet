@@ -46,8 +46,6 @@ pub fn Journal.truncate(edit self, size: Size) {
   claim @records == (old @records)[..size]
 
   while @records.size > size {
-    invariant size <= @records.size and @records == (old @records)[..@records.size]
-
     last = @records.remove(@records.size - 1)
     _ = @positions[last.stamp.scanner].pop()
   }

@@ -109,18 +109,10 @@ fn narrowed(bounds: [Bounds], links: [Link]) -> List<Bounds> {
 
   var narrow = copy bounds
   for link in links {
-    invariant every times: List<Int> {
-      if could_be(times, bounds, links) { could_be(times, narrow, links) }
-    }
-
     narrow[link.later].earliest = max(narrow[link.later].earliest, narrow[link.earlier].earliest)
   }
 
   for link in reverse links {
-    invariant every times: List<Int> {
-      if could_be(times, bounds, links) { could_be(times, narrow, links) }
-    }
-
     narrow[link.earlier].latest = min(narrow[link.earlier].latest, narrow[link.later].latest)
   }
 

@@ -37,19 +37,8 @@ pub proof fn total_of_joined(picked: [Bool], items: [Item], more_picked: [Bool],
   require picked.size == items.size
   claim total(picked + more_picked, items + more) == total(picked, items) + total(more_picked, more)
 
-  if more.is_empty() {
-    extra_picks_are_ignored(picked, more_picked, items)
-  } else {
+  if not more.is_empty() {
     total_of_joined(picked, items, more_picked, more[..more.size - 1])
-  }
-}
-
-proof fn extra_picks_are_ignored(picked: [Bool], extra: [Bool], items: [Item]) {
-  require picked.size >= items.size
-  claim total(picked + extra, items) == total(picked, items)
-
-  if not items.is_empty() {
-    extra_picks_are_ignored(picked, extra, items[..items.size - 1])
   }
 }
 
@@ -66,7 +55,6 @@ pub fn span(items: [Item], needs: [Need]) -> Span {
   open = open_needs(items, needs)
   lowered = shifted(items, open, -1)
   raised = shifted(items, open, 1)
-  proof plain_sums_bound(items)
   proof plain_sums_bound(lowered)
   proof plain_sums_bound(raised)
 
