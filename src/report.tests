@@ -71,3 +71,18 @@ test "the order in which records arrive makes no difference" (seed: u32) {
     expect Report.of(room.merged(scanner)) == Report.of(room.merged(0))
   }
 }
+
+test "counts that couldn't be fully checked are named, and are worth recounting" {
+  set_time_limit(120s)
+  var room = Room {}
+  room.enter(0, :count, 999)
+  room.enter(0, :count, 998)
+  for _ in 0..100 {
+    room.enter(1, :withdraw, 2)
+    room.enter(2, :withdraw, 4)
+  }
+
+  text = Report.of(room.merged()).text(names)
+  expect text.contains("too many orderings to tell if one fits both ann's 999 at 00:00..01:39 and")
+  expect text.contains("amox (counts not fully checked)")
+}
