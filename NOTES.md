@@ -17,3 +17,22 @@
 4. The same missing boxes are never reported twice.
 5. A saved record is never lost or applied twice, whatever is dropped, repeated or crashes.
 6. Scanners that hold the same records print the same report.
+
+## Other rules
+- A record is made at the moment that the boxes are counted or moved, and so after all it had seen.
+- Time bounds include both ends, so two records in the same minute aren't ordered by their times.
+- A record holds from 0 to 4,294,967,295 boxes. Names are single words, compared exactly.
+- A report uses just the records that its scanner holds, so a shortage goes away if a withdrawal
+  that explains it arrives later.
+- A count is compared with any count known to precede it, so one withdrawal can't excuse two drops.
+- Of shortages that may be about the same boxes, we print those that show the most boxes missing.
+  The same goes for surpluses.
+- "No ordering fits" is printed only for a run of counts that has no shortage or surplus. If the
+  search for a fit passes 100,000 steps, plus 20 for each record, the report says that it can't tell.
+- A lot is worth recounting for the first of these that applies, and shelves are listed in the same
+  order: a shortage, stock that may be below zero, counts that don't add up, a surplus, counts not
+  fully checked, a quantity that's a range, or no count at all.
+- A difference stays in the report for good, but stops asking for a recount once another count is
+  known to follow it.
+- A crashed scanner can't record, report or crash again until it's restarted. A restart doesn't
+  bring an offline scanner online.
