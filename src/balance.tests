@@ -1,6 +1,5 @@
-import random
 import ./model
-import ./samples { Room, here, random_room }
+import ./samples { Room, here, random_rooms }
 
 fn stock(room: Room) -> Span? { quantity(History.of(room.events())) }
 
@@ -45,18 +44,14 @@ test "there's no quantity without a count, and it may go below zero" {
 }
 
 test "the range is exactly that of trying every ordering" (seed: u32) {
-  var rng = random.new(seed)
-  for _ in 0..10 {
-    room = random_room(edit rng)
+  for room in random_rooms(seed, 10) {
     stocks = model.orderings(room.merged().records, here).filter_map(model.stock_after)
     expect stock(room)?.low == stocks.min() and stock(room)?.high == stocks.max()
   }
 }
 
 test "the excess between two counts is exactly that of trying every ordering" (seed: u32) {
-  var rng = random.new(seed)
-  for _ in 0..10 {
-    room = random_room(edit rng)
+  for room in random_rooms(seed, 10) {
     orderings = model.orderings(room.merged().records, here)
     history = History.of(room.events())
     for from, first in history.events {

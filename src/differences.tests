@@ -1,6 +1,5 @@
-import random
 import ./model
-import ./samples { Room, here, random_room }
+import ./samples { Room, here, random_rooms }
 
 fn findings(room: Room) -> List<Finding> { find(room.events()).map(found => found.finding) }
 
@@ -50,9 +49,7 @@ test "it says so when there are too many orderings to try" {
 }
 
 test "nothing is reported just when some ordering explains every count" (seed: u32) {
-  var rng = random.new(seed)
-  for _ in 0..10 {
-    room = random_room(edit rng)
+  for room in random_rooms(seed, 10) {
     orderings = model.orderings(room.merged().records, here)
     expect findings(room).is_empty() == orderings.any(model.explains_every_count)
     expect not findings(room).has(:undecided)
@@ -60,9 +57,7 @@ test "nothing is reported just when some ordering explains every count" (seed: u
 }
 
 test "every ordering has each gap, and no two on one side overlap" (seed: u32, side: Side) {
-  var rng = random.new(seed)
-  for _ in 0..10 {
-    room = random_room(edit rng)
+  for room in random_rooms(seed, 10) {
     found = find(room.events())
     for ordering in model.orderings(room.merged().records, here) {
       var last_end = 0

@@ -1,6 +1,5 @@
-import random
 import ./record { Boxes }
-import ./samples { Room, random_room }
+import ./samples { Room, random_rooms }
 
 // Scanner 0 makes these counts in turn.
 fn counted(counts: [Boxes]) -> Room {
@@ -48,9 +47,8 @@ test "the survey agrees with the whole history, and no larger gap is missed" (
   seed: u32,
   side: Side,
 ) {
-  var rng = random.new(seed)
-  for _ in 0..20 {
-    history = History.of(random_room(edit rng).events())
+  for room in random_rooms(seed, 20) {
+    history = History.of(room.events())
     survey = Survey.of(side, history.events)
     reported = find(side, history).sum(gap => gap.boxes.low)
     for from, first in history.events {

@@ -1,29 +1,47 @@
 // A slow model, written from the spec, that tries every ordering. It calls none of the program.
-import ./record { Place, Record, Stamp }
+import ./record { Place, Record, Scanner, Stamp }
 
 // Every order in which the records could have happened, with just one place's records kept.
 pub fn orderings(records: [Record], place: Place) -> List<List<Record>> {
-  orderings_from(0, records).map(ordering => ordering.filter(record => record.entry.place == place))
+  all = orderings_from(0, records, suspect_clocks(records))
+  all.map(ordering => ordering.filter(record => record.entry.place == place))
 }
 
-fn orderings_from(now: Int, left: [Record]) -> List<List<Record>> {
+fn orderings_from(now: Int, left: [Record], suspects: [Scanner]) -> List<List<Record>> {
   if left.is_empty() { return [[]] }
-  if left.any(record => record.entry.window.latest < now) { return [] }
+  if left.any(record => is_timed(record, suspects) and record.entry.window.latest < now) {
+    return []
+  }
 
   var found = List<List<Record>>()
   for next in left {
-    saw_one_that_is_left = left.any(other => {
-      other.stamp.seen[other.stamp.scanner] < next.stamp.seen[other.stamp.scanner]
-    })
-
-    if saw_one_that_is_left { continue }
+    if left.any(other => saw(next, other)) { continue }
     others = left.filter(other => other != next)
-    for rest in orderings_from(max(now, next.entry.window.earliest), others) {
-      found.push([next] + rest)
-    }
+    then = if is_timed(next, suspects) { max(now, next.entry.window.earliest) } else { now }
+    for rest in orderings_from(then, others, suspects) { found.push([next] + rest) }
   }
 
   found
+}
+
+fn saw(record: Record, other: Record) -> Bool {
+  other.stamp.seen[other.stamp.scanner] < record.stamp.seen[other.stamp.scanner]
+}
+
+fn is_timed(record: Record, suspects: [Scanner]) -> Bool { not suspects.has(record.stamp.scanner) }
+
+// Both scanners, wherever a record is dated before one that it had seen.
+pub fn suspect_clocks(records: [Record]) -> List<Scanner> {
+  var suspects = Set<Scanner>()
+  for record in records {
+    for other in records {
+      if saw(record, other) and record.entry.window.latest < other.entry.window.earliest {
+        suspects.extend([record.stamp.scanner, other.stamp.scanner])
+      }
+    }
+  }
+
+  suspects.keys().sorted()
 }
 
 // The stock on the books after these records, in this order.

@@ -1,5 +1,4 @@
-import random
-import ./samples { Room, elsewhere, random_room }
+import ./samples { Room, elsewhere, random_rooms }
 
 const names: List<Text> = ["ann", "bob", "cy"]
 
@@ -65,10 +64,10 @@ test "names counts that don't add up, and a clock that ran backward" {
 }
 
 test "the order in which records arrive makes no difference" (seed: u32) {
-  var rng = random.new(seed)
-  room = random_room(edit rng)
-  for scanner in 1..3 {
-    expect Report.of(room.merged(scanner)) == Report.of(room.merged(0))
+  for room in random_rooms(seed, 3) {
+    for scanner in 1..3 {
+      expect Report.of(room.merged(scanner)) == Report.of(room.merged(0))
+    }
   }
 }
 

@@ -42,16 +42,27 @@ pub fn Room.merged(self, scanner: Scanner = 0) -> Journal {
 
 pub fn Room.events(self) -> List<Event> { Timeline.of(@merged()).events.get(here) else [] }
 
-// A few records, with small numbers so that windows overlap and counts often add up. The clocks are
-// honest, since the nth record's window includes minute n.
-pub fn random_room(edit rng: random.Rng) -> Room {
+// This many rooms whose clocks are honest, and as many again where some times are wrong.
+pub fn random_rooms(seed: u32, count: Size) -> List<Room> {
+  var rng = random.new(seed), rooms = List<Room>()
+  for wrong_time_chance in [0.0, 0.3] {
+    for _ in 0..count { rooms.push(random_room(edit rng, wrong_time_chance)) }
+  }
+
+  rooms
+}
+
+// A few records, with small numbers so that windows overlap and counts often add up. The nth
+// record's window includes minute n, unless its time is wrong.
+fn random_room(edit rng: random.Rng, wrong_time_chance: F64) -> Room {
   var room = Room {}
   slack = rng.between(1, 8)
   for minute in 10..rng.between(13, 17) {
     scanner = rng.below(3)
     if rng.chance(0.3) { room.tell(rng.below(3), scanner) }
     kind = [Kind.count, :count, :receive, :withdraw][rng.below(4)]
-    minutes = (minute - rng.below(slack), minute + rng.below(slack))
+    shown = if rng.chance(wrong_time_chance) { rng.between(7, 25) } else { minute }
+    minutes = (shown - rng.below(slack), shown + rng.below(slack))
     place = if rng.chance(0.1) { elsewhere } else { here }
     room.enter(scanner, kind, Boxes(rng.between(1, 4)), minutes, place)
   }
