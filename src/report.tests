@@ -85,3 +85,79 @@ test "counts that couldn't be fully checked are named, and are worth recounting"
   expect text.contains("too many orderings to tell if one fits both ann's 999 at 00:00..01:39 and")
   expect text.contains("amox (counts not fully checked)")
 }
+
+// The reasons in the order that NOTES.md gives them.
+const most_pressing_first: List<Reason> = [
+  :shortage,
+  :below_zero,
+  :mismatch,
+  :surplus,
+  :undecided,
+  :uncertain,
+  :never_counted,
+]
+
+test "shelves are listed by their reasons, and not by their names" {
+  lots = most_pressing_first.reversed().map(reason => Lot {
+    place: Place { shelf: reason.name, lot: "x" },
+    quantity: none,
+    net_movement: 0,
+    differences: [],
+    recount: reason,
+  })
+
+  expect Report { lots, suspect_clocks: [] }.text(names).cut_text("Shelves to recount\n").1 == """
+      shortage       x (shortage)
+      below_zero     x (may be below zero)
+      mismatch       x (counts don't add up)
+      surplus        x (surplus)
+      undecided      x (counts not fully checked)
+      uncertain      x (order unknown)
+      never_counted  x (never counted)
+
+    """
+}
+
+test "an overdrawn shelf is less pressing than a shortage, and more than a surplus or a mismatch" {
+  (counter, boxes, reason) =
+    each((0, 0, Reason.shortage), (0, 2, Reason.below_zero), (1, 2, Reason.below_zero))
+  var room = Room {}
+  room.enter(0, :count, 1)
+  room.enter(counter, :count, u32(boxes))
+  room.enter(0, :withdraw, 5, (100, 100))
+  expect Report.of(room.merged()).lots[0].differences.size == 1
+  expect recount(room) == reason
+}
+
+test "a range asks for a recount, more pressingly if its low end is below zero" {
+  (boxes, reason) = each((1, Reason.uncertain), (5, Reason.uncertain), (6, Reason.below_zero))
+  var room = Room {}
+  room.enter(0, :count, 5)
+  room.enter(1, :withdraw, u32(boxes))
+  expect recount(room) == reason
+}
+
+test "a count that may have come before a shortage ended isn't a recount of it" {
+  var room = Room {}
+  room.enter(0, :count, 40, (0, 0))
+  room.enter(0, :count, 38, (10, 20))
+  room.enter(1, :count, 38, (20, 30))
+  expect recount(room) == :shortage
+}
+
+test "prints a surplus and a shortage of one lot in the order that they happened" {
+  var room = Room {}
+  room.enter(0, :count, 40, (0, 0))
+  room.enter(1, :count, 43, (10, 10))
+  room.enter(2, :count, 41, (20, 20))
+  expect Report.of(room.merged()).text(names) == """
+    Stock
+      A1  amox  41
+    Unexplained differences
+      A1  amox  surplus of 3 between ann's 40 at 00:00 and bob's 43 at 00:10
+      A1  amox  shortage of 2 between bob's 43 at 00:10 and cy's 41 at 00:20
+    Shelves to recount
+      A1  amox (shortage)
+
+    """
+}
