@@ -6,9 +6,48 @@ pub type Journal {
   pub readonly records: List<Record>,  // in the order that they were added
   positions: List<List<Size>>,         // where each scanner's records are in `records`
 }
+  claim is_index_of(@positions, @records)
+  claim every scanner, own in @positions { own.size == made_by(scanner, @records) }
+
+  // No record is here twice, and no two have the same scanner and number.
+  claim every later, record in @records {
+    every earlier in 0..later {
+      @records[earlier].stamp.scanner != record.stamp.scanner
+        or @records[earlier].stamp.number() != record.stamp.number()
+    }
+  }
+
+  // All that a record had seen is here, and comes before it.
+  claim every at, record in @records { has_all_seen(record.stamp, at, @positions) }
+
+// Whether `positions` has just each scanner's records, in order, as they're numbered.
+spec fn is_index_of(positions: [List<Size>], records: [Record]) -> Bool {
+  (every at, record in records {
+    record.stamp.seen.size == positions.size
+      and positions[record.stamp.scanner].get(record.stamp.number() - 1) == at
+  })
+    and every scanner, own in positions {
+      every index, at in own {
+        at < records.size
+          and records[at].stamp.scanner == scanner
+          and records[at].stamp.number() == index + 1
+          and every before in 0..index { own[before] < at }
+      }
+    }
+}
+
+spec fn has_all_seen(stamp: Stamp, before: Int, positions: [List<Size>]) -> Bool {
+  stamp.seen.size == positions.size and every scanner, seen in stamp.seen {
+    seen == 0 or (seen <= positions[scanner].size and positions[scanner][seen - 1] < before)
+  }
+}
+
+spec fn made_by(scanner: Int, records: [Record]) -> Int {
+  records.count(record => record.stamp.scanner == scanner)
+}
 
 pub fn Journal.new(scanners: Size) -> Journal {
-  claim result.records.is_empty()
+  claim result.records.is_empty() and result.positions.size == scanners
 
   Journal { records: [], positions: List.filled(scanners, List<Size>()) }
 }
@@ -18,6 +57,11 @@ pub fn Journal.held(self) -> List<Size> { @positions.map(own => own.size) }
 
 // Whether the record is its scanner's next one, and all that it had seen is here.
 fn Journal.is_ready_for(self, stamp: Stamp) -> Bool {
+  claim result
+    == (stamp.seen.size == @positions.size
+      and stamp.number() == made_by(stamp.scanner, @records) + 1
+      and every scanner, seen in stamp.seen { seen <= made_by(scanner, @records) })
+
   stamp.seen.size == @positions.size
     and stamp.seen[stamp.scanner] == @positions[stamp.scanner].size
     and every scanner, seen in stamp.seen { seen <= @positions[scanner].size }

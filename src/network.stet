@@ -29,6 +29,13 @@ pub type Network {
   faults: Faults,
   rng: random.Rng,
 }
+  // Whatever the network does, each device still has all that it had saved.
+  claim every method { keeps_saved(old @devices, @devices) }
+
+spec fn keeps_saved(before: [Device], after: [Device]) -> Bool {
+  after.size == before.size
+    and every scanner, device in before { after[scanner].node.has_saved_all_of(device.node) }
+}
 
 pub fn Network.new(scanners: Size, faults: Faults, seed: Int) -> Network {
   devices = List.filled_by(scanners, scanner => Device { node: Node(scanner, scanners) })
@@ -37,6 +44,8 @@ pub fn Network.new(scanners: Size, faults: Faults, seed: Int) -> Network {
 
 pub fn Network.enter(edit self, scanner: Scanner, entry: Entry) {
   require @devices[scanner].is_running
+  claim @devices[scanner].node.saved == old @devices[scanner].node.journal.records.size + 1
+  claim @devices[scanner].node.journal.records[@devices[scanner].node.saved - 1].entry == entry
 
   @devices[scanner].node.enter(entry)
 }

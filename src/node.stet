@@ -19,9 +19,12 @@ pub type Node {
   claim @saved <= @journal.records.size
 
   // A saved record is never lost or changed.
-  claim every method {
-    @saved >= old @saved and @journal.records[..old @saved] == (old @journal.records)[..old @saved]
-  }
+  claim every method { @has_saved_all_of(old self) }
+
+pub spec fn Node.has_saved_all_of(self, earlier: Node) -> Bool {
+  @saved >= earlier.saved
+    and every at in 0..earlier.saved { @journal.records.get(at) == earlier.journal.records.get(at) }
+}
 
 pub fn Node.new(scanner: Scanner, scanners: Size) -> Node {
   Node { scanner, journal: Journal(scanners), last_asked: scanner }
