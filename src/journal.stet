@@ -1,6 +1,7 @@
 // The records that one scanner holds. A record is only added after all that its maker had seen, so
 // one number for each scanner says exactly what a journal holds.
 import ./record { Entry, Record, Scanner, Stamp }
+import ./rules { saw }
 
 pub type Journal {
   pub readonly records: List<Record>,  // in the order that they were added
@@ -97,6 +98,11 @@ pub fn Journal.truncate(edit self, size: Size) {
 
 // The positions of the newest record of each scanner that the record at `position` had seen.
 pub fn Journal.last_seen_by(self, position: Size) -> List<Size> {
+  require position < @records.size
+  claim every at in result {
+    at < position and saw(@records[position].stamp, @records[at].stamp)
+  }
+
   var found = List<Size>()
   for scanner, seen in @records[position].stamp.seen {
     if seen > 0 { found.push(@positions[scanner][seen - 1]) }

@@ -1,6 +1,7 @@
 // Works out what's known about the order of records, from their times and what they had seen.
 import ./journal { Journal }
-import ./record { Boxes, Kind, Place, Record, Scanner, Stamp, Window }
+import ./record { Boxes, Entry, Kind, Place, Record, Scanner, Stamp, Window }
+import ./rules { rank, saw }
 
 // Unlike a Window's, these ends may cross, which shows that some clock was wrong.
 pub data Bounds { earliest: Int, latest: Int }
@@ -36,41 +37,150 @@ pub data Timeline {
   suspect_clocks: List<Scanner>,
 }
 
-pub fn Timeline.of(journal: Journal) -> Timeline {
-  links = seen_links(journal)
-  var bounds = journal.records.map(record => {
-    Bounds { earliest: record.entry.window.earliest, latest: record.entry.window.latest }
-  })
+pub spec fn Event.record(self, place: Place) -> Record {
+  Record { stamp: @stamp, entry: Entry { kind: @kind, place, boxes: @boxes, window: @window } }
+}
 
-  suspects = Set.of(contradicted(bounds, links).map(at => journal.records[at].stamp.scanner))
-  for at, record in journal.records {
-    if suspects.has(record.stamp.scanner) { bounds[at] = any_time }
+// Whether the events are the place's records, each once.
+pub spec fn are_all_of(events: [Event], place: Place, records: [Record]) -> Bool {
+  is_permutation(
+    events.map(event => event.record(place)),
+    records.filter(record => record.entry.place == place),
+  )
+}
+
+// Whether the ordering has each event before all those that it's said to precede.
+pub spec fn agrees_with(ordering: [Record], events: [Event]) -> Bool {
+  every first in events {
+    every second in events {
+      if first.precedes(second) { rank(first.stamp, ordering) < rank(second.stamp, ordering) }
+    }
+  }
+}
+
+pub fn Timeline.of(journal: Journal) -> Timeline {
+  // No record is left out, repeated or put in another place.
+  claim every record in journal.records { result.events.has(record.entry.place) }
+  claim every place, events in result.events { are_all_of(events, place, journal.records) }
+
+  // No order is made up.
+  claim every ordering: List<Record> {
+    if rules.is_allowed(ordering, journal.records, result.suspect_clocks) {
+      every _, events in result.events { agrees_with(ordering, events) }
+    }
+  }
+
+  links = seen_links(journal)
+  suspect_clocks = suspects(journal.records, links)
+  bounds = known_bounds(journal.records, links, suspect_clocks)
+  var events = by_place(journal.records, bounds)
+  for place, edit list in events {
+    invariant every other, own in events { are_all_of(own, other, journal.records) }
+
+    spec arrived = list
+    put_in_order(edit list)
+    proof permutation_map(list, arrived, event => event.record(place))
+    prove are_all_of(list, place, journal.records)
+  }
+
+  Timeline { events, suspect_clocks }
+}
+
+fn suspects(records: [Record], links: [Link]) -> List<Scanner> {
+  found = contradicted(stated_bounds(records, []), links)
+  Set.of(found.map(at => records[at].stamp.scanner)).keys().sorted()
+}
+
+fn stated_bounds(records: [Record], ignored: [Scanner]) -> List<Bounds> {
+  records.map(record => {
+    Window { earliest, latest } = record.entry.window
+    if ignored.has(record.stamp.scanner) { any_time } else { Bounds { earliest, latest } }
+  })
+}
+
+fn known_bounds(records: [Record], links: [Link], ignored: [Scanner]) -> List<Bounds> {
+  proved require are_seen(links, records)
+  claim result.size == records.size
+  claim every ordering: List<Record> {
+    if rules.is_allowed(ordering, records, ignored) {
+      every a, first in records {
+        every b, second in records {
+          if result[a].latest < result[b].earliest {
+            rank(first.stamp, ordering) < rank(second.stamp, ordering)
+          }
+        }
+      }
+    }
+  }
+
+  stated = stated_bounds(records, ignored)
+  narrow = narrowed(stated, links)
+  prove every ordering: List<Record> {
+    if rules.is_allowed(ordering, records, ignored) {
+      could_rank(records.map(record => rank(record.stamp, ordering)), narrow, links)
+    }
+  } by {
+    prove could_rank(records.map(record => rank(record.stamp, ordering)), stated, links)
+  }
+
+  narrow
+}
+
+fn Event.of(record: Record, bounds: Bounds) -> Event {
+  Record { stamp, entry } = record
+  Event { stamp, kind: entry.kind, boxes: entry.boxes, window: entry.window, bounds }
+}
+
+spec fn is_made_from(event: Event, records: [Record], bounds: [Bounds]) -> Bool {
+  any at, record in records {
+    event.stamp == record.stamp and bounds.get(at) == event.bounds
+  }
+}
+
+fn by_place(records: [Record], bounds: [Bounds]) -> Map<Place, List<Event>> {
+  require bounds.size == records.size
+  claim every record in records { result.has(record.entry.place) }
+  claim every place, events in result { are_all_of(events, place, records) }
+  claim every _, events in result {
+    every event in events { is_made_from(event, records, bounds) }
   }
 
   var events = Map<Place, List<Event>>()
-  for at, narrow in narrowed(bounds, links) {
-    Record { stamp, entry } = journal.records[at]
-    event = Event {
-      stamp,
-      kind: entry.kind,
-      boxes: entry.boxes,
-      window: entry.window,
-      bounds: narrow,
+  for at, record in records {
+    invariant every done in records[..at] { events.has(done.entry.place) }
+    invariant every place, list in events {
+      list.map(event => event.record(place))
+        == records[..at].filter(done => done.entry.place == place)
     }
 
-    events.get_or_insert(entry.place, []).push(event)
+    invariant every _, list in events {
+      every event in list { is_made_from(event, records, bounds) }
+    }
+
+    events.get_or_insert(record.entry.place, []).push(Event.of(record, bounds[at]))
   }
 
-  // An event that follows another can't begin sooner. If they begin together, it has seen more.
-  for _, edit list in events {
-    list.sort_by(event => (event.bounds.earliest, event.stamp.seen.sum(), event.stamp.scanner))
-  }
+  events
+}
 
-  Timeline { events, suspect_clocks: suspects.keys().sorted() }
+// An event that follows another can't begin sooner. If they begin together, it has seen more.
+fn put_in_order(edit events: List<Event>) {
+  claim is_permutation(events, old events)
+
+  events.sort_by(event => (event.bounds.earliest, event.stamp.seen.sum(), event.stamp.scanner))
+}
+
+spec fn are_seen(links: [Link], records: [Record]) -> Bool {
+  every link in links {
+    link.earlier < link.later < records.size
+      and saw(records[link.later].stamp, records[link.earlier].stamp)
+  }
 }
 
 // These come in order of their later ends, so that one pass carries a bound along a whole chain.
 fn seen_links(journal: Journal) -> List<Link> {
+  claim are_seen(result, journal.records)
+
   var links = List<Link>()
   for later in 0..journal.records.size {
     for earlier in journal.last_seen_by(later) { links.push(Link { earlier, later }) }
@@ -100,11 +210,29 @@ spec fn could_be(times: [Int], bounds: [Bounds], links: [Link]) -> Bool {
     }
 }
 
+// Whether the records could have happened in the order of these ranks.
+spec fn could_rank(ranks: [Int], bounds: [Bounds], links: [Link]) -> Bool {
+  ranks.size == bounds.size
+    and every a, first in bounds {
+      every b, second in bounds { ranks[a] < ranks[b] or first.latest >= second.earliest }
+    }
+    and every link in links {
+      link.earlier < ranks.size
+        and link.later < ranks.size
+        and ranks[link.earlier] < ranks[link.later]
+    }
+}
+
 // A record is no earlier than those it had seen, and no later than those that saw it.
 fn narrowed(bounds: [Bounds], links: [Link]) -> List<Bounds> {
   // Narrowing never rules out the true times.
   claim every times: List<Int> {
     if could_be(times, bounds, links) { could_be(times, result, links) }
+  }
+
+  // Nor does it rule out the true order.
+  claim every ranks: List<Int> {
+    if could_rank(ranks, bounds, links) { could_rank(ranks, result, links) }
   }
 
   var narrow = copy bounds
