@@ -11,7 +11,7 @@ pub spec fn net_after(rank: Int, ranks: [Int], events: [Event]) -> Int {
   net_after(rank, ranks, events[..at]) + if is_after { last.change() } else { 0 }
 }
 
-spec fn is_last_count(last: Int, ranks: [Int], events: [Event]) -> Bool {
+pub spec fn is_last_count(last: Int, ranks: [Int], events: [Event]) -> Bool {
   is_allowed(ranks, events)
     and 0 <= last < events.size
     and events[last].is_count()
@@ -28,17 +28,22 @@ fn follows(event: Event, count: Event) -> Choice {
   if event.precedes(count) { :no } else if count.precedes(event) { :yes } else { :open }
 }
 
-// The stock now, or none if the place was never counted.
-pub fn quantity(history: History) -> Span? {
-  // Every allowed ordering's last count, with the movements after it, gives a number in the range.
-  claim every ranks: List<Int> {
-    every last, count in history.events {
-      if is_last_count(last, ranks, history.events) {
-        result is some(span)
-          and span.low <= count.boxes + net_after(ranks[last], ranks, history.events) <= span.high
+// Whether every allowed ordering's last count, with the movements after it, gives a number in
+// range.
+pub spec fn covers(range: Span?, events: [Event]) -> Bool {
+  every ranks: List<Int> {
+    every last, count in events {
+      if is_last_count(last, ranks, events) {
+        range is some(span)
+          and span.low <= count.boxes + net_after(ranks[last], ranks, events) <= span.high
       }
     }
   }
+}
+
+// The stock now, or none if the place was never counted.
+pub fn quantity(history: History) -> Span? {
+  claim covers(result, history.events)
 
   // Neither end applies a movement on top of a count that it's known to precede.
   claim if result is some(span) {

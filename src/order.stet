@@ -43,10 +43,7 @@ pub spec fn Event.record(self, place: Place) -> Record {
 
 // Whether the events are the place's records, each once.
 pub spec fn are_all_of(events: [Event], place: Place, records: [Record]) -> Bool {
-  is_permutation(
-    events.map(event => event.record(place)),
-    records.filter(record => record.entry.place == place),
-  )
+  is_permutation(events.map(event => event.record(place)), rules.made_at(place, records))
 }
 
 // Whether the ordering has each event before all those that it's said to precede.

@@ -1,11 +1,14 @@
 // What one scanner's records say: quantities, unexplained differences and shelves to recount.
+part proofs/report
+
 import unicode
 import ./balance
 import ./differences { Difference }
 import ./history { History }
 import ./journal { Journal }
 import ./order { Event, Timeline }
-import ./record { Place, Scanner }
+import ./record { Place, Record, Scanner }
+import ./rules
 import ./selection { Span }
 
 // Why a lot is worth recounting, most pressing first.
@@ -30,13 +33,43 @@ pub data Lot {
 pub data Report { lots: List<Lot>, suspect_clocks: List<Scanner> }
 
 pub fn Report.of(journal: Journal) -> Report {
+  // Each place that has a record is listed, and only once.
+  claim every record in journal.records {
+    any lot in result.lots { lot.place == record.entry.place }
+  }
+
+  claim every a, first in result.lots {
+    every b, second in result.lots { a == b or first.place != second.place }
+  }
+
+  // A quantity covers the stock in every allowed ordering.
+  claim every ordering: List<Record> {
+    if rules.is_allowed(ordering, journal.records, result.suspect_clocks) {
+      every lot in result.lots {
+        rules.covers(lot.quantity, ordering, rules.made_at(lot.place, journal.records))
+      }
+    }
+  }
+
   timeline = Timeline.of(journal)
   var lots = timeline.events.map((place, events) => Lot.of(place, events))
+  prove every ordering: List<Record> {
+    every lot in lots {
+      if rules.is_allowed(ordering, journal.records, timeline.suspect_clocks) {
+        rules.covers(lot.quantity, ordering, rules.made_at(lot.place, journal.records))
+      }
+    }
+  } by {
+    quantity_covers(lot, ordering, timeline.events[lot.place], journal.records)
+  }
+
   lots.sort_by(lot => (lot.place.shelf[..], lot.place.lot[..]))
   Report { lots, suspect_clocks: timeline.suspect_clocks }
 }
 
 fn Lot.of(place: Place, events: [Event]) -> Lot {
+  claim result.place == place and balance.covers(result.quantity, events)
+
   quantity = balance.quantity(History.of(events))
   found = differences.find(events)
   var reasons = found.filter(difference => not was_recounted(difference, events)).map(reason_for)

@@ -1,6 +1,7 @@
 // The terms that SPEC.md's rules are stated in, for the claims on a report. They speak only of
 // records, and call none of the code that they judge.
-import ./record { Record, Scanner, Stamp }
+import ./record { Place, Record, Scanner, Stamp }
+import ./selection { Span }
 
 pub spec fn saw(later: Stamp, earlier: Stamp) -> Bool {
   earlier.scanner < later.seen.size and earlier.seen[earlier.scanner] < later.seen[earlier.scanner]
@@ -27,6 +28,44 @@ pub spec fn is_allowed(ordering: [Record], records: [Record], ignored: [Scanner]
       if saw(second.stamp, first.stamp) or is_dated_before(first, second, ignored) {
         rank(first.stamp, ordering) < rank(second.stamp, ordering)
       }
+    }
+  }
+}
+
+// The functions below take these as `own`.
+pub spec fn made_at(place: Place, records: [Record]) -> [Record] {
+  records.filter(record => record.entry.place == place)
+}
+
+pub spec fn change(record: Record) -> Int {
+  match record.entry.kind {
+    :count => 0
+    :receive => record.entry.boxes
+    :withdraw => 0 - record.entry.boxes
+  }
+}
+
+// What the movements that come after a rank add to the stock.
+pub spec fn net_after(start: Int, ordering: [Record], own: [Record]) -> Int {
+  own.sum(record => if rank(record.stamp, ordering) > start { change(record) } else { 0 })
+}
+
+// The stock at the end, going by this count and the movements after it.
+pub spec fn stock_from(count: Record, ordering: [Record], own: [Record]) -> Int {
+  count.entry.boxes + net_after(rank(count.stamp, ordering), ordering, own)
+}
+
+pub spec fn is_last_count(count: Record, ordering: [Record], own: [Record]) -> Bool {
+  count.entry.kind is :count and every other in own {
+    other.entry.kind is not :count or rank(other.stamp, ordering) <= rank(count.stamp, ordering)
+  }
+}
+
+// Whether the quantity includes the stock that this ordering leaves.
+pub spec fn covers(quantity: Span?, ordering: [Record], own: [Record]) -> Bool {
+  every count in own {
+    if is_last_count(count, ordering, own) {
+      quantity is some(span) and span.low <= stock_from(count, ordering, own) <= span.high
     }
   }
 }

@@ -1,0 +1,53 @@
+// Carries what's proved of a place's events over to the records that they were made from.
+part of report
+
+spec fn ranks_in(ordering: [Record], events: [Event]) -> [Int] {
+  events.map(event => rules.rank(event.stamp, ordering))
+}
+
+proof fn same_members(events: [Event], place: Place, records: [Record]) {
+  require order.are_all_of(events, place, records)
+  claim every event in events { rules.made_at(place, records).has(event.record(place)) }
+  claim every record in rules.made_at(place, records) {
+    any event in events { event.record(place) == record }
+  }
+}
+
+proof fn net_is_sum(rank: Int, ordering: [Record], events: [Event], place: Place) {
+  claim balance.net_after(rank, ranks_in(ordering, events), events)
+    == rules.net_after(rank, ordering, events.map(event => event.record(place)))
+
+  prove every size in 0..=events.size {
+    balance.net_after(rank, ranks_in(ordering, events), events[..size])
+      == rules.net_after(rank, ordering, events[..size].map(event => event.record(place)))
+  }
+}
+
+proof fn same_net(rank: Int, ordering: [Record], events: [Event], place: Place, records: [Record]) {
+  require order.are_all_of(events, place, records)
+  claim balance.net_after(rank, ranks_in(ordering, events), events)
+    == rules.net_after(rank, ordering, rules.made_at(place, records))
+
+  net_is_sum(rank, ordering, events, place)
+}
+
+proof fn quantity_covers(lot: Lot, ordering: List<Record>, events: [Event], records: [Record]) {
+  require order.are_all_of(events, lot.place, records), order.agrees_with(ordering, events)
+  require events.size <= 1 << 48, ordering.size <= 1 << 48
+  require balance.covers(lot.quantity, events)
+  claim rules.covers(lot.quantity, ordering, rules.made_at(lot.place, records))
+
+  ranks = ranks_in(ordering, events)
+  own = rules.made_at(lot.place, records)
+  same_members(events, lot.place, records)
+  prove history.is_allowed(ranks, events)
+  prove every last, count in events {
+    if rules.is_last_count(count.record(lot.place), ordering, own) {
+      lot.quantity is some(span)
+        and span.low <= rules.stock_from(count.record(lot.place), ordering, own) <= span.high
+    }
+  } by {
+    prove balance.is_last_count(last, ranks, events)
+    same_net(ranks[last], ordering, events, lot.place, records)
+  }
+}
