@@ -1,6 +1,8 @@
 // How much stock a history leaves, over all of its allowed orderings.
-import ./history { History, is_allowed }
+import ./history { History, is_allowed, ranks_in }
 import ./order { Event }
+import ./record { Record }
+import ./rules
 import ./selection { Choice, Item, Need, Span }
 
 // What the movements that come after a rank add to the stock, in one ordering.
@@ -210,4 +212,29 @@ proof fn total_is_net(items: [Item], sign: Int, rank: Int, ranks: [Int], events:
   if rest >= 0 {
     total_is_net(items[..rest], sign, rank, ranks, events[..rest])
   }
+}
+
+// What the movements between two ranks add to the stock, in an ordering of all the records.
+pub spec fn net_between(start: Int, end: Int, ordering: [Record], events: [Event]) -> Int {
+  events.sum(event => if start < rules.rank(event.stamp, ordering) <= end {
+    event.change()
+  } else {
+    0
+  })
+}
+
+pub proof fn net_is_between(start: Int, end: Int, ordering: [Record], events: [Event]) {
+  require start <= end
+
+  spec ranks = ranks_in(ordering, events)
+  claim net_after(start, ranks, events) - net_after(end, ranks, events)
+    == net_between(start, end, ordering, events)
+  claim net_after(ordering.size, ranks, events) == 0
+
+  prove every size in 0..=events.size {
+    net_after(start, ranks, events[..size]) - net_after(end, ranks, events[..size])
+      == net_between(start, end, ordering, events[..size])
+  }
+
+  prove every size in 0..=events.size { net_after(ordering.size, ranks, events[..size]) == 0 }
 }

@@ -1,8 +1,13 @@
 // Lists what a place's movements leave unexplained.
+part proofs/differences
+
+import ./balance
 import ./explanation
-import ./gaps { Side }
+import ./gaps { Gap, Side }
 import ./history { History }
-import ./order { Event }
+import ./order { Event, agrees_with }
+import ./record { Record }
+import ./rules { rank }
 import ./selection { Span }
 
 pub type Finding =
@@ -13,25 +18,92 @@ pub type Finding =
 // `counts` are those that the finding is about, in an allowed order.
 pub data Difference { finding: Finding, counts: List<Event> } where counts.size >= 2
 
+pub spec fn Difference.start(self, ordering: [Record]) -> Int { rank(@counts[0].stamp, ordering) }
+pub spec fn Difference.end(self, ordering: [Record]) -> Int { rank(@counts[1].stamp, ordering) }
+
+// Whether a gap is between two of these counts, and the ordering is off by what it says.
+pub spec fn Difference.holds_in(self, ordering: [Record], events: [Event]) -> Bool {
+  :gap(side, boxes) = @finding else return true
+  moved = balance.net_between(@start(ordering), @end(ordering), ordering, events)
+  excess = @counts[1].boxes - (@counts[0].boxes + moved)
+  @counts.size == 2
+    and (every count in @counts { count.is_count() and events.has(count) })
+    and @start(ordering) < @end(ordering)
+    and 0 < boxes.low <= (if side is :shortage { -excess } else { excess }) <= boxes.high
+}
+
+// Whether these are gaps on the same side, and each starts before the other ends.
+pub spec fn Difference.overlaps(self, other: Difference, ordering: [Record]) -> Bool {
+  @finding is :gap(side, _)
+    and other.finding is :gap(other_side, _)
+    and side == other_side
+    and @start(ordering) < other.end(ordering)
+    and other.start(ordering) < @end(ordering)
+}
+
+pub spec fn are_apart(found: [Difference], ordering: [Record]) -> Bool {
+  every a, first in found {
+    every b, second in found { a == b or not first.overlaps(second, ordering) }
+  }
+}
+
+pub spec fn are_real(found: [Difference], ordering: [Record], events: [Event]) -> Bool {
+  are_apart(found, ordering) and every difference in found { difference.holds_in(ordering, events) }
+}
+
 // How long to search a stretch of this many events for an ordering that fits its counts.
 fn max_steps(events: Size) -> Int { 100_000 + 20 * events }
 
 pub fn find(events: [Event]) -> List<Difference> {
+  claim every ordering: List<Record> {
+    if agrees_with(ordering, events) { are_real(result, ordering, events) }
+  }
+
   chains = history.chains_of(events, _ => true)
   var found = List<Difference>(), start = 0
 
   // Nothing can move across a settled count, so the stretches on its two sides are independent.
   for at, event in events {
+    invariant 0 <= start <= at
+    invariant every ordering: List<Record> {
+      if agrees_with(ordering, events) {
+        are_found_by(start, found, ordering, events)
+          and (start == 0 or history.divides(start, ordering, events))
+      }
+    }
+
     if event.is_count() and history.is_settled(at, chains, events) {
-      found.append(in_stretch(events[start..=at]))
+      more = in_stretch(events[start..=at])
+      prove every ordering: List<Record> {
+        if agrees_with(ordering, events) { history.divides(at, ordering, events) }
+      }
+
+      prove every ordering: List<Record> {
+        if agrees_with(ordering, events) { are_found_by(at, found + more, ordering, events) }
+      } by {
+        one_more_stretch(found, more, start, at + 1, ordering, events)
+      }
+
+      found.append(more)
       start = at
     }
   }
 
-  found + in_stretch(events[start..])
+  rest = in_stretch(events[start..])
+  prove every ordering: List<Record> {
+    if agrees_with(ordering, events) { are_real(found + rest, ordering, events) }
+  } by {
+    one_more_stretch(found, rest, start, events.size, ordering, events)
+  }
+
+  found + rest
 }
 
 fn in_stretch(events: [Event]) -> List<Difference> {
+  claim every ordering: List<Record> {
+    if agrees_with(ordering, events) { are_real(result, ordering, events) }
+  }
+
   counts = events.filter(event => event.is_count())
   if counts.size < 2 { return [] }
 
@@ -45,9 +117,40 @@ fn in_stretch(events: [Event]) -> List<Difference> {
 }
 
 fn gaps_in(events: [Event]) -> List<Difference> {
+  claim every ordering: List<Record> {
+    if agrees_with(ordering, events) { are_real(result, ordering, events) }
+  }
+
   stretch = History.of(events)
-  found = Side.all.flat_map(side => gaps.find(side, stretch).map(gap => (side, gap)))
-  found.sorted_by(((_, gap)) => gap.to).map(((side, gap)) => {
-    Difference { finding: :gap(side, gap.boxes), counts: [events[gap.from], events[gap.to]] }
+  found = gaps_on(:shortage, stretch) + gaps_on(:surplus, stretch)
+  found.sorted_by(gap => gap.end).map(gap => gap.difference)
+}
+
+// `end` is the position of the gap's second count.
+data Placed { end: Size, difference: Difference }
+
+fn gaps_on(side: Side, stretch: History) -> List<Placed> {
+  claim every gap in result { gap.difference.finding is :gap(own, _) and own == side }
+  claim every ordering: List<Record> {
+    if agrees_with(ordering, stretch.events) {
+      are_real(result.map(gap => gap.difference), ordering, stretch.events)
+    }
+  }
+
+  events = stretch.events
+  found = gaps.find(side, stretch)
+  placed = found.map(gap => {
+    counts: List<Event> = [events[gap.from], events[gap.to]]
+    Placed { end: gap.to, difference: Difference { finding: :gap(side, gap.boxes), counts } }
   })
+
+  prove every ordering: List<Record> {
+    if agrees_with(ordering, events) {
+      are_real(placed.map(gap => gap.difference), ordering, events)
+    }
+  } by {
+    gaps_are_real(placed.map(gap => gap.difference), found, side, ordering, events)
+  }
+
+  placed
 }

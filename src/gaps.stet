@@ -10,7 +10,7 @@ pub type Side = shortage | surplus
 pub data Gap { from: Size, to: Size, boxes: Span }
 
 // Whether every allowed ordering is off between the two counts, by a number that's in `boxes`.
-spec fn is_certain(gap: Gap, side: Side, events: [Event]) -> Bool {
+pub spec fn is_certain(gap: Gap, side: Side, events: [Event]) -> Bool {
   gap.from < events.size
     and events[gap.from].is_count()
     and gap.to < events.size
@@ -32,7 +32,7 @@ spec fn is_never_after(a: Size, b: Size, events: [Event]) -> Bool {
 }
 
 // Whether each gap has ended before the next begins, so that no two are about the same boxes.
-spec fn are_apart(gaps: [Gap], events: [Event]) -> Bool {
+pub spec fn are_apart(gaps: [Gap], events: [Event]) -> Bool {
   every at in 1..gaps.size { is_never_after(gaps[at - 1].to, gaps[at].from, events) }
 }
 

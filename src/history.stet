@@ -1,5 +1,7 @@
 // The events of one place, and the orderings of them that are allowed.
 import ./order { Event, Link }
+import ./record { Record }
+import ./rules { rank }
 
 pub type History {
   pub readonly events: List<Event>,       // in one of the allowed orders
@@ -21,6 +23,11 @@ pub spec fn is_allowed(ranks: [Int], events: [Event]) -> Bool {
   }
 }
 
+// The events' ranks in an ordering of all the records.
+pub spec fn ranks_in(ordering: [Record], events: [Event]) -> [Int] {
+  events.map(event => rank(event.stamp, ordering))
+}
+
 // The events have to be in an allowed order, as a Timeline's are.
 pub fn History.of(events: [Event]) -> History {
   claim result.events == events
@@ -36,14 +43,49 @@ pub fn History.of(events: [Event]) -> History {
   History { events, chains, links }
 }
 
-// The positions of the chosen events, in a list for each scanner that has any.
+// Whether these are positions of one scanner's events, in the order that it made them.
+spec fn is_chain(chain: [Size], events: [Event]) -> Bool {
+  (every at in chain { at < events.size }) and every b, later in chain {
+    every a in 0..b {
+      chain[a] < later and continues(events[later], events[chain[a]])
+    }
+  }
+}
+
+fn continues(event: Event, earlier: Event) -> Bool {
+  event.stamp.scanner == earlier.stamp.scanner and event.stamp.number() > earlier.stamp.number()
+}
+
+// The positions of the chosen events, in a list for each scanner that has any. If a scanner's
+// events were out of order it would get several lists, so no claim depends on how they're sorted.
 pub fn chains_of(events: [Event], is_chosen: fn(Event) -> Bool) -> List<List<Size>> {
-  var chains = Map<Size, List<Size>>()
-  for at, event in events {
-    if is_chosen(event) { chains.get_or_insert(event.stamp.scanner, []).push(at) }
+  claim every chain in result { is_chain(chain, events) }
+  claim every at, event in events {
+    if is_chosen(event) {
+      any chain in result { chain.has(at) }
+    }
   }
 
-  chains.values()
+  var chains = List<List<Size>>()
+  for at, event in events {
+    invariant every chain in chains {
+      chain.size > 0 and is_chain(chain, events) and every done in chain { done < at }
+    }
+
+    invariant every done in 0..at {
+      if is_chosen(events[done]) {
+        any chain in chains { chain.has(done) }
+      }
+    }
+
+    if not is_chosen(event) { continue }
+    match chains.find_where(chain => continues(event, events[chain[chain.size - 1]])) {
+      some(own) => chains[own].push(at)
+      none => chains.push([at])
+    }
+  }
+
+  chains
 }
 
 fn last_before(event: Event, chain: [Size], events: [Event]) -> Size? {
@@ -52,8 +94,29 @@ fn last_before(event: Event, chain: [Size], events: [Event]) -> Size? {
   chain.get(chain.partition_point(at => events[at].precedes(event)) - 1)
 }
 
+// Whether the ordering has every other event on the same side of this one as the list does.
+pub spec fn divides(position: Int, ordering: [Record], events: [Event]) -> Bool {
+  every at in 0..events.size { is_as_listed(at, position, ordering, events) }
+}
+
+spec fn is_as_listed(a: Int, b: Int, ordering: [Record], events: [Event]) -> Bool {
+  0 <= a < events.size
+    and 0 <= b < events.size
+    and (a >= b or rank(events[a].stamp, ordering) < rank(events[b].stamp, ordering))
+    and (b >= a or rank(events[b].stamp, ordering) < rank(events[a].stamp, ordering))
+}
+
 // Whether the order is known between the event at `position` and every other event in these chains.
 pub fn is_settled(position: Size, chains: [List<Size>], events: [Event]) -> Bool {
+  proved require position < events.size and every chain in chains { is_chain(chain, events) }
+  claim every ordering: List<Record> {
+    if result and order.agrees_with(ordering, events) {
+      every chain in chains {
+        every at in chain { is_as_listed(at, position, ordering, events) }
+      }
+    }
+  }
+
   for chain in chains {
     before = chain.get(chain.partition_point(at => at < position) - 1)
     after = chain.get(chain.partition_point(at => at <= position))

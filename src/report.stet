@@ -4,7 +4,7 @@ part proofs/report
 import unicode
 import ./balance
 import ./differences { Difference }
-import ./history { History }
+import ./history { History, ranks_in }
 import ./journal { Journal }
 import ./order { Event, Timeline }
 import ./record { Place, Record, Scanner }

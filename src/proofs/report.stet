@@ -1,10 +1,6 @@
 // Carries what's proved of a place's events over to the records that they were made from.
 part of report
 
-spec fn ranks_in(ordering: [Record], events: [Event]) -> [Int] {
-  events.map(event => rules.rank(event.stamp, ordering))
-}
-
 proof fn same_members(events: [Event], place: Place, records: [Record]) {
   require order.are_all_of(events, place, records)
   claim every event in events { rules.made_at(place, records).has(event.record(place)) }
