@@ -229,12 +229,9 @@ pub proof fn net_is_between(start: Int, end: Int, ordering: [Record], events: [E
   spec ranks = ranks_in(ordering, events)
   claim net_after(start, ranks, events) - net_after(end, ranks, events)
     == net_between(start, end, ordering, events)
-  claim net_after(ordering.size, ranks, events) == 0
 
   prove every size in 0..=events.size {
     net_after(start, ranks, events[..size]) - net_after(end, ranks, events[..size])
       == net_between(start, end, ordering, events[..size])
   }
-
-  prove every size in 0..=events.size { net_after(ordering.size, ranks, events[..size]) == 0 }
 }

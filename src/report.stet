@@ -32,6 +32,30 @@ pub data Lot {
 
 pub data Report { lots: List<Lot>, suspect_clocks: List<Scanner> }
 
+// Whether a shortage or a surplus names two of the place's counts, and the ordering is off between
+// them by at least one box, and by a number in the range.
+spec fn is_true(
+  difference: Difference,
+  place: Place,
+  ordering: [Record],
+  records: [Record],
+) -> Bool {
+  :gap(side, boxes) = difference.finding else return true
+  own = rules.made_at(place, records)
+  (first, second) = (difference.counts[0].record(place), difference.counts[1].record(place))
+  excess = rules.excess(first, second, ordering, own)
+  difference.counts.size == 2
+    and (every count in [first, second] { count.entry.kind is :count and own.has(count) })
+    and rules.rank(first.stamp, ordering) < rules.rank(second.stamp, ordering)
+    and 0 < boxes.low <= (if side is :shortage { -excess } else { excess }) <= boxes.high
+}
+
+spec fn Lot.holds_in(self, ordering: [Record], records: [Record]) -> Bool {
+  rules.covers(@quantity, ordering, rules.made_at(@place, records))
+    and (every difference in @differences { is_true(difference, @place, ordering, records) })
+    and differences.are_apart(@differences, ordering)
+}
+
 pub fn Report.of(journal: Journal) -> Report {
   // Each place that has a record is listed, and only once.
   claim every record in journal.records {
@@ -42,12 +66,11 @@ pub fn Report.of(journal: Journal) -> Report {
     every b, second in result.lots { a == b or first.place != second.place }
   }
 
-  // A quantity covers the stock in every allowed ordering.
+  // In every allowed ordering, each quantity covers the stock, each shortage and surplus is really
+  // there, and no two are about the same boxes.
   claim every ordering: List<Record> {
     if rules.is_allowed(ordering, journal.records, result.suspect_clocks) {
-      every lot in result.lots {
-        rules.covers(lot.quantity, ordering, rules.made_at(lot.place, journal.records))
-      }
+      every lot in result.lots { lot.holds_in(ordering, journal.records) }
     }
   }
 
@@ -56,11 +79,12 @@ pub fn Report.of(journal: Journal) -> Report {
   prove every ordering: List<Record> {
     every lot in lots {
       if rules.is_allowed(ordering, journal.records, timeline.suspect_clocks) {
-        rules.covers(lot.quantity, ordering, rules.made_at(lot.place, journal.records))
+        lot.holds_in(ordering, journal.records)
       }
     }
   } by {
     quantity_covers(lot, ordering, timeline.events[lot.place], journal.records)
+    differences_are_true(lot, ordering, timeline.events[lot.place], journal.records)
   }
 
   lots.sort_by(lot => (lot.place.shelf[..], lot.place.lot[..]))
@@ -69,6 +93,11 @@ pub fn Report.of(journal: Journal) -> Report {
 
 fn Lot.of(place: Place, events: [Event]) -> Lot {
   claim result.place == place and balance.covers(result.quantity, events)
+  claim every ordering: List<Record> {
+    if order.agrees_with(ordering, events) {
+      differences.are_real(result.differences, ordering, events)
+    }
+  }
 
   quantity = balance.quantity(History.of(events))
   found = differences.find(events)

@@ -69,3 +69,10 @@ pub spec fn covers(quantity: Span?, ordering: [Record], own: [Record]) -> Bool {
     }
   }
 }
+
+// What the second count found, less what the first and the movements between them leave.
+pub spec fn excess(first: Record, second: Record, ordering: [Record], own: [Record]) -> Int {
+  (start, end) = (rank(first.stamp, ordering), rank(second.stamp, ordering))
+  moved = net_after(start, ordering, own) - net_after(end, ordering, own)
+  second.entry.boxes - (first.entry.boxes + moved)
+}

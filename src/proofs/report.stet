@@ -47,3 +47,18 @@ proof fn quantity_covers(lot: Lot, ordering: List<Record>, events: [Event], reco
     same_net(ranks[last], ordering, events, lot.place, records)
   }
 }
+
+proof fn differences_are_true(lot: Lot, ordering: [Record], events: [Event], records: [Record]) {
+  require order.are_all_of(events, lot.place, records)
+  require differences.are_real(lot.differences, ordering, events)
+  claim every found in lot.differences { is_true(found, lot.place, ordering, records) }
+
+  same_members(events, lot.place, records)
+  prove every found in lot.differences {
+    if found.finding is :gap(_, _) { is_true(found, lot.place, ordering, records) }
+  } by {
+    balance.net_is_between(found.start(ordering), found.end(ordering), ordering, events)
+    same_net(found.start(ordering), ordering, events, lot.place, records)
+    same_net(found.end(ordering), ordering, events, lot.place, records)
+  }
+}
