@@ -1,5 +1,6 @@
 // The events of one place, and the orderings of them that are allowed.
-import ./order { Event, Link }
+import ./clocks { Link }
+import ./order { Event }
 import ./record { Record }
 import ./rules { rank }
 
