@@ -1,4 +1,6 @@
 // Bounds when each record was made, and finds the scanners whose clocks may be wrong.
+part proofs/clocks
+
 import ./journal { Journal }
 import ./record { Record, Scanner, Window }
 import ./rules { rank, saw }
@@ -11,9 +13,32 @@ const any_time = Bounds { earliest: 0, latest: Int.max_value() }
 // Two positions in a list, whose items are known to have happened in this order.
 pub data Link { earlier: Size, later: Size }
 
+// The scanners whose times have to be ignored.
 pub fn suspects(records: [Record], links: [Link]) -> List<Scanner> {
-  found = contradicted(stated_bounds(records, []), links)
-  Set.of(found.map(at => records[at].stamp.scanner)).keys().sorted()
+  proved require are_links_of(links, records)
+
+  // If every clock could be right, none is ignored.
+  claim every times: List<Int> {
+    if rules.could_be_times(times, records, []) { result.is_empty() }
+  }
+
+  // The times that are left never contradict each other.
+  claim any ordering: List<Record> { rules.is_allowed(ordering, records, result) }
+
+  stated = stated_bounds(records, [])
+  narrow = narrowed(stated, links)
+  found = contradicted(records, stated, narrow)
+  prove every times: List<Int> {
+    if rules.could_be_times(times, records, []) { found.is_empty() }
+  } by {
+    prove could_be(times, stated, links)
+    prove could_be(times, narrow, links)
+  }
+
+  spec soonest = narrow.map(bounds => bounds.earliest)
+  proof rises_along_seen(soonest, links, records, records.size)
+  proof has_ordering(soonest, links, records, found)
+  found
 }
 
 fn stated_bounds(records: [Record], ignored: [Scanner]) -> List<Bounds> {
@@ -24,7 +49,7 @@ fn stated_bounds(records: [Record], ignored: [Scanner]) -> List<Bounds> {
 }
 
 pub fn known_bounds(records: [Record], links: [Link], ignored: [Scanner]) -> List<Bounds> {
-  proved require are_seen(links, records)
+  proved require are_links_of(links, records)
   claim result.size == records.size
   claim every ordering: List<Record> {
     if rules.is_allowed(ordering, records, ignored) {
@@ -51,44 +76,92 @@ pub fn known_bounds(records: [Record], links: [Link], ignored: [Scanner]) -> Lis
   narrow
 }
 
-spec fn are_seen(links: [Link], records: [Record]) -> Bool {
-  every link in links {
-    link.earlier < link.later < records.size
-      and saw(records[link.later].stamp, records[link.earlier].stamp)
+// Links come in order of their later ends, so that one pass carries a bound along a whole chain.
+spec fn are_in_order(links: [Link], size: Int) -> Bool {
+  every at, link in links {
+    link.earlier < link.later < size and every before in 0..at { links[before].later <= link.later }
   }
 }
 
-// These come in order of their later ends, so that one pass carries a bound along a whole chain.
+// Whether the record at `later` is linked to each one that it had seen, or to another that saw it.
+spec fn is_linked(later: Int, links: [Link], records: [Record]) -> Bool {
+  0 <= later < records.size and every earlier, record in records {
+    if saw(records[later].stamp, record.stamp) {
+      any link in links {
+        link.later == later
+          and link.earlier < later
+          and (link.earlier == earlier or saw(records[link.earlier].stamp, record.stamp))
+      }
+    }
+  }
+}
+
+// Whether the links say just who had seen what.
+pub spec fn are_links_of(links: [Link], records: [Record]) -> Bool {
+  are_in_order(links, records.size)
+    and (every link in links { saw(records[link.later].stamp, records[link.earlier].stamp) })
+    and (every later in 0..records.size { is_linked(later, links, records) })
+    and every later, record in records {
+      every earlier in 0..later { records[earlier].stamp != record.stamp }
+    }
+}
+
 pub fn seen_links(journal: Journal) -> List<Link> {
-  claim are_seen(result, journal.records)
+  claim are_links_of(result, journal.records)
 
   var links = List<Link>()
   for later in 0..journal.records.size {
-    for earlier in journal.last_seen_by(later) { links.push(Link { earlier, later }) }
+    invariant are_in_order(links, later)
+    invariant every link in links {
+      saw(journal.records[link.later].stamp, journal.records[link.earlier].stamp)
+    }
+
+    invariant every done in 0..later { is_linked(done, links, journal.records) }
+
+    links.append(journal.last_seen_by(later).map(earlier => Link { earlier, later }))
   }
 
   links
 }
 
-// The positions of the records that are dated before one they had seen, or after one that saw them.
-fn contradicted(bounds: [Bounds], links: [Link]) -> List<Size> {
-  var found = List<Size>()
-  for at, narrow in narrowed(bounds, links) {
-    if bounds[at].latest < narrow.earliest or narrow.latest < bounds[at].earliest { found.push(at) }
+fn Bounds.is_apart_from(self, other: Bounds) -> Bool {
+  @latest < other.earliest or other.latest < @earliest
+}
+
+// The scanners with a record that's dated before one it had seen, or after one that saw it.
+fn contradicted(records: [Record], stated: [Bounds], narrow: [Bounds]) -> List<Scanner> {
+  require records.size == stated.size == narrow.size
+  claim every at, record in records {
+    if stated[at].is_apart_from(narrow[at]) { result.has(record.stamp.scanner) }
   }
 
-  found
+  claim result.is_empty() or any at in 0..records.size { stated[at].is_apart_from(narrow[at]) }
+
+  var found = Set<Scanner>()
+  for at, record in records {
+    invariant every done in 0..at {
+      if stated[done].is_apart_from(narrow[done]) { found.has(records[done].stamp.scanner) }
+    }
+
+    if stated[at].is_apart_from(narrow[at]) { found.add(record.stamp.scanner) }
+  }
+
+  found.keys().sorted()
+}
+
+spec fn rises_along(values: [Int], links: [Link]) -> Bool {
+  every link in links {
+    link.earlier < values.size
+      and link.later < values.size
+      and values[link.earlier] <= values[link.later]
+  }
 }
 
 // Whether these could be the records' true times.
 spec fn could_be(times: [Int], bounds: [Bounds], links: [Link]) -> Bool {
   times.size == bounds.size
     and every at, time in times { bounds[at].earliest <= time <= bounds[at].latest }
-    and every link in links {
-      link.earlier < times.size
-        and link.later < times.size
-        and times[link.earlier] <= times[link.later]
-    }
+    and rises_along(times, links)
 }
 
 // Whether the records could have happened in the order of these ranks.
@@ -106,6 +179,8 @@ spec fn could_rank(ranks: [Int], bounds: [Bounds], links: [Link]) -> Bool {
 
 // A record is no earlier than those it had seen, and no later than those that saw it.
 fn narrowed(bounds: [Bounds], links: [Link]) -> List<Bounds> {
+  proved require are_in_order(links, bounds.size)
+
   // Narrowing never rules out the true times.
   claim every times: List<Int> {
     if could_be(times, bounds, links) { could_be(times, result, links) }
@@ -116,12 +191,29 @@ fn narrowed(bounds: [Bounds], links: [Link]) -> List<Bounds> {
     if could_rank(ranks, bounds, links) { could_rank(ranks, result, links) }
   }
 
+  // Each bound only narrows, and is carried as far as the links go.
+  claim result.size == bounds.size and every at, wide in bounds {
+    wide.earliest <= result[at].earliest and result[at].latest <= wide.latest
+  }
+
+  claim rises_along(result.map(narrow => narrow.earliest), links)
+  claim rises_along(result.map(narrow => narrow.latest), links)
+
   var narrow = copy bounds
-  for link in links {
+  for at, link in links {
+    invariant every done in 0..at {
+      narrow[links[done].earlier].earliest <= narrow[links[done].later].earliest
+    }
+
     narrow[link.later].earliest = max(narrow[link.later].earliest, narrow[link.earlier].earliest)
   }
 
-  for link in reverse links {
+  for at, link in reverse links {
+    invariant every done in links { narrow[done.earlier].earliest <= narrow[done.later].earliest }
+    invariant every done in at..links.size {
+      narrow[links[done].earlier].latest <= narrow[links[done].later].latest
+    }
+
     narrow[link.earlier].latest = min(narrow[link.earlier].latest, narrow[link.later].latest)
   }
 

@@ -103,8 +103,19 @@ pub fn Journal.last_seen_by(self, position: Size) -> List<Size> {
     at < position and saw(@records[position].stamp, @records[at].stamp)
   }
 
+  claim every earlier, record in @records {
+    if saw(@records[position].stamp, record.stamp) {
+      any at in result { at == earlier or saw(@records[at].stamp, record.stamp) }
+    }
+  }
+
   var found = List<Size>()
   for scanner, seen in @records[position].stamp.seen {
+    invariant every done in 0..scanner {
+      held = @records[position].stamp.seen[done]
+      held == 0 or found.has(@positions[done][held - 1])
+    }
+
     if seen > 0 { found.push(@positions[scanner][seen - 1]) }
   }
 

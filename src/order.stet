@@ -53,6 +53,15 @@ pub fn Timeline.of(journal: Journal) -> Timeline {
   claim every record in journal.records { result.events.has(record.entry.place) }
   claim every place, events in result.events { are_all_of(events, place, journal.records) }
 
+  // Times are only ignored if some are wrong, and the rest allow some ordering.
+  claim every times: List<Int> {
+    if rules.could_be_times(times, journal.records, []) { result.suspect_clocks.is_empty() }
+  }
+
+  claim any ordering: List<Record> {
+    rules.is_allowed(ordering, journal.records, result.suspect_clocks)
+  }
+
   // No order is made up.
   claim every ordering: List<Record> {
     if rules.is_allowed(ordering, journal.records, result.suspect_clocks) {

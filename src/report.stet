@@ -66,6 +66,16 @@ pub fn Report.of(journal: Journal) -> Report {
     every b, second in result.lots { a == b or first.place != second.place }
   }
 
+  // If every clock could be right, none is ignored.
+  claim every times: List<Int> {
+    if rules.could_be_times(times, journal.records, []) { result.suspect_clocks.is_empty() }
+  }
+
+  // Some ordering is always allowed, so a wrong clock can't make the next claim an empty one.
+  claim any ordering: List<Record> {
+    rules.is_allowed(ordering, journal.records, result.suspect_clocks)
+  }
+
   // In every allowed ordering, each quantity covers the stock, each shortage and surplus is really
   // there, and no two are about the same boxes.
   claim every ordering: List<Record> {

@@ -14,6 +14,17 @@ pub spec fn is_dated_before(first: Record, second: Record, ignored: [Scanner]) -
     and first.entry.window.latest < second.entry.window.earliest
 }
 
+// Whether the records could have been made at these times.
+pub spec fn could_be_times(times: [Int], records: [Record], ignored: [Scanner]) -> Bool {
+  times.size == records.size and every at, record in records {
+    window = record.entry.window
+    (ignored.has(record.stamp.scanner) or window.earliest <= times[at] <= window.latest)
+      and every earlier, other in records {
+        if saw(record.stamp, other.stamp) { times[earlier] <= times[at] }
+      }
+  }
+}
+
 // An ordering lists the records in the order that they may have happened.
 pub spec fn rank(stamp: Stamp, ordering: [Record]) -> Int {
   claim 0 <= result <= ordering.size
