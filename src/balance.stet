@@ -21,7 +21,7 @@ pub spec fn is_last_count(last: Int, ranks: [Int], events: [Event]) -> Bool {
 }
 
 // Whether this is a count that no other is known to follow.
-spec fn may_be_baseline(count: Event, events: [Event]) -> Bool {
+pub spec fn may_be_baseline(count: Event, events: [Event]) -> Bool {
   count.is_count() and every event in events { not (event.is_count() and count.precedes(event)) }
 }
 
@@ -43,22 +43,20 @@ pub spec fn covers(range: Span?, events: [Event]) -> Bool {
   }
 }
 
+// Whether neither end applies a movement on top of a count that it's known to precede.
+pub spec fn is_within_limits(range: Span, events: [Event]) -> Bool {
+  (any count in events {
+    may_be_baseline(count, events) and range.low >= floor(count, events)
+  })
+    and (any count in events {
+      may_be_baseline(count, events) and range.high <= ceiling(count, events)
+    })
+}
+
 // The stock now, or none if the place was never counted.
 pub fn quantity(history: History) -> Span? {
   claim covers(result, history.events)
-
-  // Neither end applies a movement on top of a count that it's known to precede.
-  claim if result is some(span) {
-    any count in history.events {
-      may_be_baseline(count, history.events) and span.low >= floor(count, history.events)
-    }
-  }
-
-  claim if result is some(span) {
-    any count in history.events {
-      may_be_baseline(count, history.events) and span.high <= ceiling(count, history.events)
-    }
-  }
+  claim if result is some(span) { is_within_limits(span, history.events) }
 
   candidates = baselines(history.events)
   spans = candidates.map(count => quantity_from(count, candidates, history))
@@ -69,28 +67,22 @@ pub fn quantity(history: History) -> Span? {
 
 // These two leave out every movement that's known to precede the count, and apply every one that's
 // known to follow it.
-spec fn floor(count: Event, events: [Event]) -> Int {
-  count.boxes + events.sum(event => {
-    if event.precedes(count) {
-      0
-    } else if count.precedes(event) {
-      event.change()
-    } else {
-      min(event.change(), 0)
-    }
-  })
+pub spec fn floor(count: Event, events: [Event]) -> Int {
+  count.boxes + events.sum(event => least_on_top(event, count))
 }
 
-spec fn ceiling(count: Event, events: [Event]) -> Int {
-  count.boxes + events.sum(event => {
-    if event.precedes(count) {
-      0
-    } else if count.precedes(event) {
-      event.change()
-    } else {
-      max(event.change(), 0)
-    }
-  })
+pub spec fn ceiling(count: Event, events: [Event]) -> Int {
+  count.boxes + events.sum(event => most_on_top(event, count))
+}
+
+pub spec fn least_on_top(event: Event, count: Event) -> Int {
+  if event.precedes(count) { return 0 }
+  if count.precedes(event) { event.change() } else { min(event.change(), 0) }
+}
+
+pub spec fn most_on_top(event: Event, count: Event) -> Int {
+  if event.precedes(count) { return 0 }
+  if count.precedes(event) { event.change() } else { max(event.change(), 0) }
 }
 
 // The counts that may be the last.

@@ -63,8 +63,18 @@ pub fn known_bounds(records: [Record], links: [Link], ignored: [Scanner]) -> Lis
     }
   }
 
+  claim every a, first in records {
+    every b, second in records {
+      if rules.is_known_before(first.stamp, second.stamp, records, ignored) {
+        saw(second.stamp, first.stamp) or result[a].latest < result[b].earliest
+      }
+    }
+  }
+
   stated = stated_bounds(records, ignored)
   narrow = narrowed(stated, links)
+  proof rises_along_seen(narrow.map(bounds => bounds.earliest), links, records, records.size)
+  proof rises_along_seen(narrow.map(bounds => bounds.latest), links, records, records.size)
   prove every ordering: List<Record> {
     if rules.is_allowed(ordering, records, ignored) {
       could_rank(records.map(record => rank(record.stamp, ordering)), narrow, links)

@@ -48,6 +48,17 @@ pub spec fn agrees_with(ordering: [Record], events: [Event]) -> Bool {
   }
 }
 
+// Whether each event is said to precede all those that it's known to.
+pub spec fn show_known_order(events: [Event], records: [Record], ignored: [Scanner]) -> Bool {
+  every first in events {
+    every second in events {
+      if rules.is_known_before(first.stamp, second.stamp, records, ignored) {
+        first.precedes(second)
+      }
+    }
+  }
+}
+
 pub fn Timeline.of(journal: Journal) -> Timeline {
   // No record is left out, repeated or put in another place.
   claim every record in journal.records { result.events.has(record.entry.place) }
@@ -67,6 +78,11 @@ pub fn Timeline.of(journal: Journal) -> Timeline {
     if rules.is_allowed(ordering, journal.records, result.suspect_clocks) {
       every _, events in result.events { agrees_with(ordering, events) }
     }
+  }
+
+  // None is missed.
+  claim every _, events in result.events {
+    show_known_order(events, journal.records, result.suspect_clocks)
   }
 
   links = clocks.seen_links(journal)

@@ -56,6 +56,11 @@ spec fn Lot.holds_in(self, ordering: [Record], records: [Record]) -> Bool {
     and differences.are_apart(@differences, ordering)
 }
 
+spec fn Lot.is_within_limits(self, records: [Record], ignored: [Scanner]) -> Bool {
+  range = @quantity else return true
+  rules.is_within_limits(range, @place, records, ignored)
+}
+
 pub fn Report.of(journal: Journal) -> Report {
   // Each place that has a record is listed, and only once.
   claim every record in journal.records {
@@ -65,6 +70,9 @@ pub fn Report.of(journal: Journal) -> Report {
   claim every a, first in result.lots {
     every b, second in result.lots { a == b or first.place != second.place }
   }
+
+  // A movement that's known to precede a count is never applied on top of it.
+  claim every lot in result.lots { lot.is_within_limits(journal.records, result.suspect_clocks) }
 
   // If every clock could be right, none is ignored.
   claim every times: List<Int> {
@@ -97,12 +105,19 @@ pub fn Report.of(journal: Journal) -> Report {
     differences_are_true(lot, ordering, timeline.events[lot.place], journal.records)
   }
 
+  prove every lot in lots {
+    lot.is_within_limits(journal.records, timeline.suspect_clocks)
+  } by {
+    quantity_is_limited(lot, timeline.events[lot.place], journal.records, timeline.suspect_clocks)
+  }
+
   lots.sort_by(lot => (lot.place.shelf[..], lot.place.lot[..]))
   Report { lots, suspect_clocks: timeline.suspect_clocks }
 }
 
 fn Lot.of(place: Place, events: [Event]) -> Lot {
   claim result.place == place and balance.covers(result.quantity, events)
+  claim if result.quantity is some(range) { balance.is_within_limits(range, events) }
   claim every ordering: List<Record> {
     if order.agrees_with(ordering, events) {
       differences.are_real(result.differences, ordering, events)

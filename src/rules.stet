@@ -14,6 +14,20 @@ pub spec fn is_dated_before(first: Record, second: Record, ignored: [Scanner]) -
     and first.entry.window.latest < second.entry.window.earliest
 }
 
+// Either the second had seen the first, or a pair of dates on any shelves lies between them.
+pub spec fn is_known_before(
+  first: Stamp,
+  second: Stamp,
+  records: [Record],
+  ignored: [Scanner],
+) -> Bool {
+  saw(second, first) or any early in records {
+    (early.stamp == first or saw(early.stamp, first)) and any late in records {
+      is_dated_before(early, late, ignored) and (second == late.stamp or saw(second, late.stamp))
+    }
+  }
+}
+
 // Whether the records could have been made at these times.
 pub spec fn could_be_times(times: [Int], records: [Record], ignored: [Scanner]) -> Bool {
   times.size == records.size and every at, record in records {
@@ -86,4 +100,43 @@ pub spec fn excess(first: Record, second: Record, ordering: [Record], own: [Reco
   (start, end) = (rank(first.stamp, ordering), rank(second.stamp, ordering))
   moved = net_after(start, ordering, own) - net_after(end, ordering, own)
   second.entry.boxes - (first.entry.boxes + moved)
+}
+
+// Whether this is a count that no other of its place is known to follow.
+pub spec fn may_be_baseline(count: Record, records: [Record], ignored: [Scanner]) -> Bool {
+  count.entry.kind is :count and every other in made_at(count.entry.place, records) {
+    not (other.entry.kind is :count and is_known_before(count.stamp, other.stamp, records, ignored))
+  }
+}
+
+pub type End = low | high
+
+// What a movement may add on top of a count, at one end of a range.
+pub spec fn on_top(
+  movement: Record,
+  count: Stamp,
+  end: End,
+  records: [Record],
+  ignored: [Scanner],
+) -> Int {
+  if is_known_before(movement.stamp, count, records, ignored) { return 0 }
+  if is_known_before(count, movement.stamp, records, ignored) { return change(movement) }
+  if end is :low { min(change(movement), 0) } else { max(change(movement), 0) }
+}
+
+pub spec fn limit(count: Record, end: End, records: [Record], ignored: [Scanner]) -> Int {
+  own = made_at(count.entry.place, records)
+  count.entry.boxes + own.sum(movement => on_top(movement, count.stamp, end, records, ignored))
+}
+
+// Whether each end of the range is within the limit of a count that may be the last.
+pub spec fn is_within_limits(
+  range: Span,
+  place: Place,
+  records: [Record],
+  ignored: [Scanner],
+) -> Bool {
+  baselines = made_at(place, records).filter(count => may_be_baseline(count, records, ignored))
+  (any count in baselines { range.low >= limit(count, :low, records, ignored) })
+    and (any count in baselines { range.high <= limit(count, :high, records, ignored) })
 }

@@ -62,3 +62,56 @@ proof fn differences_are_true(lot: Lot, ordering: [Record], events: [Event], rec
     same_net(found.end(ordering), ordering, events, lot.place, records)
   }
 }
+
+proof fn quantity_is_limited(lot: Lot, events: [Event], records: [Record], ignored: [Scanner]) {
+  require order.are_all_of(events, lot.place, records),
+    order.show_known_order(events, records, ignored)
+  require any ordering: List<Record> { order.agrees_with(ordering, events) }
+  require if lot.quantity is some(range) { balance.is_within_limits(range, events) }
+  claim lot.is_within_limits(records, ignored)
+
+  same_members(events, lot.place, records)
+  prove every first in events {
+    every second in events { not (first.precedes(second) and second.precedes(first)) }
+  }
+
+  prove every count in events {
+    if balance.may_be_baseline(count, events) {
+      record = count.record(lot.place)
+      rules.may_be_baseline(record, records, ignored)
+        and balance.floor(count, events) >= rules.limit(record, :low, records, ignored)
+        and balance.ceiling(count, events) <= rules.limit(record, :high, records, ignored)
+    }
+  } by {
+    limits_are_no_wider(count, events, lot.place, records, ignored)
+  }
+}
+
+proof fn limits_are_no_wider(
+  count: Event,
+  events: [Event],
+  place: Place,
+  records: [Record],
+  ignored: [Scanner],
+) {
+  require order.are_all_of(events, place, records), order.show_known_order(events, records, ignored)
+  require events.has(count),
+    every event in events { not (event.precedes(count) and count.precedes(event)) }
+  claim balance.floor(count, events) >= rules.limit(count.record(place), :low, records, ignored)
+  claim balance.ceiling(count, events) <= rules.limit(count.record(place), :high, records, ignored)
+
+  sum_le(
+    events,
+    event => rules.on_top(event.record(place), count.stamp, :low, records, ignored),
+    event => balance.least_on_top(event, count),
+  )
+  sum_le(
+    events,
+    event => balance.most_on_top(event, count),
+    event => rules.on_top(event.record(place), count.stamp, :high, records, ignored),
+  )
+  made = events.map(event => event.record(place))
+  own = rules.made_at(place, records)
+  permutation_sum(made, own, record => rules.on_top(record, count.stamp, :low, records, ignored))
+  permutation_sum(made, own, record => rules.on_top(record, count.stamp, :high, records, ignored))
+}
