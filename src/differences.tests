@@ -73,3 +73,30 @@ test "every ordering has each gap, and no two on one side overlap" (seed: u32, s
     }
   }
 }
+
+test "the gaps on one side show as many boxes as any others could" (seed: u32, side: Side) {
+  sign = if side is :surplus { 1 } else { -1 }
+  for room in random_rooms(seed, 10) {
+    var shown = 0
+    for finding in findings(room) {
+      if finding is :gap(own_side, boxes) and own_side == side { shown += boxes.low }
+    }
+
+    orderings = model.orderings(room.merged().records, here)
+    counts = orderings[0].filter(record => record.entry.kind is :count)
+    expect shown
+      == (counts.map(count => model.most_off_by(count.stamp, sign, orderings)).max() else 0)
+  }
+}
+
+test "a shortage hides no mismatch beyond a count whose turn is certain" {
+  var room = Room {}
+  room.enter(0, :count, 40, (0, 0))
+  room.enter(0, :count, 38, (10, 10))
+  room.enter(0, :count, 36, (20, 20))
+  room.enter(1, :withdraw, 5, (20, 20))
+  expect findings(room) == [:gap(:shortage, Span { low: 2, high: 2 }), :mismatch]
+}
+
+// NOTES.md gives this limit.
+expect max_steps(50) == 101_000

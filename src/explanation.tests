@@ -17,3 +17,16 @@ test "a withdrawal happens whole or not at all" {
 
 expect search(withdrawal_near(38), 2) == :gave_up
 expect search([], 0) == :explained
+
+test "movements that no count overlaps take one step each" {
+  var room = Room {}
+  room.enter(0, :count, 99, (0, 0))
+  for _ in 0..10 {
+    room.enter(1, :withdraw, 2, (1, 9))
+    room.enter(2, :withdraw, 4, (1, 9))
+  }
+
+  room.enter(0, :count, 40, (10, 10))
+  expect search(room.events(), 22) == :impossible
+  expect search(room.events(), 21) == :gave_up
+}

@@ -81,3 +81,18 @@ pub fn explains_every_count(ordering: [Record]) -> Bool {
 
   true
 }
+
+// The most boxes that a series of gaps, each over before the next, can show to be off by this
+// count. `sign` is 1 for surpluses and -1 for shortages.
+pub fn most_off_by(count: Stamp, sign: Int, orderings: [List<Record>]) -> Int {
+  var most = 0
+  for earlier in orderings[0].filter(record => record.entry.kind is :count) {
+    from = earlier.stamp
+    if orderings.any(ordering => position(ordering, from) >= position(ordering, count)) { continue }
+    certain = orderings.map(ordering => sign * excess_in(ordering, from, count)).min()
+      else panic("some ordering is always allowed")
+    most = max(most, most_off_by(from, sign, orderings) + max(certain, 0))
+  }
+
+  most
+}

@@ -1,4 +1,5 @@
-import ./samples { Room, elsewhere, random_rooms }
+import ./model
+import ./samples { Room, elsewhere, here, random_rooms }
 
 const names: List<Text> = ["ann", "bob", "cy"]
 
@@ -160,4 +161,42 @@ test "prints a surplus and a shortage of one lot in the order that they happened
       A1  amox (shortage)
 
     """
+}
+
+// The lines below a title, with one space between their words.
+fn printed_under(title: Str, text: Str) -> List<Text> {
+  var rows = List<Text>()
+  for line in (text.cut_text("{title}\n").1 else "").lines() {
+    if not line.starts_with("  ") { break }
+    rows.push(line.words().list().join(" "))
+  }
+
+  rows
+}
+
+fn stock_row(place: Place, records: [Record]) -> Text? {
+  own = records.map(record => record.entry).filter(entry => entry.place == place)
+  if own.is_empty() { return none }
+
+  stocks = model.orderings(records, place).filter_map(model.stock_after)
+  quantity = if stocks.min() is some(low) and stocks.max() is some(high) {
+    if low == high { "{low}" } else { "{low}..{high}" }
+  } else {
+    received = own.filter(entry => entry.kind is :receive).sum(entry => Int(entry.boxes))
+    withdrawn = own.filter(entry => entry.kind is :withdraw).sum(entry => Int(entry.boxes))
+    "unknown (net movement {received - withdrawn})"
+  }
+
+  "{place.shelf} {place.lot} {quantity}"
+}
+
+test "the printed stock and suspect clocks are those of trying every ordering" (seed: u32) {
+  for room in random_rooms(seed, 5) {
+    journal = room.merged()
+    text = Report.of(journal).text(names)
+    expect printed_under("Stock", text)
+      == [here, elsewhere].filter_map(place => stock_row(place, journal.records))
+    expect printed_under("Times ignored, as they contradict what was seen", text).join("")
+      == model.suspect_clocks(journal.records).map(scanner => names[scanner]).join(", ")
+  }
 }
