@@ -95,3 +95,13 @@ test "simulate prints what running the generated script does, and then the truth
     expect run_command("simulate --scanners 0").exit_code == 2
   })
 }
+
+test "each option reaches the network" with scenarios {
+  input = workday.generate(Shape { records: 10 }, 1).script.text()
+  faults = Faults { loss: 60, repeats: 30, max_delay: 7 }
+  stdout = playback.play(script.parse(input), faults, 5).text
+  with_tool(() => {
+    ran = run_command("run --loss 60 --repeats 30 --max-delay 7 --seed 5", input: input)
+    expect ran == CommandResult { stdout }
+  })
+}

@@ -61,3 +61,19 @@ test "packets are lost and repeated about as often as asked" {
   expect network.totals.sent == 10_000
   expect 900 < network.totals.repeated < 1_100 and 3_100 < network.totals.lost < 3_500
 }
+
+test "a node that's offline or has crashed sends nothing" {
+  var network = Network(2, Faults {}, 1)
+  if each(true, false) { network.set_online(0, false) } else { network.crash(0) }
+  network.tick()
+  expect network.totals.sent == 1 and network.totals.lost == 1
+}
+
+test "a packet is late by anything up to the longest delay" {
+  var network = Network(2, Faults { max_delay: 3 }, 1)
+  for _ in 0..100 {
+    network.send(Packet { from: 0, to: 1, message: :request([0, 0]) })
+  }
+
+  expect network.in_flight.keys().sorted() == [0, 1, 2, 3]
+}

@@ -10,6 +10,7 @@ test "reads each kind of step, and skips comments" {
   entry = Entry { kind: :count, place: Place { shelf: "A1", lot: "#7" }, boxes: 40, window }
   expect script.names == ["ann", "bob"]
   expect script.steps == [:enter(1, entry), :act(0, :offline), :tick(3), :sync]
+  expect parse(script.text()) == script
 }
 
 test "a script has to name its scanners first" {
@@ -34,6 +35,7 @@ test problem_with {
   "steal ann"                           => "2: no such step: steal"
   "crash \u{1b}"                        => "2: the line has a control character"
   "crash ann\ncount ann A1 amox 1 9:00" => "3: ann has crashed, and needs a restart first"
+  "crash ann\ncrash ann"                => "3: ann has crashed, and needs a restart first"
   "crash ann\nreport ann"               => "3: ann has crashed, and needs a restart first"
   "crash ann\nrestart ann\nreport ann"  => "none"
 }

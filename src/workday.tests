@@ -1,5 +1,6 @@
 import ./network { Faults }
 import ./playback
+import ./samples { elsewhere, here }
 
 type Few = Int where 1 <= it <= 5
 
@@ -51,4 +52,18 @@ test "a busy thief is noticed in every lot" {
 test "a day's script reads back the same" (seed: Int, slack: u16) {
   day = generate(Shape { slack }, seed)
   expect script.parse(day.script.text()) == day.script
+}
+
+test "the true stock says what was stolen, if anything" {
+  truths: List<Truth> = [
+    Truth { place: here, boxes: 30, stolen: 7, stolen_since_count: 2 },
+    Truth { place: elsewhere, boxes: 12 },
+  ]
+
+  expect Workday { script: Script { names: [], steps: [] }, truths }.truth_text() == """
+    What is really on the shelves
+      A1  amox  30 (7 stolen, 2 since the last count)
+      B2  amox  12
+
+    """
 }
