@@ -221,9 +221,4 @@ pub proof fn net_is_between(start: Int, end: Int, ordering: [Record], events: [E
   spec ranks = ranks_in(ordering, events)
   claim net_after(start, ranks, events) - net_after(end, ranks, events)
     == net_between(start, end, ordering, events)
-
-  prove every size in 0..=events.size {
-    net_after(start, ranks, events[..size]) - net_after(end, ranks, events[..size])
-      == net_between(start, end, ordering, events[..size])
-  }
 }

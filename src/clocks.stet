@@ -28,13 +28,8 @@ pub fn suspects(records: [Record], links: [Link]) -> List<Scanner> {
   stated = stated_bounds(records, [])
   narrow = narrowed(stated, links)
   found = contradicted(records, stated, narrow)
-  prove every times: List<Int> {
-    if rules.could_be_times(times, records, []) { found.is_empty() }
-  } by {
-    prove could_be(times, stated, links)
-    prove could_be(times, narrow, links)
-  }
 
+  // Each record's earliest time fits all the windows that aren't ignored.
   spec soonest = narrow.map(bounds => bounds.earliest)
   proof rises_along_seen(soonest, links, records, records.size)
   proof has_ordering(soonest, links, records, found)
@@ -79,8 +74,6 @@ pub fn known_bounds(records: [Record], links: [Link], ignored: [Scanner]) -> Lis
     if rules.is_allowed(ordering, records, ignored) {
       could_rank(records.map(record => rank(record.stamp, ordering)), narrow, links)
     }
-  } by {
-    prove could_rank(records.map(record => rank(record.stamp, ordering)), stated, links)
   }
 
   narrow
@@ -121,11 +114,6 @@ pub fn seen_links(journal: Journal) -> List<Link> {
 
   var links = List<Link>()
   for later in 0..journal.records.size {
-    invariant are_in_order(links, later)
-    invariant every link in links {
-      saw(journal.records[link.later].stamp, journal.records[link.earlier].stamp)
-    }
-
     invariant every done in 0..later { is_linked(done, links, journal.records) }
 
     links.append(journal.last_seen_by(later).map(earlier => Link { earlier, later }))
@@ -219,7 +207,6 @@ fn narrowed(bounds: [Bounds], links: [Link]) -> List<Bounds> {
   }
 
   for at, link in reverse links {
-    invariant every done in links { narrow[done.earlier].earliest <= narrow[done.later].earliest }
     invariant every done in at..links.size {
       narrow[links[done].earlier].latest <= narrow[links[done].later].latest
     }

@@ -111,11 +111,6 @@ pub fn Journal.last_seen_by(self, position: Size) -> List<Size> {
 
   var found = List<Size>()
   for scanner, seen in @records[position].stamp.seen {
-    invariant every done in 0..scanner {
-      held = @records[position].stamp.seen[done]
-      held == 0 or found.has(@positions[done][held - 1])
-    }
-
     if seen > 0 { found.push(@positions[scanner][seen - 1]) }
   }
 

@@ -1,3 +1,4 @@
+// Why bounds that are carried along the links account for all that each record had seen.
 part of clocks
 
 // What rises along the links rises from each record to every one that had seen it.

@@ -27,9 +27,10 @@ proof fn holds_beyond(
 
   if difference.finding is :gap(_, _) {
     (from, to) = (difference.start(ordering), difference.end(ordering))
+
+    // No movement outside the stretch falls between two of its counts.
     prove balance.net_between(from, to, ordering, events[..start]) == 0
-    prove balance.net_between(from, to, ordering, events[end..]) == 0
-    prove events == events[..start] + events[start..end] + events[end..]
+      and balance.net_between(from, to, ordering, events[end..]) == 0
   }
 }
 

@@ -12,11 +12,6 @@ proof fn same_members(events: [Event], place: Place, records: [Record]) {
 proof fn net_is_sum(rank: Int, ordering: [Record], events: [Event], place: Place) {
   claim balance.net_after(rank, ranks_in(ordering, events), events)
     == rules.net_after(rank, ordering, events.map(event => event.record(place)))
-
-  prove every size in 0..=events.size {
-    balance.net_after(rank, ranks_in(ordering, events), events[..size])
-      == rules.net_after(rank, ordering, events[..size].map(event => event.record(place)))
-  }
 }
 
 proof fn same_net(rank: Int, ordering: [Record], events: [Event], place: Place, records: [Record]) {
@@ -36,7 +31,6 @@ proof fn quantity_covers(lot: Lot, ordering: List<Record>, events: [Event], reco
   ranks = ranks_in(ordering, events)
   own = rules.made_at(lot.place, records)
   same_members(events, lot.place, records)
-  prove history.is_allowed(ranks, events)
   prove every last, count in events {
     if rules.is_last_count(count.record(lot.place), ordering, own) {
       lot.quantity is some(span)
@@ -59,7 +53,6 @@ proof fn differences_are_true(lot: Lot, ordering: [Record], events: [Event], rec
   } by {
     balance.net_is_between(found.start(ordering), found.end(ordering), ordering, events)
     same_net(found.start(ordering), ordering, events, lot.place, records)
-    same_net(found.end(ordering), ordering, events, lot.place, records)
   }
 }
 
@@ -71,6 +64,8 @@ proof fn quantity_is_limited(lot: Lot, events: [Event], records: [Record], ignor
   claim lot.is_within_limits(records, ignored)
 
   same_members(events, lot.place, records)
+
+  // Since some ordering is allowed, nothing that's known to follow a count also precedes it.
   prove every first in events {
     every second in events { not (first.precedes(second) and second.precedes(first)) }
   }
