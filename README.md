@@ -54,33 +54,53 @@ movements after it.
 | In src/ | Job |
 |-|-|
 | record, journal, node | What a scanner keeps, and the rules by which it shares it |
-| order, history | What's known about the order |
+| clocks, order, history | What's known about the order |
 | balance, selection | Ranges over all orderings, by a maximum flow and not by trying them |
 | gaps, explanation, differences, report | Shortages, surpluses, counts that don't add up, and recounts |
 | network, script, playback, workday, main | The simulation and the command |
+| rules, proofs/ | The terms that the claims on `Report.of` are stated in, and the longer lemmas |
 
 A million random records on a thousand shelves take about 7 seconds and 900 MB. Doubt within one lot
 costs more, roughly by its square: 10,000 movements that all overlap a count take 2 seconds, and
 3,000 counts that all overlap one movement take 12.
 
 ## What's proved
-The first four take as given a list of one lot's records, and which of them is known to precede which.
+These hold for the report on any records that a scanner can hold. They start from the records
+themselves, and stop at the report's values, before those are laid out as text. An allowed ordering
+pays no heed to the times that the report says it ignored.
+- Every lot that has a record is listed once, and each of its records is used once.
 - A quantity's range covers the stock in every allowed ordering.
 - The range is no wider than the counts that may be last allow, when each leaves out the movements
-  known to precede it and applies those known to follow it.
-- Where a shortage is found, every allowed ordering is short between its two counts, by at least one
-  box and by a number in the given range. The same goes for a surplus.
-- The shortages found in that list never overlap, so no missing box is in two of them.
-- Narrowing time bounds by a list of which record saw which never rules out the true times.
-- A scanner saves each record that it makes, and no message or crash loses or changes a saved record.
+  known to precede it and applies those known to follow it. Here one record is known to precede
+  another if the other had seen it, or if it, or a record that saw it, is dated before the other, or
+  before a record that the other saw.
+- Where a shortage is reported, every allowed ordering is short between its two counts, by at least
+  one box and by a number in the given range. The same goes for a surplus.
+- No two shortages of a lot overlap in any allowed ordering, so no missing box is in both. Nor do
+  two surpluses.
+- If every clock could be right, no time is ignored. The times that are left always allow some
+  ordering, so wrong clocks never make a shortage certain just because no ordering is allowed.
+
+And of the scanners:
+- None ever holds a record twice, or two with the same scanner and number, or one without all that
+  it had seen. It accepts a record that's its maker's next, once it has all that the record had seen.
+- Each saves every record that it makes, and no message, crash or restart loses or changes a saved
+  record.
+
+No proof says that the program finishes, or that it doesn't panic.
 
 ## What's only tested
-- Against a model that tries every ordering of small histories: finding the known order, splitting a
-  long history into the lists that are searched for shortages, that some ordering reaches each end
-  of a range, and that a lot has no difference just when some ordering fits all its counts.
-- Under random losses, repeats and crashes: that every scanner ends with each record once, and that
-  reports agree with the true stock.
-- By examples: the choice of shelves to recount, reading scripts, and printing.
+- Against a model that tries every ordering of small histories, with honest clocks and wrong ones:
+  whose times are ignored when some are wrong, that longer chains of facts add nothing to the known
+  order, that some ordering reaches each end of a range, that the shortages shown account for as
+  many boxes as any could, that a lot has no difference just when some ordering fits all its counts,
+  and the printed quantities.
+- Against a model with no network: which records each scanner reports on, as a script takes scanners
+  offline, crashes and restarts them.
+- Under random losses, repeats, delays and crashes: that every record reaches every scanner, and
+  that reports agree with the true stock.
+- By examples: the choice and order of shelves to recount, the limit on the search for a fit,
+  reading scripts and options, and the rest of the printing.
 
 That all scanners end with the same report is checked on every run. The disks are simulated, and a
 save is taken to be all or nothing.
