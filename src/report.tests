@@ -200,3 +200,25 @@ test "the printed stock and suspect clocks are those of trying every ordering" (
       == model.suspect_clocks(journal.records).map(scanner => names[scanner]).join(", ")
   }
 }
+
+test "an earlier shortage doesn't hide later counts that don't add up" {
+  var room = Room {}
+  room.enter(0, :count, 40, (0, 0))
+  room.enter(1, :withdraw, 1, (9, 11))
+  room.enter(0, :count, 30, (10, 10))
+  room.enter(1, :withdraw, 5, (19, 21))
+  room.enter(0, :count, 28, (20, 20))
+  room.enter(0, :count, 25, (30, 30))
+  expect Report.of(room.merged()).lots[0].differences.map(found => found.finding)
+    == [:gap(:shortage, Span { low: 9, high: 10 }), :mismatch]
+  expect recount(room) == :mismatch
+}
+
+test "a recount that agrees with neither of two counts at once doesn't clear the shelf" {
+  var room = Room {}
+  room.enter(0, :count, 38, (0, 0))
+  room.enter(0, :count, 45, (10, 10))
+  room.enter(1, :count, 35, (10, 10))
+  room.enter(0, :count, 42, (20, 20))
+  expect recount(room) == :mismatch
+}
