@@ -1,5 +1,6 @@
 import ./model
-import ./samples { Room, here, random_rooms }
+import ./record { Stamp }
+import ./samples { Room, busy_rooms, here, random_rooms }
 
 fn findings(room: Room) -> List<Finding> { find(room.events()).map(found => found.finding) }
 
@@ -53,6 +54,27 @@ test "nothing is reported just when some ordering explains every count" (seed: u
     orderings = model.orderings(room.merged().records, here)
     expect findings(room).is_empty() == orderings.any(model.explains_every_count)
     expect not findings(room).has(:undecided)
+  }
+}
+
+// Whether some ordering has the count after the start of this gap, and no later than its end.
+fn may_explain(difference: Difference, count: Stamp, orderings: [List<Record>]) -> Bool {
+  difference.finding is :gap(_, _) and orderings.any(ordering => {
+    model.position(ordering, difference.counts[0].stamp)
+      < model.position(ordering, count)
+      <= model.position(ordering, difference.counts[1].stamp)
+  })
+}
+
+test "there's a mismatch just when every ordering has a difference outside the gaps" (seed: u32) {
+  for room in random_rooms(seed, 5) + busy_rooms(seed, 10) {
+    found = find(room.events())
+    orderings = model.orderings(room.merged().records, here)
+    is_accounted_for = orderings.any(ordering => model.counts_that_differ(ordering).all(count => {
+      found.any(difference => may_explain(difference, count, orderings))
+    }))
+
+    expect findings(room).has(:mismatch) == not is_accounted_for
   }
 }
 

@@ -72,15 +72,18 @@ pub fn position(ordering: [Record], stamp: Stamp) -> Int {
   ordering.find_where(record => record.stamp == stamp) else panic("every record is in an ordering")
 }
 
-// Whether every count but the first finds just what the books say.
-pub fn explains_every_count(ordering: [Record]) -> Bool {
+// The counts, other than the first, that don't find just what the books say.
+pub fn counts_that_differ(ordering: [Record]) -> List<Stamp> {
+  var found = List<Stamp>()
   for at, record in ordering {
     books = stock_after(ordering[..at]) else continue
-    if record.entry.kind is :count and books != record.entry.boxes { return false }
+    if record.entry.kind is :count and books != record.entry.boxes { found.push(record.stamp) }
   }
 
-  true
+  found
 }
+
+pub fn explains_every_count(ordering: [Record]) -> Bool { counts_that_differ(ordering).is_empty() }
 
 // The most boxes that a series of gaps, each over before the next, can show to be off by this
 // count. `sign` is 1 for surpluses and -1 for shortages.

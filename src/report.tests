@@ -1,5 +1,5 @@
 import ./model
-import ./samples { Room, elsewhere, here, random_rooms }
+import ./samples { Room, busy_rooms, elsewhere, here, random_rooms }
 
 const names: List<Text> = ["ann", "bob", "cy"]
 
@@ -221,4 +221,23 @@ test "a recount that agrees with neither of two counts at once doesn't clear the
   room.enter(1, :count, 35, (10, 10))
   room.enter(0, :count, 42, (20, 20))
   expect recount(room) == :mismatch
+}
+
+test "a lot needs no recount only if its stock is certain, and its last count can be right" (
+  seed: u32,
+) {
+  for room in random_rooms(seed, 5) + busy_rooms(seed, 40) {
+    journal = room.merged()
+    for lot in Report.of(journal).lots {
+      if lot.recount is not none { continue }
+      orderings = model.orderings(journal.records, lot.place)
+      stock = model.stock_after(orderings[0])
+      expect stock is some(boxes) and boxes >= 0
+      expect orderings.all(ordering => model.stock_after(ordering) == stock)
+      expect orderings.any(ordering => {
+        ordering.last_where(record => record.entry.kind is :count) is some(last)
+          and not model.counts_that_differ(ordering).has(last.stamp)
+      })
+    }
+  }
 }

@@ -69,3 +69,23 @@ fn random_room(edit rng: random.Rng, wrong_time_chance: F64) -> Room {
 
   room
 }
+
+// Rooms where one lot is counted often, and seldom at a quiet moment, so that it has several
+// differences close together.
+pub fn busy_rooms(seed: u32, count: Size) -> List<Room> {
+  var rng = random.new(seed), rooms = List<Room>()
+  for _ in 0..count {
+    var room = Room {}
+    for turn in 1..=4 {
+      minute = 10 * turn
+      room.enter(0, :count, Boxes(rng.between(0, 9)), (minute, minute))
+      if rng.chance(0.3) { continue }
+      kind = [Kind.count, :receive, :withdraw][rng.below(3)]
+      room.enter(rng.between(1, 2), kind, Boxes(rng.between(1, 5)), (minute - 1, minute + 1))
+    }
+
+    rooms.push(room)
+  }
+
+  rooms
+}
