@@ -27,7 +27,8 @@
 - A count is compared with any count known to precede it, so one withdrawal can't excuse two drops.
 - Of shortages that may be about the same boxes, we print those that show the most boxes missing.
   The same goes for surpluses.
-- "No ordering fits" is printed only for a run of counts that has no shortage or surplus. If the
+- "No ordering fits" names a whole run of counts, up to one whose turn is certain. A count that may
+  lie within a printed shortage or surplus doesn't have to fit, but every other one does. If the
   search for a fit passes 100,000 steps, plus 20 for each record, the report says that it can't tell.
 - A lot is worth recounting for the first of these that applies, and shelves are listed in the same
   order: a shortage, stock that may be below zero, counts that don't add up, a surplus, counts not

@@ -16,7 +16,11 @@ pub type Finding =
   | undecided        // there were too many orderings to try
 
 // `counts` are those that the finding is about, in an allowed order.
-pub data Difference { finding: Finding, counts: List<Event> } where counts.size >= 2
+pub data Difference {
+  finding: Finding,
+  counts: List<Event>,
+  allows_for_gaps: Bool = false,  // whether there are gaps among them, which aren't its cause
+} where counts.size >= 2
 
 pub spec fn Difference.start(self, ordering: [Record]) -> Int { rank(@counts[0].stamp, ordering) }
 pub spec fn Difference.end(self, ordering: [Record]) -> Int { rank(@counts[1].stamp, ordering) }
@@ -108,12 +112,30 @@ fn in_stretch(events: [Event]) -> List<Difference> {
   if counts.size < 2 { return [] }
 
   certain = gaps_in(events)
-  if not certain.is_empty() { return certain }
-  match explanation.search(events, max_steps(events.size)) {
-    :explained => []
-    :impossible => [Difference { finding: :mismatch, counts }]
-    :gave_up => [Difference { finding: :undecided, counts }]
+  outcome = explanation.search(events, max_steps(events.size), counts_within(certain, events))
+  finding: Finding = match outcome {
+    :explained => return certain
+    :impossible => :mismatch
+    :gave_up => :undecided
   }
+
+  certain + [Difference { finding, counts, allows_for_gaps: not certain.is_empty() }]
+}
+
+// The positions of the counts that may be off because of these gaps, since they may have come after
+// the start of one, and no later than its end.
+fn counts_within(certain: [Difference], events: [Event]) -> Set<Size> {
+  var found = Set<Size>()
+  for gap in certain {
+    (from, to) = (gap.counts[0], gap.counts[1])
+    for at, event in events {
+      if event.is_count() and not (event.precedes(from) or event == from or to.precedes(event)) {
+        found.add(at)
+      }
+    }
+  }
+
+  found
 }
 
 fn gaps_in(events: [Event]) -> List<Difference> {

@@ -8,7 +8,8 @@ pub type Outcome = explained | impossible | gave_up
 data Progress { done: List<Size>, stock: Int? }
 
 // This is as hard as subset sum, so it gives up when it has tried `max_steps` partial orderings.
-pub fn search(events: [Event], max_steps: Int) -> Outcome {
+// A count whose position is in `excused` may find anything, and is still a new baseline.
+pub fn search(events: [Event], max_steps: Int, excused: Set<Size> = Set()) -> Outcome {
   chains = history.chains_of(events, _ => true)
   counts = history.chains_of(events, event => event.is_count())
   is_forced = List.filled_by(events.size, at => {
@@ -27,7 +28,10 @@ pub fn search(events: [Event], max_steps: Int) -> Outcome {
     var choices = ready(progress, chains, events)
     if choices.first_where(choice => is_forced[choice.at]) is some(forced) { choices = [forced] }
     for choice in reverse choices {
-      if progress.after(choice.chain, events[choice.at]) is some(next) { pending.push(next) }
+      event = events[choice.at]
+      if progress.fits(event) or excused.has(choice.at) {
+        pending.push(progress.after(choice.chain, event))
+      }
     }
   }
 
@@ -47,12 +51,15 @@ fn ready(progress: Progress, chains: [List<Size>], events: [Event]) -> List<Next
   heads.filter(head => not heads.any(other => events[other.at].precedes(events[head.at])))
 }
 
-// Returns none if the event is a count that disagrees with the stock.
-fn Progress.after(self, chain: Size, event: Event) -> Progress? {
+// Only a count can disagree with the stock.
+fn Progress.fits(self, event: Event) -> Bool {
+  not event.is_count() or @stock is none or @stock == Int(event.boxes)
+}
+
+fn Progress.after(self, chain: Size, event: Event) -> Progress {
   var next = self
   next.done[chain] += 1
   if event.is_count() {
-    if @stock is some(stock) and stock != event.boxes { return none }
     next.stock = Int(event.boxes)
   } else {
     next.stock = @stock.map(stock => stock + event.change())

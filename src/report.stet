@@ -200,10 +200,11 @@ fn describe(difference: Difference, names: [Text]) -> Text {
     "all {counts.size} counts from {first} to {last}"
   }
 
+  allowance = if difference.allows_for_gaps { ", allowing for the differences above" } else { "" }
   match difference.finding {
     :gap(side, boxes) => "{side.name} of {boxes.text()} between {first} and {last}"
-    :mismatch => "no ordering fits {all}"
-    :undecided => "too many orderings to tell if one fits {all}"
+    :mismatch => "no ordering fits {all}{allowance}"
+    :undecided => "too many orderings to tell if one fits {all}{allowance}"
   }
 }
 

@@ -212,6 +212,9 @@ test "an earlier shortage doesn't hide later counts that don't add up" {
   expect Report.of(room.merged()).lots[0].differences.map(found => found.finding)
     == [:gap(:shortage, Span { low: 9, high: 10 }), :mismatch]
   expect recount(room) == :mismatch
+  expect Report.of(room.merged())
+    .text(names)
+    .contains("4 counts from ann's 40 at 00:00 to ann's 25 at 00:30, allowing for the differences")
 }
 
 test "a recount that agrees with neither of two counts at once doesn't clear the shelf" {
