@@ -41,3 +41,9 @@ test problem_with {
 }
 
 expect parse_minute("999999999999999999:00") is none
+
+test "a file with bare carriage returns isn't taken for a list of scanners, or one long comment" {
+  message = "a line has to end with LF or CR LF"
+  expect parse("scanners a\rcount bob A1 amox 40 09:00\r") fails Invalid { line_number: 1, .. }
+  expect problem_with("# Bob is offline.\rwithdraw bob A1 amox 5 09:00") == "2: {message}"
+}
