@@ -47,3 +47,35 @@ test "a file with bare carriage returns isn't taken for a list of scanners, or o
   expect parse("scanners a\rcount bob A1 amox 40 09:00\r") fails Invalid { line_number: 1, .. }
   expect problem_with("# Bob is offline.\rwithdraw bob A1 amox 5 09:00") == "2: {message}"
 }
+
+// Whatever Unicode or some editor takes for the end of a line.
+const line_ends: List<Text> = [
+  "\n",
+  "\r\n",
+  "\r",
+  "\u{b}",
+  "\u{c}",
+  "\u{85}",
+  "\u{2028}",
+  "\u{2029}",
+]
+
+const sample_lines: List<Text> = [
+  "",
+  "# a note",
+  "sync",
+  "offline bob",
+  "count ann A1 amox 40 09:00",
+]
+
+test "however a line ends, the next is read or the script is refused" {
+  end = each(line_ends)
+  lines: List<Text> = ["scanners ann bob", each(sample_lines), each(sample_lines), "tick 1"]
+  at = each(1..4)
+  script = parse(lines[..at].join("\n") + end + lines[at..].join("\n")) catch _ {
+    expect not end.ends_with("\n")
+    return
+  }
+
+  expect script == parse(lines.join("\n"))
+}
