@@ -22,6 +22,8 @@
 - A record is made at the moment that the boxes are counted or moved, and so after all it had seen.
 - Time bounds include both ends, so two records in the same minute aren't ordered by their times.
 - A record holds from 0 to 4,294,967,295 boxes. Names are single words, compared exactly.
+- A script's lines end with LF or CR LF. Any other line break between words is refused, even in a
+  comment.
 - A report uses just the records that its scanner holds, so a shortage goes away if a withdrawal
   that explains it arrives later.
 - A count is compared with any count known to precede it, so one withdrawal can't excuse two drops.

@@ -26,6 +26,11 @@ type Problem { message: Text }
 pub fn parse(text: Str) -> Script {
   var script = Script { names: [], steps: [] }, crashed = Set<Scanner>()
   for at, line in text.lines() {
+    // Otherwise what looks like the next line would be taken for more names, or more of a comment.
+    if line.trim().chars.any(is_line_break) {
+      fail Invalid { line_number: at + 1, message: "a line has to end with LF or CR LF" }
+    }
+
     words = line.words().list()
     if words.is_empty() or words[0].starts_with("#") { continue }
     script.add_line(words, edit crashed) catch problem {
@@ -38,6 +43,10 @@ pub fn parse(text: Str) -> Script {
 }
 
 const no_scanners = "a script begins with: scanners NAME..."
+
+fn is_line_break(char: Char) -> Bool {
+  char is '\r' | '\u{b}' | '\u{c}' | '\u{85}' | '\u{2028}' | '\u{2029}'
+}
 
 fn Script.add_line(edit self, words: [Str], edit crashed: Set<Scanner>) {
   if words.any(word => word.chars.any(char => char.is_unsafe_to_print())) {
