@@ -2,22 +2,34 @@
 # Long runs of counts whose turns are all in doubt. Each takes $PROGRAM a second or two.
 set -eu
 
-run() { timeout 30 "$PROGRAM" run script > out; }
+# Three scanners share their records now and then. `slack` is in hours, `stolen` boxes vanish
+# halfway, and if `is_mistyped`, one wrong time gets all their times ignored.
+play() {
+  awk -v slack="$1" -v stolen="$2" -v is_mistyped="$3" 'BEGIN {
+    print "scanners s0 s1 s2"
+    if (is_mistyped) print "receive s0 B2 zinc 1 99999:00"
+    stock = 500
+    for (n = 1; n <= 8000; n++) {
+      boxes = n * n % 11 + 1
+      if (n == 4000) stock -= stolen
+      if (n % 4 == 0) { kind = "count"; boxes = stock }
+      else if (stock < 500) { kind = "receive"; stock += boxes }
+      else { kind = "withdraw"; stock -= boxes }
+      print kind, "s" n % 3, "A1 amox", boxes, n ":00.." n + slack ":00"
+      if (n % 50 == 0) print "sync"
+    }
+  }' > script
+  timeout 30 "$PROGRAM" run script > out
+  if [ "$3" = 1 ]; then grep -qxF '  s0, s1, s2' out; fi
+}
 
-# Three scanners share their records now and then, and one mistyped time gets all their times ignored.
-awk 'BEGIN {
-  print "scanners s0 s1 s2"
-  print "receive s0 B2 zinc 1 99999:00"
-  stock = 500
-  for (n = 1; n <= 8000; n++) {
-    boxes = n * n % 11 + 1
-    if (n % 4 == 0) { kind = "count"; boxes = stock }
-    else if (stock < 500) { kind = "receive"; stock += boxes }
-    else { kind = "withdraw"; stock -= boxes }
-    print kind, "s" n % 3, "A1 amox", boxes, n ":00"
-    if (n % 50 == 0) print "sync"
-  }
-}' > script
-run
-grep -qxF '  s0, s1, s2' out
-grep -A1 -xF 'Unexplained differences' out | grep -qxF '  none'
+# Whether the doubt comes from a wrong clock or from wide bounds, the report comes in good time. It
+# has no difference without a theft, and just the one with it.
+for doubt in '0 1' '5 0' '30 0'; do
+  set -- $doubt
+  play "$1" 0 "$2"
+  grep -A1 -xF 'Unexplained differences' out | grep -qxF '  none'
+  play "$1" 400 "$2"
+  [ "$(grep -cE 'shortage of|surplus of|ordering' out)" = 1 ]
+  grep -qF 'shortage of' out
+done
