@@ -54,10 +54,12 @@ pub fn find(side: Side, history: History) -> List<Gap> {
   claim every gap in result { is_certain(gap, side, history.events) }
   claim are_apart(result, history.events)
 
-  survey = Survey.of(side, history.events)
+  var survey = Survey.of(side, history.events)
   var trails = List<Trail>()
   for at, event in history.events {
-    if event.is_count() { trails.push(best_trail(at, trails, survey, side, history)) }
+    if event.is_count() {
+      trails.push(best_trail(at, trails, edit survey, side, history))
+    }
   }
 
   best = trails.max_by(trail => trail.boxes) else return []
@@ -65,7 +67,13 @@ pub fn find(side: Side, history: History) -> List<Gap> {
 }
 
 // Either carries an earlier trail on as it is, or adds a gap to one.
-fn best_trail(end: Size, trails: [Trail], survey: Survey, side: Side, history: History) -> Trail {
+fn best_trail(
+  end: Size,
+  trails: [Trail],
+  edit survey: Survey,
+  side: Side,
+  history: History,
+) -> Trail {
   proved require end < history.events.size and history.events[end].is_count()
   proved require every trail in trails { is_sound(trail, side, history.events) }
   claim is_sound(result, side, history.events)
@@ -107,6 +115,7 @@ data Survey {
   side: Side,
   levels: List<Int>,
   unordered: List<List<Size>>,  // for each count, the movements that may be on either side of it
+  level_spans: Map<Size, Span> = Map(),  // those that have been needed so far
 }
 
 fn Survey.of(side: Side, events: [Event]) -> Survey {
@@ -124,7 +133,13 @@ fn Survey.of(side: Side, events: [Event]) -> Survey {
 
 // The trail that shows the most boxes once a gap up to `end` is added, if that's more than
 // `to_beat`. In a tie it's the latest, whose gap says most about when the boxes went.
-fn Survey.best_start(self, end: Size, to_beat: Int, trails: [Trail], events: [Event]) -> Size? {
+fn Survey.best_start(
+  edit self,
+  end: Size,
+  to_beat: Int,
+  trails: [Trail],
+  events: [Event],
+) -> Size? {
   claim if result is some(at) {
     at < trails.size and events[trails[at].end].precedes(events[end])
   }
@@ -145,7 +160,15 @@ fn Survey.best_start(self, end: Size, to_beat: Int, trails: [Trail], events: [Ev
 }
 
 // Only the movements around the two counts can make a gap smaller than it is in the listed order.
-fn Survey.least_gap(self, from: Size, to: Size, events: [Event]) -> Int {
+fn Survey.least_gap(edit self, from: Size, to: Size, events: [Event]) -> Int {
+  // If no movement is around both, one count can be at its highest while the other is at its
+  // lowest.
+  may_share =
+    @unordered[from].last() is some(last) and @unordered[to].first() is some(next) and next <= last
+  if not may_share {
+    return @level_span(to, events).low - @level_span(from, events).high
+  }
+
   var nearby = (@unordered[from] + @unordered[to] + [from, to]).sorted()
   nearby.dedup()
   part = History.of(nearby.map(at => events[at]))
@@ -156,6 +179,21 @@ fn Survey.least_gap(self, from: Size, to: Size, events: [Event]) -> Int {
     - part_levels[first]
     - boxes_off(@side, balance.excess_span(first, second, part)).low
   @levels[to] - @levels[from] - excused
+}
+
+// A count's lowest and highest level. A movement that isn't applied on top of it came before it.
+fn Survey.level_span(edit self, count: Size, events: [Event]) -> Span {
+  if @unordered[count].is_empty() { return Span { low: @levels[count], high: @levels[count] } }
+  if @level_spans.get(count) is some(known) { return known }
+
+  part = History.of((@unordered[count] + [count]).sorted().map(at => events[at]))
+  stock = balance.quantity(part) else panic("the part has a count")
+  listed_after = @unordered[count].filter(at => at > count).sum(at => events[at].change())
+  listed = events[count].boxes + listed_after
+  leeway = boxes_off(@side, Span { low: stock.low - listed, high: stock.high - listed })
+  span = Span { low: @levels[count] + leeway.low, high: @levels[count] + leeway.high }
+  @level_spans[count] = span
+  span
 }
 
 // Two counts' levels differ by the gap between them, if the events happened in the listed order.

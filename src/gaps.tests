@@ -1,5 +1,5 @@
 import ./record { Boxes }
-import ./samples { Room, random_rooms }
+import ./samples { Room, busy_rooms, random_rooms }
 
 // Scanner 0 makes these counts in turn.
 fn counted(counts: [Boxes]) -> Room {
@@ -47,9 +47,9 @@ test "the survey agrees with the whole history, and no larger gap is missed" (
   seed: u32,
   side: Side,
 ) {
-  for room in random_rooms(seed, 20) {
+  for room in random_rooms(seed, 20) + busy_rooms(seed, 5) {
     history = History.of(room.events())
-    survey = Survey.of(side, history.events)
+    var survey = Survey.of(side, history.events)
     reported = find(side, history).sum(gap => gap.boxes.low)
     for from, first in history.events {
       for to, second in history.events {

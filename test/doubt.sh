@@ -33,3 +33,15 @@ for doubt in '0 1' '5 0' '30 0'; do
   [ "$(grep -cE 'shortage of|surplus of|ordering' out)" = 1 ]
   grep -qF 'shortage of' out
 done
+
+# Counts that agree as they're listed needn't be compared, however many movements they overlap.
+awk 'BEGIN {
+  print "scanners ann bob"
+  for (n = 0; n < 500; n++) print "count ann A1 amox 500 01:00..02:00"
+  for (n = 0; n < 5000; n++) {
+    kind = n * n % 7 < 2 ? "receive" : "withdraw"
+    print kind, "bob A1 amox", n % 9, "01:01"
+  }
+}' > script
+timeout 30 "$PROGRAM" run script > out
+grep -A1 -xF 'Unexplained differences' out | grep -qxF '  none'
