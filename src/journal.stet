@@ -81,6 +81,7 @@ pub fn Journal.merge(edit self, record: Record) {
 // Adds a new record, which has seen everything that's here.
 pub fn Journal.enter(edit self, scanner: Scanner, entry: Entry) {
   claim @records == old @records + [Record { stamp: Stamp { scanner, seen: old @held() }, entry }]
+  claim every earlier in old @records { saw(@records[@records.size - 1].stamp, earlier.stamp) }
 
   @merge(Record { stamp: Stamp { scanner, seen: @held() }, entry })
 }

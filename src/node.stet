@@ -4,6 +4,7 @@
 // remembered about a peer, so the next request makes up for any lost message or crash.
 import ./journal { Journal }
 import ./record { Entry, Record, Scanner }
+import ./rules { saw }
 
 const records_per_message = 100
 
@@ -35,6 +36,12 @@ pub fn Node.new(scanner: Scanner, scanners: Size) -> Node {
 pub fn Node.enter(edit self, entry: Entry) {
   claim @saved == @journal.records.size == old @journal.records.size + 1
   claim @journal.records[@saved - 1].entry == entry
+
+  // It says who made it, and that it had seen all that this scanner held.
+  claim @journal.records[@saved - 1].stamp.scanner == old @scanner
+  claim every earlier in old @journal.records {
+    saw(@journal.records[@saved - 1].stamp, earlier.stamp)
+  }
 
   @journal.enter(@scanner, entry)
   @save()

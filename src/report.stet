@@ -61,6 +61,11 @@ spec fn Lot.is_within_limits(self, records: [Record], ignored: [Scanner]) -> Boo
   rules.is_within_limits(range, @place, records, ignored)
 }
 
+// Whether the range has no second number, and none below zero.
+spec fn Lot.is_certain(self) -> Bool {
+  @quantity is some(span) and span.high <= span.low and span.low >= 0
+}
+
 pub fn Report.of(journal: Journal) -> Report {
   // Each place that has a record is listed, and only once.
   claim every record in journal.records {
@@ -70,6 +75,14 @@ pub fn Report.of(journal: Journal) -> Report {
   claim every a, first in result.lots {
     every b, second in result.lots { a == b or first.place != second.place }
   }
+
+  // Its net movement, which is all that's shown if it was never counted, has each record once.
+  claim every lot in result.lots {
+    lot.net_movement == rules.made_at(lot.place, journal.records).sum(rules.change)
+  }
+
+  // A lot is worth recounting unless its stock is one number, which isn't below zero.
+  claim every lot in result.lots { lot.recount is not none or lot.is_certain() }
 
   // A movement that's known to precede a count is never applied on top of it.
   claim every lot in result.lots { lot.is_within_limits(journal.records, result.suspect_clocks) }
@@ -94,6 +107,8 @@ pub fn Report.of(journal: Journal) -> Report {
 
   timeline = Timeline.of(journal)
   var lots = timeline.events.map((place, events) => Lot.of(place, events))
+  prove lots.map(lot => lot.place) == timeline.events.keys()
+  prove every lot in lots { lot.recount is not none or lot.is_certain() }
   prove every ordering: List<Record> {
     every lot in lots {
       if rules.is_allowed(ordering, journal.records, timeline.suspect_clocks) {
@@ -111,12 +126,20 @@ pub fn Report.of(journal: Journal) -> Report {
     quantity_is_limited(lot, timeline.events[lot.place], journal.records, timeline.suspect_clocks)
   }
 
+  prove every lot in lots {
+    lot.net_movement == rules.made_at(lot.place, journal.records).sum(rules.change)
+  } by {
+    same_movement(timeline.events[lot.place], lot.place, journal.records)
+  }
+
   lots.sort_by(lot => (lot.place.shelf[..], lot.place.lot[..]))
   Report { lots, suspect_clocks: timeline.suspect_clocks }
 }
 
 fn Lot.of(place: Place, events: [Event]) -> Lot {
   claim result.place == place and balance.covers(result.quantity, events)
+  claim result.net_movement == events.sum(event => event.change())
+  claim result.recount is not none or result.is_certain()
   claim if result.quantity is some(range) { balance.is_within_limits(range, events) }
   claim every ordering: List<Record> {
     if order.agrees_with(ordering, events) {

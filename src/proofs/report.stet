@@ -22,6 +22,17 @@ proof fn same_net(rank: Int, ordering: [Record], events: [Event], place: Place, 
   net_is_sum(rank, ordering, events, place)
 }
 
+proof fn same_movement(events: [Event], place: Place, records: [Record]) {
+  require order.are_all_of(events, place, records)
+  claim events.sum(event => event.change()) == rules.made_at(place, records).sum(rules.change)
+
+  permutation_sum(
+    events.map(event => event.record(place)),
+    rules.made_at(place, records),
+    rules.change,
+  )
+}
+
 proof fn quantity_covers(lot: Lot, ordering: List<Record>, events: [Event], records: [Record]) {
   require order.are_all_of(events, lot.place, records), order.agrees_with(ordering, events)
   require events.size <= 1 << 48, ordering.size <= 1 << 48
