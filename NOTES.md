@@ -2,13 +2,25 @@
 
 ## Open questions
 - **May an ordering take the stock below zero?** We say yes. A count of 3 beside a withdrawal of 5
-  gives -2..3. Ruling that ordering out would assume that every receipt was recorded.
+  gives -2..3. Such an ordering can also explain a shortage away, as by a withdrawal from a shelf
+  that was just counted empty, and a dip below zero that a later receipt makes good isn't flagged.
+  Ruling those orderings out would assume that every receipt was recorded.
 - **What does a lot hold before its first count?** We say that it's unknown, and not zero. So a
   first count never shows a difference, and a lot with no count has no quantity.
 - **What if no ordering fits a count, but some leave it short and others over?** We report an
   unexplained difference, and don't call it a shortage.
 - **What if a time bound is plainly wrong,** because a record is dated before one that its scanner
-  had seen? We can't tell which clock is at fault, so we ignore all the times of both scanners.
+  had seen? We can't tell which clock is at fault, so we ignore all the times of both scanners, on
+  every shelf and for good. One typo can so turn exact quantities into ranges, and hide a shortage
+  that only the times showed. We could ignore just the times that clash, and trust the rest.
+- **May a clerk enter a movement late, with the time that it really happened?** We say no: that's a
+  wrong time, as above. So after counts of 40 at 08:00 and 35 at 10:00, a withdrawal of 5 that's
+  entered next and dated 09:00 goes on top of both, which gives 30 and a shortage of 5. We could
+  allow both orders, which would give 30..35 and no shortage.
+- **Should a scanner report a shortage while others may hold records that it lacks?** We say yes. A
+  report uses just the records that its scanner holds, so a shortage goes away if a withdrawal that
+  explains it arrives later. We could hold it back, or mark it, until every scanner has been heard
+  from since the count.
 
 ## Rules that must always hold
 1. A movement that's known to precede a count is never applied on top of it.
@@ -21,11 +33,10 @@
 ## Other rules
 - A record is made at the moment that the boxes are counted or moved, and so after all it had seen.
 - Time bounds include both ends, so two records in the same minute aren't ordered by their times.
-- A record holds from 0 to 4,294,967,295 boxes. Names are single words, compared exactly.
+- A record holds from 0 to 4,294,967,295 boxes. Names are single words, compared exactly, so
+  an invisible character such as a no-break space makes a different lot.
 - A script's lines end with LF or CR LF. Any other line break between words is refused, even in a
   comment.
-- A report uses just the records that its scanner holds, so a shortage goes away if a withdrawal
-  that explains it arrives later.
 - A count is compared with any count known to precede it, so one withdrawal can't excuse two drops.
 - Of shortages that may be about the same boxes, we print those that show the most boxes missing.
   The same goes for surpluses.

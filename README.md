@@ -27,7 +27,7 @@ and the shelves worth recounting.
     tmp/main simulate --help                         # the network's and the workday's options
 
 It exits with 0 after any report, 1 for a mistake in a script, 2 for a wrong option or an unreadable
-file, and 3 if output was lost.
+file, and 3 if a report or a script couldn't be written.
 
 ## Scripts
 | Line | Meaning |
@@ -62,13 +62,15 @@ movements after it.
 
 A million random records on a thousand shelves take about 7 seconds and 900 MB. Doubt within one lot
 costs more, roughly by its square: 10,000 movements that all overlap a count take 2 seconds, and
-3,000 counts that all overlap one movement take 12.
+3,000 counts that all overlap one movement take 12. If the movements in doubt are of billions of
+boxes, memory grows that way too, and 4,000 take 1 GB. So it does with scanners: 2,000 take 2 GB.
 
 ## What's proved
 These hold for the report on any records that a scanner can hold. They start from the records
 themselves, and stop at the report's values, before those are laid out as text. An allowed ordering
 pays no heed to the times that the report says it ignored.
-- Every lot that has a record is listed once, and each of its records is used once.
+- Every lot that has a record is listed once. Its net movement, which is shown if it was never
+  counted, adds up each of its records once.
 - A quantity's range covers the stock in every allowed ordering.
 - The range is no wider than the counts that may be last allow, when each leaves out the movements
   known to precede it and applies those known to follow it. Here one record is known to precede
@@ -78,12 +80,14 @@ pays no heed to the times that the report says it ignored.
   one box and by a number in the given range. The same goes for a surplus.
 - No two shortages of a lot overlap in any allowed ordering, so no missing box is in both. Nor do
   two surpluses.
+- A lot is marked for a recount if its quantity is unknown, is a range or may be below zero.
 - If every clock could be right, no time is ignored. The times that are left always allow some
   ordering, so wrong clocks never make a shortage certain just because no ordering is allowed.
 
 And of the scanners:
 - None ever holds a record twice, or two with the same scanner and number, or one without all that
   it had seen. It accepts a record that's its maker's next, once it has all that the record had seen.
+- A record that one makes has that scanner's name, and has seen every record that it held.
 - Each saves every record that it makes, and no message, crash or restart loses or changes a saved
   record.
 
@@ -94,12 +98,14 @@ No proof says that the program finishes, or that it doesn't panic.
   whose times are ignored when some are wrong, that longer chains of facts add nothing to the known
   order, that some ordering reaches each end of a range, that the shortages shown account for as
   many boxes as any could, that a lot has no difference just when some ordering fits all its counts,
-  and the printed quantities.
+  that "no ordering fits" is printed just when the shortages and surpluses can't account for what's
+  wrong, that a lot is marked for a recount if its last count fits no ordering, and the printed
+  quantities.
 - Against a model with no network: which records each scanner reports on, as a script takes scanners
   offline, crashes and restarts them.
 - Under random losses, repeats, delays and crashes: that every record reaches every scanner, and
   that reports agree with the true stock.
-- By examples: the choice and order of shelves to recount, the limit on the search for a fit,
+- By examples: the other reasons and the order of shelves to recount, the limit on the search for a fit,
   reading scripts and options, and the rest of the printing.
 
 That all scanners end with the same report is checked on every run. The disks are simulated, and a
