@@ -1,26 +1,7 @@
 # Notes
 
 ## Open questions
-- **May an ordering take the stock below zero?** We say yes. A count of 3 beside a withdrawal of 5
-  gives -2..3. Such an ordering can also explain a shortage away, as by a withdrawal from a shelf
-  that was just counted empty, and a dip below zero that a later receipt makes good isn't flagged.
-  Ruling those orderings out would assume that every receipt was recorded.
-- **What does a lot hold before its first count?** We say that it's unknown, and not zero. So a
-  first count never shows a difference, and a lot with no count has no quantity.
-- **What if no ordering fits a count, but some leave it short and others over?** We report an
-  unexplained difference, and don't call it a shortage.
-- **What if a time bound is plainly wrong,** because a record is dated before one that its scanner
-  had seen? We can't tell which clock is at fault, so we ignore all the times of both scanners, on
-  every shelf and for good. One typo can so turn exact quantities into ranges, and hide a shortage
-  that only the times showed. We could ignore just the times that clash, and trust the rest.
-- **May a clerk enter a movement late, with the time that it really happened?** We say no: that's a
-  wrong time, as above. So after counts of 40 at 08:00 and 35 at 10:00, a withdrawal of 5 that's
-  entered next and dated 09:00 goes on top of both, which gives 30 and a shortage of 5. We could
-  allow both orders, which would give 30..35 and no shortage.
-- **Should a scanner report a shortage while others may hold records that it lacks?** We say yes. A
-  report uses just the records that its scanner holds, so a shortage goes away if a withdrawal that
-  explains it arrives later. We could hold it back, or mark it, until every scanner has been heard
-  from since the count.
+None.
 
 ## Rules that must always hold
 1. A movement that's known to precede a count is never applied on top of it.
@@ -31,7 +12,15 @@
 6. Scanners that hold the same records print the same report.
 
 ## Other rules
+- An ordering may take the stock below zero, even one that explains a shortage away. A count of 3
+  beside a withdrawal of 5 gives -2..3.
+- A lot's stock is unknown before its first count. So a first count never shows a difference, and a
+  lot with no count has no quantity.
+- A count that's short in some orderings and over in the rest is a difference, and isn't a shortage.
+- When a record is dated before one that its scanner had seen, all the times of both scanners are
+  ignored, on every shelf and for good.
 - A record is made at the moment that the boxes are counted or moved, and so after all it had seen.
+  A back-dated one can't be told from a slow clock, so it's a wrong time.
 - Time bounds include both ends, so two records in the same minute aren't ordered by their times.
 - A record holds from 0 to 4,294,967,295 boxes. Names are single words, compared exactly, so
   an invisible character such as a no-break space makes a different lot.

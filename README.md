@@ -45,6 +45,12 @@ TIME is `09:00`, or bounds such as `09:00..09:05`. Hours carry on past midnight,
 the next morning. Records only travel during `tick` and `sync`, and at the end of the script, when
 every scanner is brought back for the last report.
 
+A `count`, `receive` or `withdraw` line is made when the boxes are counted or moved. A back-dated one
+can't be told from a slow clock, so it's a wrong time: when a record is dated before one that its
+scanner had seen, the times of both scanners are ignored. **Back-dating can show a false shortage.**
+If ann counts 40 at 08:00 and 35 at 10:00, and then enters a withdrawal of 5 dated 09:00, it goes on
+top of both counts, which gives 30 and a shortage of 5.
+
 ## How it decides
 One record is known to precede another if the second's scanner had seen it, if its time ends before
 the second's begins, or if a chain of such facts leads there, through any shelves. An *allowed
