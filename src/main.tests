@@ -105,3 +105,18 @@ test "each option reaches the network" with scenarios {
     expect ran == CommandResult { stdout }
   })
 }
+
+test "a pasted no-break space is refused, and doesn't split a lot in two" with scenarios {
+  input = """
+    scanners ann
+    count ann A1 x 40 08:00
+    withdraw ann A1 x\u{a0} 5 09:00
+    count ann A1 x 35 10:00
+    """
+
+  stderr = "stockroom: line 3: the line has an invisible character, U+00A0\n"
+  with_tool(() => {
+    expect run_command("run {perfect_network}", input: input)
+      == CommandResult { exit_code: 1, stderr }
+  })
+}
