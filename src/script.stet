@@ -23,7 +23,25 @@ pub fn Script.text(self) -> Text {
 pub data Invalid { line_number: Int, message: Text }
 type Problem { message: Text }
 
+spec fn is_visible(name: Str) -> Bool {
+  every char in name.char_list() {
+    Int(char) is not 0xa0 | 0xad | 0x2000..=0x200d | 0x202f | 0x205f | 0x2060 | 0x3000 | 0xfeff
+  }
+}
+
+spec fn Step.has_visible_names(self) -> Bool {
+  :enter(_, entry) = self else return true
+  is_visible(entry.place.shelf) and is_visible(entry.place.lot)
+}
+
+spec fn Script.has_visible_names(self) -> Bool {
+  (every name in @names { is_visible(name) }) and every step in @steps { step.has_visible_names() }
+}
+
 pub fn parse(text: Str) -> Script {
+  // No invisible character gets into the name of a scanner, a shelf or a lot.
+  claim if succeeds { result.has_visible_names() }
+
   var script = Script { names: [], steps: [] }, crashed = Set<Scanner>()
   for at, line in text.lines() {
     // Otherwise what looks like the next line would be taken for more names, or more of a comment.

@@ -1,7 +1,9 @@
-fn problem_with(lines: Str) -> Text {
-  _ = parse("scanners ann bob\n{lines}") catch e { return "{e.line_number}: {e.message}" }
+fn problem_in(text: Str) -> Text {
+  _ = parse(text) catch e { return "{e.line_number}: {e.message}" }
   "none"
 }
+
+fn problem_with(lines: Str) -> Text { problem_in("scanners ann bob\n{lines}") }
 
 test "reads each kind of step, and skips comments" {
   script =
@@ -78,4 +80,54 @@ test "however a line ends, the next is read or the script is refused" {
   }
 
   expect script == parse(lines.join("\n"))
+}
+
+// The characters that README.md lists.
+const invisible_codes = "00A0 00AD 2000 2001 2002 2003 2004 2005 2006 2007 2008 2009 200A 200B 200C 200D 202F 205F 2060 3000 FEFF"
+
+fn char_for(code: Str) -> Char {
+  number = code.parse_digits(16) else panic("a code is in hex")
+  Char.of(u32(number)) else panic("a code is a character's")
+}
+
+test "an invisible character is refused and named anywhere in a line, unless it's a comment" {
+  code = each(invisible_codes.words().list())
+  lines = ["scanners ann bob"] + sample_lines
+  for at, line in lines {
+    for column in 0..=line.size {
+      var pasted = copy lines
+      pasted[at].insert(column, "{char_for(code)}")
+      is_comment = pasted[at].starts_with("#")
+      is_byte_order_mark = code == "FEFF" and at == 0 and column == 0
+      if is_comment or is_byte_order_mark {
+        expect parse(pasted.join("\n")) == parse(lines.join("\n"))
+      } else {
+        expect problem_in(pasted.join("\n"))
+          == "{at + 1}: the line has an invisible character, U+{code}"
+      }
+    }
+  }
+}
+
+test "a line's first invisible character is named, whatever else is wrong with its words" {
+  (text, code) = each(
+    ("scanners ann a\u{200b}n\u{ad}n\ncount ann A1 x 40 08:00\n", "200B"),
+    ("scanners a\u{3000} b\u{a0}", "3000"),
+    ("scanners \u{1b} b\u{a0}", "00A0"),
+    ("\u{feff}\u{feff}scanners ann", "FEFF"),
+  )
+
+  expect problem_in(text) == "1: the line has an invisible character, U+{code}"
+}
+
+test "a name may have any other character that's safe to print" {
+  invisible = invisible_codes.words().map(char_for)
+  var name = ""
+  for number in 0x21..=0x10ffff {
+    char = Char.of(u32(number)) else continue
+    if not char.is_unsafe_to_print() and not invisible.has(char) { name.push_char(char) }
+  }
+
+  text = "scanners {name}\ncount {name} {name} {name} 40 09:00\n"
+  expect parse(text).text() == text
 }
