@@ -10,6 +10,8 @@ None.
 4. The same missing boxes are never reported twice.
 5. A saved record is never lost or applied twice, whatever is dropped, repeated or crashes.
 6. Scanners that hold the same records print the same report.
+7. None of the invisible characters that README.md lists gets into the name of a scanner, a shelf or
+   a lot.
 
 ## Other rules
 - An ordering may take the stock below zero, even one that explains a shortage away. A count of 3
@@ -22,10 +24,11 @@ None.
 - A record is made at the moment that the boxes are counted or moved, and so after all it had seen.
   A back-dated one can't be told from a slow clock, so it's a wrong time.
 - Time bounds include both ends, so two records in the same minute aren't ordered by their times.
-- A record holds from 0 to 4,294,967,295 boxes. Names are single words, compared exactly, so
-  an invisible character such as a no-break space makes a different lot.
+- A record holds from 0 to 4,294,967,295 boxes. Names are single words, compared exactly.
 - A script's lines end with LF or CR LF. Any other line break between words is refused, even in a
   comment.
+- An invisible character isn't a space, so a line with one before its `#` isn't a comment. It's named
+  ahead of any other mistake in its line, apart from a wrong line break.
 - A count is compared with any count known to precede it, so one withdrawal can't excuse two drops.
 - Of shortages that may be about the same boxes, we print those that show the most boxes missing.
   The same goes for surpluses.

@@ -51,6 +51,11 @@ scanner had seen, the times of both scanners are ignored. **Back-dating can show
 If ann counts 40 at 08:00 and 35 at 10:00, and then enters a withdrawal of 5 dated 09:00, it goes on
 top of both counts, which gives 30 and a shortage of 5.
 
+Names may have accents and use any alphabet. Any line but a comment is refused if it has one of these
+invisible characters: U+00A0, U+00AD, U+2000 to U+200D, U+202F, U+205F, U+2060, U+3000 or U+FEFF. A
+script may still begin with a byte order mark. **Other names that look alike are still different
+names,** such as a Latin `A1` and a Cyrillic `А1`, or `é` as one character and as `e` with an accent.
+
 ## How it decides
 One record is known to precede another if the second's scanner had seen it, if its time ends before
 the second's begins, or if a chain of such facts leads there, through any shelves. An *allowed
@@ -97,6 +102,9 @@ And of the scanners:
 - Each saves every record that it makes, and no message, crash or restart loses or changes a saved
   record.
 
+And of scripts:
+- In one that's accepted, no scanner, shelf or lot has a listed invisible character in its name.
+
 No proof says that the program finishes, or that it doesn't panic.
 
 ## What's only tested
@@ -111,6 +119,8 @@ No proof says that the program finishes, or that it doesn't panic.
   offline, crashes and restarts them.
 - Under random losses, repeats, delays and crashes: that every record reaches every scanner, and
   that reports agree with the true stock.
+- With each listed invisible character at every position of a sample script: that it's refused and
+  named, unless it's in a comment. With every other printable character: that a name may have it.
 - By examples: the other reasons and the order of shelves to recount, the limit on the search for a fit,
   reading scripts and options, and the rest of the printing.
 

@@ -120,3 +120,38 @@ test "a pasted no-break space is refused, and doesn't split a lot in two" with s
       == CommandResult { exit_code: 1, stderr }
   })
 }
+
+test "a byte order mark, accents and an invisible character in a comment are fine" with scenarios {
+  input = """
+    \u{feff}scanners zoé
+    # pasted\u{a0}note
+    count zoé A1 codéine 40 08:00
+    count zoé A1 codéine 35 10:00
+    report zoé
+    """
+
+  report = """
+    Stock
+      A1  codéine  35
+    Unexplained differences
+      A1  codéine  shortage of 5 between zoé's 40 at 08:00 and zoé's 35 at 10:00
+    Shelves to recount
+      A1  codéine (shortage)
+    """
+
+  stdout = """
+    == zoé holds 2 records ==
+    {report}
+
+    == Every scanner holds 2 records ==
+    {report}
+    Network
+      ticks 0, packets sent 0, repeated 0, lost 0
+      crashes 0, unsaved records dropped and fetched again 0
+
+    """
+
+  with_tool(() => {
+    expect run_command("run {perfect_network}", input: input) == CommandResult { stdout }
+  })
+}

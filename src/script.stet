@@ -66,7 +66,27 @@ fn is_line_break(char: Char) -> Bool {
   char is '\r' | '\u{b}' | '\u{c}' | '\u{85}' | '\u{2028}' | '\u{2029}'
 }
 
+// These print as a space or as nothing, so they could make two different names look the same.
+fn is_invisible(char: Char) -> Bool {
+  char is '\u{a0}' | '\u{ad}' | '\u{2000}'..='\u{200d}' | '\u{202f}' | '\u{205f}' | '\u{2060}'
+    | '\u{3000}' | '\u{feff}'
+}
+
+fn refuse_invisible(word: Str) {
+  claim succeeds == is_visible(word)
+
+  for char in word.chars {
+    if is_invisible(char) {
+      code = Int(char).hex(4).upper_ascii()
+      fail Problem { message: "the line has an invisible character, U+{code}" }
+    }
+  }
+}
+
 fn Script.add_line(edit self, words: [Str], edit crashed: Set<Scanner>) {
+  claim if succeeds and old @has_visible_names() { @has_visible_names() }
+
+  for word in words { refuse_invisible(word) }
   if words.any(word => word.chars.any(char => char.is_unsafe_to_print())) {
     fail Problem { message: "the line has a control character" }
   }
@@ -87,6 +107,10 @@ fn Script.add_line(edit self, words: [Str], edit crashed: Set<Scanner>) {
 }
 
 fn parse_names(words: [Str]) -> List<Text> {
+  claim if succeeds {
+    every name in result { words.has(name) }
+  }
+
   if words[0] != "scanners" or words.size < 2 { fail Problem { message: no_scanners } }
   var names = Set<Text>()
   for name in words[1..] {
