@@ -9,9 +9,11 @@ None.
 3. A shortage is reported only when no allowed ordering explains it.
 4. The same missing boxes are never reported twice.
 5. A saved record is never lost or applied twice, whatever is dropped, repeated or crashes.
-6. Scanners that hold the same records print the same report.
+6. Scanners that hold the same records print the same report, except that none awaits itself.
 7. None of the invisible characters that README.md lists gets into the name of a scanner, a shelf or
    a lot.
+8. If all clocks are right, no record that any scanner has already made can explain away a shortage
+   that awaits nobody.
 
 ## Other rules
 - An ordering may take the stock below zero, even one that explains a shortage away. A count of 3
@@ -35,6 +37,8 @@ None.
 - "No ordering fits" names a whole run of counts, up to one whose turn is certain. A count that may
   lie within a printed shortage or surplus doesn't have to fit, but every other one does. If the
   search for a fit passes 100,000 steps, plus 20 for each record, the report says that it can't tell.
+- A row about a run of counts awaits a scanner until it's been heard from since each of them, and
+  not just the two that the row names.
 - A lot is worth recounting for the first of these that applies, and shelves are listed in the same
   order: a shortage, stock that may be below zero, counts that don't add up, a surplus, counts not
   fully checked, a quantity that's a range, or no count at all.
