@@ -56,6 +56,18 @@ invisible characters: U+00A0, U+00AD, U+2000 to U+200D, U+202F, U+205F, U+2060, 
 script may still begin with a byte order mark. **Other names that look alike are still different
 names,** such as a Latin `A1` and a Cyrillic `А1`, or `é` as one character and as `e` with an accent.
 
+## A scanner's own report
+A `report` line uses just the records that its scanner holds, so each unexplained difference says
+whose records could still explain it:
+
+      A1  x  shortage of 5 between ann's 40 at 08:00 and ann's 35 at 10:00 (awaiting bob)
+
+A row awaits each other scanner, in the order of the `scanners` line, unless that scanner has been
+heard from since all of the row's counts. It's been heard from since a count if the report holds a
+record of that scanner's, on any shelf, that is the count or is known to follow it. Ignored times
+show nothing. Only the records that are held decide this, so **an idle scanner is awaited even after
+a `sync`.** The last report has every record, and never awaits anybody.
+
 ## How it decides
 One record is known to precede another if the second's scanner had seen it, if its time ends before
 the second's begins, or if a chain of such facts leads there, through any shelves. An *allowed

@@ -56,6 +56,9 @@ pub fn Journal.new(scanners: Size) -> Journal {
 // How many of each scanner's records are here.
 pub fn Journal.held(self) -> List<Size> { @positions.map(own => own.size) }
 
+// The position of each scanner's newest record, if it has any here.
+pub fn Journal.newest(self) -> List<Size?> { @positions.map(own => own.last()) }
+
 // Whether the record is its scanner's next one, and all that it had seen is here.
 fn Journal.is_ready_for(self, stamp: Stamp) -> Bool {
   claim result

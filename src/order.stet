@@ -28,6 +28,8 @@ pub data Timeline {
   events: Map<Place, List<Event>>,
   // The scanners whose times were ignored.
   suspect_clocks: List<Scanner>,
+  // Each scanner's newest event on any shelf, if it has one.
+  newest: List<Event?>,
 }
 
 pub spec fn Event.record(self, place: Place) -> Record {
@@ -98,7 +100,8 @@ pub fn Timeline.of(journal: Journal) -> Timeline {
     prove are_all_of(list, place, journal.records)
   }
 
-  Timeline { events, suspect_clocks }
+  newest = journal.newest().map(last => last.map(at => Event.of(journal.records[at], bounds[at])))
+  Timeline { events, suspect_clocks, newest }
 }
 
 fn Event.of(record: Record, bounds: Bounds) -> Event {

@@ -19,7 +19,7 @@ pub fn play(script: Script, faults: Faults, seed: Int) -> Outcome {
       :act(scanner, :restart) => network.restart(scanner)
       :act(scanner, :report) => {
         text.add("== {script.names[scanner]} holds {records_held(network, scanner)} ==\n")
-        text.add("{report_of(network, scanner).text(script.names)}\n")
+        text.add("{report_of(network, scanner).text(script.names, scanner)}\n")
       }
       :tick(ticks) => for _ in 0..ticks { network.tick() }
       :sync => network.sync()

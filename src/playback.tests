@@ -56,7 +56,7 @@ fn Rehearsal.add(edit self, line: Line) {
       match action {
         :offline | :online => @is_offline[who] = action is :offline
         :crash | :restart => @is_crashed[who] = action is :crash
-        :report => @printed.add("{titled_report(names[who], @room.journals[who])}\n")
+        :report => @printed.add("{titled_report(who, @room.journals[who])}\n")
       }
     }
     :sync => {
@@ -69,9 +69,10 @@ fn Rehearsal.add(edit self, line: Line) {
   }
 }
 
-fn titled_report(holder: Str, journal: Journal) -> Text {
+fn titled_report(reporter: Scanner?, journal: Journal) -> Text {
+  holder = reporter.map(who => names[who]) else "Every scanner"
   held = journal.records.size.with_noun("record", "records")
-  "== {holder} holds {held} ==\n{Report.of(journal).text(names)}"
+  "== {holder} holds {held} ==\n{Report.of(journal).text(names, reporter)}"
 }
 
 // There are no delays here, since a late packet may bring records from a scanner that's gone
@@ -92,5 +93,216 @@ test "each scanner reports what it made, and what a sync could bring it" (
   for who in 0..3 { rehearsal.add(:act(who, :report)) }
 
   (reports, _) = played(rehearsal.lines, Faults { loss, repeats }, seed).cut_text("Network\n")
-  expect reports == rehearsal.printed + titled_report("Every scanner", rehearsal.room.merged())
+  expect reports == rehearsal.printed + titled_report(none, rehearsal.room.merged())
+}
+
+fn printed_by(input: Str) -> Text { play(script.parse(input), Faults {}, 1).text }
+
+test "a shortage awaits the offline scanner that holds its withdrawal" {
+  input = """
+    scanners ann bob
+    offline bob
+    count ann A1 x 40 08:00
+    withdraw bob A1 x 5 09:00
+    count ann A1 x 35 10:00
+    report ann
+    """
+
+  expect printed_by(input) == """
+    == ann holds 2 records ==
+    Stock
+      A1  x  35
+    Unexplained differences
+      A1  x  shortage of 5 between ann's 40 at 08:00 and ann's 35 at 10:00 (awaiting bob)
+    Shelves to recount
+      A1  x (shortage)
+
+    == Every scanner holds 3 records ==
+    Stock
+      A1  x  35
+    Unexplained differences
+      none
+    Shelves to recount
+      none
+    Network
+      ticks 2, packets sent 6, repeated 0, lost 0
+      crashes 0, unsaved records dropped and fetched again 0
+
+    """
+}
+
+test "an idle scanner is awaited even after a sync, in the order of the scanners line" {
+  input = """
+    scanners cy ann bob
+    count ann A1 x 40 08:00
+    count ann A1 x 35 10:00
+    sync
+    report ann
+    report bob
+    count cy B2 y 7 10:00
+    sync
+    report bob
+    """
+
+  expect printed_by(input) == """
+    == ann holds 2 records ==
+    Stock
+      A1  x  35
+    Unexplained differences
+      A1  x  shortage of 5 between ann's 40 at 08:00 and ann's 35 at 10:00 (awaiting cy, bob)
+    Shelves to recount
+      A1  x (shortage)
+
+    == bob holds 2 records ==
+    Stock
+      A1  x  35
+    Unexplained differences
+      A1  x  shortage of 5 between ann's 40 at 08:00 and ann's 35 at 10:00 (awaiting cy)
+    Shelves to recount
+      A1  x (shortage)
+
+    == bob holds 3 records ==
+    Stock
+      A1  x  35
+      B2  y  7
+    Unexplained differences
+      A1  x  shortage of 5 between ann's 40 at 08:00 and ann's 35 at 10:00
+    Shelves to recount
+      A1  x (shortage)
+
+    == Every scanner holds 3 records ==
+    Stock
+      A1  x  35
+      B2  y  7
+    Unexplained differences
+      A1  x  shortage of 5 between ann's 40 at 08:00 and ann's 35 at 10:00
+    Shelves to recount
+      A1  x (shortage)
+    Network
+      ticks 6, packets sent 22, repeated 0, lost 0
+      crashes 0, unsaved records dropped and fetched again 0
+
+    """
+}
+
+test "each row awaits its own scanners, and a record in the count's minute doesn't follow it" {
+  input = """
+    scanners ann bob cy
+    count ann A1 x 40 08:00
+    count ann A1 x 35 09:00
+    count ann A1 x 37 10:00
+    receive bob B2 y 1 10:00
+    receive cy B2 y 2 10:01
+    sync
+    report ann
+    """
+
+  expect printed_by(input) == """
+    == ann holds 5 records ==
+    Stock
+      A1  x  37
+      B2  y  unknown (net movement 3)
+    Unexplained differences
+      A1  x  shortage of 5 between ann's 40 at 08:00 and ann's 35 at 09:00
+      A1  x  surplus of 2 between ann's 35 at 09:00 and ann's 37 at 10:00 (awaiting bob)
+    Shelves to recount
+      A1  x (surplus)
+      B2  y (never counted)
+
+    == Every scanner holds 5 records ==
+    Stock
+      A1  x  37
+      B2  y  unknown (net movement 3)
+    Unexplained differences
+      A1  x  shortage of 5 between ann's 40 at 08:00 and ann's 35 at 09:00
+      A1  x  surplus of 2 between ann's 35 at 09:00 and ann's 37 at 10:00
+    Shelves to recount
+      A1  x (surplus)
+      B2  y (never counted)
+    Network
+      ticks 3, packets sent 15, repeated 0, lost 0
+      crashes 0, unsaved records dropped and fetched again 0
+
+    """
+}
+
+test "a scanner that made one of a row's counts is awaited until it follows the other too" {
+  input = """
+    scanners ann bob cy
+    count ann A1 x 40 09:00
+    count bob A1 x 38 09:00
+    sync
+    report cy
+    report ann
+    """
+
+  expect printed_by(input) == """
+    == cy holds 2 records ==
+    Stock
+      A1  x  38..40
+    Unexplained differences
+      A1  x  no ordering fits both ann's 40 at 09:00 and bob's 38 at 09:00 (awaiting ann, bob)
+    Shelves to recount
+      A1  x (counts don't add up)
+
+    == ann holds 2 records ==
+    Stock
+      A1  x  38..40
+    Unexplained differences
+      A1  x  no ordering fits both ann's 40 at 09:00 and bob's 38 at 09:00 (awaiting bob, cy)
+    Shelves to recount
+      A1  x (counts don't add up)
+
+    == Every scanner holds 2 records ==
+    Stock
+      A1  x  38..40
+    Unexplained differences
+      A1  x  no ordering fits both ann's 40 at 09:00 and bob's 38 at 09:00
+    Shelves to recount
+      A1  x (counts don't add up)
+    Network
+      ticks 3, packets sent 13, repeated 0, lost 0
+      crashes 0, unsaved records dropped and fetched again 0
+
+    """
+}
+
+test "ignored times don't show that a scanner has been heard from" {
+  input = """
+    scanners ann bob
+    count ann A1 x 40 08:00
+    count ann A1 x 35 10:00
+    count bob B2 y 9 12:00
+    withdraw bob B2 y 1 11:00
+    sync
+    report ann
+    """
+
+  expect printed_by(input) == """
+    == ann holds 4 records ==
+    Stock
+      A1  x  35
+      B2  y  8
+    Unexplained differences
+      A1  x  shortage of 5 between ann's 40 at 08:00 and ann's 35 at 10:00 (awaiting bob)
+    Shelves to recount
+      A1  x (shortage)
+    Times ignored, as they contradict what was seen
+      bob
+
+    == Every scanner holds 4 records ==
+    Stock
+      A1  x  35
+      B2  y  8
+    Unexplained differences
+      A1  x  shortage of 5 between ann's 40 at 08:00 and ann's 35 at 10:00
+    Shelves to recount
+      A1  x (shortage)
+    Times ignored, as they contradict what was seen
+      bob
+    Network
+      ticks 2, packets sent 6, repeated 0, lost 0
+      crashes 0, unsaved records dropped and fetched again 0
+
+    """
 }

@@ -30,7 +30,11 @@ pub data Lot {
   recount: Reason?,
 }
 
-pub data Report { lots: List<Lot>, suspect_clocks: List<Scanner> }
+pub data Report {
+  lots: List<Lot>,
+  suspect_clocks: List<Scanner>,
+  newest: List<Event?>,  // the last that was heard from each scanner
+}
 
 // Whether a shortage or a surplus names two of the place's counts, and the ordering is off between
 // them by at least one box, and by a number in the range.
@@ -133,7 +137,7 @@ pub fn Report.of(journal: Journal) -> Report {
   }
 
   lots.sort_by(lot => (lot.place.shelf[..], lot.place.lot[..]))
-  Report { lots, suspect_clocks: timeline.suspect_clocks }
+  Report { lots, suspect_clocks: timeline.suspect_clocks, newest: timeline.newest }
 }
 
 fn Lot.of(place: Place, events: [Event]) -> Lot {
@@ -183,14 +187,30 @@ fn doubt_about(quantity: Span?) -> Reason? {
   if span.low < 0 { :below_zero } else if span.low < span.high { :uncertain } else { none }
 }
 
-// `names` are the scanners' names.
-pub fn Report.text(self, names: [Text]) -> Text {
+// The scanners that may hold a record which the reporter lacks, and which explains the difference.
+fn Report.awaited(self, difference: Difference, reporter: Scanner) -> List<Scanner> {
+  var awaited = List<Scanner>()
+  for scanner, newest in @newest {
+    // If any of a scanner's records follows a count, then so does its newest.
+    is_heard = newest is some(event) and difference.counts.all(count => is_since(event, count))
+    if scanner != reporter and not is_heard { awaited.push(scanner) }
+  }
+
+  awaited
+}
+
+fn is_since(event: Event, count: Event) -> Bool {
+  event.stamp == count.stamp or count.precedes(event)
+}
+
+// `names` are the scanners' names. With no `reporter`, the report is one of every record, and so
+// awaits nobody.
+pub fn Report.text(self, names: [Text], reporter: Scanner? = none) -> Text {
   var sections: List<Text> = [
     section("Stock", @lots.map(lot => lot.row(lot.quantity_text()))),
-    section(
-      "Unexplained differences",
-      @lots.flat_map(lot => lot.differences.map(found => lot.row(describe(found, names)))),
-    ),
+    section("Unexplained differences", @lots.flat_map(lot => lot.differences.map(found => {
+      lot.row(describe(found, names) + @awaiting_mark(found, names, reporter))
+    }))),
     section("Shelves to recount", @recount_rows()),
   ]
 
@@ -229,6 +249,12 @@ fn describe(difference: Difference, names: [Text]) -> Text {
     :mismatch => "no ordering fits {all}{allowance}"
     :undecided => "too many orderings to tell if one fits {all}{allowance}"
   }
+}
+
+fn Report.awaiting_mark(self, difference: Difference, names: [Text], reporter: Scanner?) -> Text {
+  own = reporter else return ""
+  awaited = @awaited(difference, own).map(scanner => names[scanner])
+  if awaited.is_empty() { "" } else { " (awaiting {awaited.join(", ")})" }
 }
 
 fn describe_count(count: Event, names: [Text]) -> Text {

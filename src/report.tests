@@ -107,7 +107,8 @@ test "shelves are listed by their reasons, and not by their names" {
     recount: reason,
   })
 
-  expect Report { lots, suspect_clocks: [] }.text(names).cut_text("Shelves to recount\n").1 == """
+  report = Report { lots, suspect_clocks: [], newest: [] }
+  expect report.text(names).cut_text("Shelves to recount\n").1 == """
       shortage       x (shortage)
       below_zero     x (may be below zero)
       mismatch       x (counts don't add up)
