@@ -125,12 +125,12 @@ No proof says that the program finishes, or that it doesn't panic.
   order, that some ordering reaches each end of a range, that the shortages shown account for as
   many boxes as any could, that a lot has no difference just when some ordering fits all its counts,
   that "no ordering fits" is printed just when the shortages and surpluses can't account for what's
-  wrong, that a lot is marked for a recount if its last count fits no ordering, and the printed
-  quantities.
+  wrong, that a lot is marked for a recount if its last count fits no ordering, the printed
+  quantities, and just whom each printed row awaits.
 - Against a model with no network: which records each scanner reports on, as a script takes scanners
   offline, crashes and restarts them.
-- Under random losses, repeats, delays and crashes: that every record reaches every scanner, and
-  that reports agree with the true stock.
+- Under random losses, repeats, delays and crashes: that every record reaches every scanner, that
+  reports agree with the true stock, and that with no thief every difference awaits somebody.
 - With each listed invisible character at every position of a sample script: that it's refused and
   named, unless it's in a comment. With every other printable character: that a name may have it.
 - By examples: the other reasons and the order of shelves to recount, the limit on the search for a fit,

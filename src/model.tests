@@ -99,3 +99,19 @@ pub fn most_off_by(count: Stamp, sign: Int, orderings: [List<Record>]) -> Int {
 
   most
 }
+
+// Each scanner but the reporter that hasn't been heard from since all of these counts.
+pub fn awaited(counts: [Stamp], reporter: Scanner, records: [Record]) -> List<Scanner> {
+  all = orderings_from(0, records, suspect_clocks(records))
+  var found = List<Scanner>()
+  for scanner in 0..counts[0].seen.size {
+    own = records.filter(record => record.stamp.scanner == scanner)
+    is_heard = counts.all(count => own.any(record => {
+      all.all(ordering => position(ordering, count) <= position(ordering, record.stamp))
+    }))
+
+    if scanner != reporter and not is_heard { found.push(scanner) }
+  }
+
+  found
+}

@@ -245,3 +245,35 @@ test "a lot needs no recount only if its stock is certain, and its last count ca
     }
   }
 }
+
+fn printed_marks(journal: Journal, reporter: Scanner?) -> List<Text> {
+  rows = printed_under("Unexplained differences", Report.of(journal).text(names, reporter))
+  rows.filter(row => row != "none").map(row => "{row[row.find_or_end('(')..]}")
+}
+
+test "each row awaits the scanners that trying every ordering says it does" (seed: u32) {
+  set_time_limit(120s)
+  for room in random_rooms(seed, 2) + busy_rooms(seed, 2) {
+    for reporter in 0..3 {
+      for journal in [room.journals[reporter], room.merged(reporter)] {
+        found = Report.of(journal).lots.flat_map(lot => lot.differences)
+        expect printed_marks(journal, none).all(mark => mark == "")
+        expect printed_marks(journal, reporter) == found.map(difference => {
+          counts = difference.counts.map(count => count.stamp)
+          awaited = model.awaited(counts, reporter, journal.records).map(scanner => names[scanner])
+          if awaited.is_empty() { "" } else { "(awaiting {awaited.join(", ")})" }
+        })
+      }
+    }
+  }
+}
+
+test "a scanner has to be heard from since the counts that a row doesn't name, too" {
+  (heard_at, mark) = each((50, "(awaiting ann, cy)"), (51, "(awaiting ann)"))
+  var room = Room {}
+  room.enter(0, :count, 40, (0, 10))
+  room.enter(1, :count, 38, (5, 50))
+  room.enter(0, :count, 40, (20, 20))
+  room.enter(2, :receive, 1, (heard_at, heard_at), elsewhere)
+  expect printed_marks(room.merged(1), 1) == [mark]
+}

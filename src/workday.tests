@@ -40,6 +40,34 @@ test "the report never goes against what really happened" (
   }
 }
 
+// The differences that are printed if each scanner reports after each of its records.
+fn differences_on_an_honest_day(shape: Shape, seed: Int) -> List<Text> {
+  Script { names, steps } = generate(Shape { ..shape, theft: 0 }, seed).script
+  var with_reports = List<Step>()
+  for step in steps {
+    with_reports.push(step)
+    if step is :enter(scanner, _) { with_reports.push(:act(scanner, :report)) }
+  }
+
+  faults = Faults { loss: 40, repeats: 20, max_delay: 5 }
+  text = playback.play(Script { names, steps: with_reports }, faults, seed).text
+  text.lines().filter(line => line.contains("'s ")).map(line => "{line}")
+}
+
+test "with no thief, every difference that a scanner reports awaits somebody" (
+  seed: Int,
+  scanners: Few,
+  slack: Few,
+) {
+  set_time_limit(120s)
+  shape = Shape { scanners: Positive(scanners), shelves: 1, records: 30, slack: u16(slack - 1) }
+  for row in differences_on_an_honest_day(shape, seed) { expect row.contains("(awaiting ") }
+}
+
+test "scanners do report differences on an honest day, while they lack records" {
+  expect not differences_on_an_honest_day(Shape { shelves: 1, records: 30 }, 1).is_empty()
+}
+
 test "a busy thief is noticed in every lot" {
   day = generate(Shape { records: 300, theft: 50 }, 1)
   found = playback.play(day.script, Faults { loss: 20 }, 1).report
