@@ -47,7 +47,7 @@ pub fn known_bounds(records: [Record], links: [Link], ignored: [Scanner]) -> Lis
   proved require are_links_of(links, records)
   claim result.size == records.size
   claim every ordering: List<Record> {
-    if rules.is_allowed(ordering, records, ignored) {
+    if rules.keeps_order(ordering, records, ignored) {
       every a, first in records {
         every b, second in records {
           if result[a].latest < result[b].earliest {
@@ -71,7 +71,7 @@ pub fn known_bounds(records: [Record], links: [Link], ignored: [Scanner]) -> Lis
   proof rises_along_seen(narrow.map(bounds => bounds.earliest), links, records, records.size)
   proof rises_along_seen(narrow.map(bounds => bounds.latest), links, records, records.size)
   prove every ordering: List<Record> {
-    if rules.is_allowed(ordering, records, ignored) {
+    if rules.keeps_order(ordering, records, ignored) {
       could_rank(records.map(record => rank(record.stamp, ordering)), narrow, links)
     }
   }

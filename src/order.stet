@@ -77,7 +77,7 @@ pub fn Timeline.of(journal: Journal) -> Timeline {
 
   // No order is made up.
   claim every ordering: List<Record> {
-    if rules.is_allowed(ordering, journal.records, result.suspect_clocks) {
+    if rules.keeps_order(ordering, journal.records, result.suspect_clocks) {
       every _, events in result.events { agrees_with(ordering, events) }
     }
   }

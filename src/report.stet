@@ -101,10 +101,10 @@ pub fn Report.of(journal: Journal) -> Report {
     rules.is_allowed(ordering, journal.records, result.suspect_clocks)
   }
 
-  // In every allowed ordering, each quantity covers the stock, each shortage and surplus is really
-  // there, and no two are about the same boxes.
+  // In every ordering that these records allow, each quantity covers the stock that they leave,
+  // each shortage and surplus is really there, and no two are about the same boxes.
   claim every ordering: List<Record> {
-    if rules.is_allowed(ordering, journal.records, result.suspect_clocks) {
+    if rules.keeps_order(ordering, journal.records, result.suspect_clocks) {
       every lot in result.lots { lot.holds_in(ordering, journal.records) }
     }
   }
@@ -115,7 +115,7 @@ pub fn Report.of(journal: Journal) -> Report {
   prove every lot in lots { lot.recount is not none or lot.is_certain() }
   prove every ordering: List<Record> {
     every lot in lots {
-      if rules.is_allowed(ordering, journal.records, timeline.suspect_clocks) {
+      if rules.keeps_order(ordering, journal.records, timeline.suspect_clocks) {
         lot.holds_in(ordering, journal.records)
       }
     }

@@ -46,9 +46,14 @@ pub spec fn rank(stamp: Stamp, ordering: [Record]) -> Int {
   ordering.find_where(record => record.stamp == stamp) else ordering.size
 }
 
-// Each record has to come after all that it had seen, and all that's dated before it, on any shelf.
 pub spec fn is_allowed(ordering: [Record], records: [Record], ignored: [Scanner]) -> Bool {
-  is_permutation(ordering, records) and every first in records {
+  is_permutation(ordering, records) and keeps_order(ordering, records, ignored)
+}
+
+// Each record has to come after all that it had seen, and all that's dated before it, on any shelf.
+// The ordering may have other records too.
+pub spec fn keeps_order(ordering: [Record], records: [Record], ignored: [Scanner]) -> Bool {
+  every first in records {
     every second in records {
       if saw(second.stamp, first.stamp) or is_dated_before(first, second, ignored) {
         rank(first.stamp, ordering) < rank(second.stamp, ordering)
