@@ -79,7 +79,7 @@ movements after it.
 | record, journal, node | What a scanner keeps, and the rules by which it shares it |
 | clocks, order, history | What's known about the order |
 | balance, selection | Ranges over all orderings, by a maximum flow and not by trying them |
-| gaps, explanation, differences, report | Shortages, surpluses, counts that don't add up, and recounts |
+| gaps, explanation, differences, report | Shortages, surpluses, counts that don't add up, whom they await, and recounts |
 | network, script, playback, workday, main | The simulation and the command |
 | rules, proofs/ | The terms that the claims on `Report.of` are stated in, and the longer lemmas |
 
@@ -101,6 +101,10 @@ pays no heed to the times that the report says it ignored.
   before a record that the other saw.
 - Where a shortage is reported, every allowed ordering is short between its two counts, by at least
   one box and by a number in the given range. The same goes for a surplus.
+- If all clocks are right, a shortage or a surplus that awaits nobody is still there in every allowed
+  ordering, whatever records the reporting scanner is lacking. This takes it that a scanner lacks
+  none of its own, and that each one it lacks had seen those of the same maker that it holds. That a
+  row awaits nobody needlessly is only tested.
 - No two shortages of a lot overlap in any allowed ordering, so no missing box is in both. Nor do
   two surpluses.
 - A lot is marked for a recount if its quantity is unknown, is a range or may be below zero.

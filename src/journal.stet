@@ -57,7 +57,14 @@ pub fn Journal.new(scanners: Size) -> Journal {
 pub fn Journal.held(self) -> List<Size> { @positions.map(own => own.size) }
 
 // The position of each scanner's newest record, if it has any here.
-pub fn Journal.newest(self) -> List<Size?> { @positions.map(own => own.last()) }
+pub fn Journal.newest(self) -> List<Size?> {
+  claim every record in @records { record.stamp.seen.size == result.size }
+  claim every scanner, last in result {
+    if last is some(at) { at < @records.size and @records[at].stamp.scanner == scanner }
+  }
+
+  @positions.map(own => own.last())
+}
 
 // Whether the record is its scanner's next one, and all that it had seen is here.
 fn Journal.is_ready_for(self, stamp: Stamp) -> Bool {

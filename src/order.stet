@@ -61,6 +61,27 @@ pub spec fn show_known_order(events: [Event], records: [Record], ignored: [Scann
   }
 }
 
+// Whether each scanner has a slot, and an event that's in one is among that scanner's records.
+pub spec fn are_by_scanner(slots: [Event?], records: [Record]) -> Bool {
+  (every record in records { record.stamp.seen.size == slots.size })
+    and every scanner, slot in slots {
+      if slot is some(event) {
+        event.stamp.scanner == scanner and any record in records { record.stamp == event.stamp }
+      }
+    }
+}
+
+// The same as `agrees_with`, from the events to those in the slots, which may be of other places.
+pub spec fn agrees_across(ordering: [Record], events: [Event], slots: [Event?]) -> Bool {
+  every first in events {
+    every slot in slots {
+      if slot is some(second) and first.precedes(second) {
+        rank(first.stamp, ordering) < rank(second.stamp, ordering)
+      }
+    }
+  }
+}
+
 pub fn Timeline.of(journal: Journal) -> Timeline {
   // No record is left out, repeated or put in another place.
   claim every record in journal.records { result.events.has(record.entry.place) }
@@ -85,6 +106,14 @@ pub fn Timeline.of(journal: Journal) -> Timeline {
   // None is missed.
   claim every _, events in result.events {
     show_known_order(events, journal.records, result.suspect_clocks)
+  }
+
+  // Nothing is made up about the scanners' newest events either.
+  claim are_by_scanner(result.newest, journal.records)
+  claim every ordering: List<Record> {
+    if rules.keeps_order(ordering, journal.records, result.suspect_clocks) {
+      every _, events in result.events { agrees_across(ordering, events, result.newest) }
+    }
   }
 
   links = clocks.seen_links(journal)

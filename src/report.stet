@@ -70,6 +70,17 @@ spec fn Lot.is_certain(self) -> Bool {
   @quantity is some(span) and span.high <= span.low and span.low >= 0
 }
 
+// Whether each shortage or surplus that awaits nobody is true of these records.
+spec fn Report.is_final(self, reporter: Scanner, ordering: [Record], records: [Record]) -> Bool {
+  every lot in @lots {
+    every difference in lot.differences {
+      if @awaited(difference, reporter).is_empty() {
+        is_true(difference, lot.place, ordering, records)
+      }
+    }
+  }
+}
+
 pub fn Report.of(journal: Journal) -> Report {
   // Each place that has a record is listed, and only once.
   claim every record in journal.records {
@@ -109,6 +120,22 @@ pub fn Report.of(journal: Journal) -> Report {
     }
   }
 
+  // If all clocks are right, no records that the reporter could be lacking can explain away a
+  // shortage or a surplus that awaits nobody.
+  claim every reporter: Scanner {
+    every lacking: List<Record> {
+      every ordering: List<Record> {
+        if rules.could_lack(reporter, lacking, journal.records)
+            and rules.is_allowed(ordering, journal.records + lacking, []) {
+          result.is_final(reporter, ordering, journal.records + lacking)
+        }
+      }
+    }
+  } by {
+    keeps_order_of_part(ordering, journal.records, lacking, result.suspect_clocks)
+    awaiting_nobody_is_final(result, reporter, ordering, journal.records, lacking)
+  }
+
   timeline = Timeline.of(journal)
   var lots = timeline.events.map((place, events) => Lot.of(place, events))
   prove lots.map(lot => lot.place) == timeline.events.keys()
@@ -134,6 +161,16 @@ pub fn Report.of(journal: Journal) -> Report {
     lot.net_movement == rules.made_at(lot.place, journal.records).sum(rules.change)
   } by {
     same_movement(timeline.events[lot.place], lot.place, journal.records)
+  }
+
+  prove every ordering: List<Record> {
+    every lot in lots {
+      if rules.keeps_order(ordering, journal.records, timeline.suspect_clocks) {
+        lot.agrees_across(ordering, timeline.newest)
+      }
+    }
+  } by {
+    gaps_agree_across(lot, ordering, timeline.events[lot.place], timeline.newest)
   }
 
   lots.sort_by(lot => (lot.place.shelf[..], lot.place.lot[..]))
@@ -189,6 +226,12 @@ fn doubt_about(quantity: Span?) -> Reason? {
 
 // The scanners that may hold a record which the reporter lacks, and which explains the difference.
 fn Report.awaited(self, difference: Difference, reporter: Scanner) -> List<Scanner> {
+  claim every scanner, newest in @newest {
+    result.has(scanner)
+      or scanner == reporter
+      or (newest is some(event) and every count in difference.counts { is_since(event, count) })
+  }
+
   var awaited = List<Scanner>()
   for scanner, newest in @newest {
     // If any of a scanner's records follows a count, then so does its newest.

@@ -62,6 +62,17 @@ pub spec fn keeps_order(ordering: [Record], records: [Record], ignored: [Scanner
   }
 }
 
+// Whether the reporter could be lacking these records. It holds all of its own, and a scanner's
+// records arrive in order, so one that's lacking had seen each of its maker's that's held.
+pub spec fn could_lack(reporter: Scanner, lacking: [Record], held: [Record]) -> Bool {
+  every record in lacking {
+    record.stamp.scanner != reporter and every other in held {
+      record.stamp.scanner < other.stamp.seen.size
+        and (other.stamp.scanner != record.stamp.scanner or saw(record.stamp, other.stamp))
+    }
+  }
+}
+
 // The functions below take these as `own`.
 pub spec fn made_at(place: Place, records: [Record]) -> [Record] {
   records.filter(record => record.entry.place == place)

@@ -121,3 +121,96 @@ proof fn limits_are_no_wider(
   permutation_sum(made, own, record => rules.on_top(record, count.stamp, :low, records, ignored))
   permutation_sum(made, own, record => rules.on_top(record, count.stamp, :high, records, ignored))
 }
+
+// Whether the ordering has each gap over before those of the newest events that are said to follow
+// it.
+spec fn Lot.agrees_across(self, ordering: [Record], newest: [Event?]) -> Bool {
+  every difference in @differences {
+    if difference.finding is :gap(_, _) { order.agrees_across(ordering, difference.counts, newest) }
+  }
+}
+
+proof fn gaps_agree_across(lot: Lot, ordering: [Record], events: [Event], newest: [Event?]) {
+  require differences.are_real(lot.differences, ordering, events)
+  require order.agrees_across(ordering, events, newest)
+  claim lot.agrees_across(ordering, newest)
+}
+
+proof fn keeps_order_of_part(
+  ordering: [Record],
+  held: [Record],
+  lacking: [Record],
+  ignored: [Scanner],
+) {
+  require rules.keeps_order(ordering, held + lacking, [])
+  claim rules.keeps_order(ordering, held, ignored)
+}
+
+// A lacking record comes after its maker's newest, which is no earlier than the count.
+proof fn lacking_come_later(
+  count: Event,
+  newest: [Event?],
+  reporter: Scanner,
+  ordering: [Record],
+  held: [Record],
+  lacking: [Record],
+) {
+  require held.size > 0, order.are_by_scanner(newest, held)
+  require rules.keeps_order(ordering, held + lacking, [])
+  require rules.could_lack(reporter, lacking, held)
+  require every scanner, slot in newest {
+    scanner == reporter
+      or (slot is some(event)
+        and rules.rank(count.stamp, ordering) <= rules.rank(event.stamp, ordering))
+  }
+
+  claim every record in lacking {
+    rules.rank(count.stamp, ordering) < rules.rank(record.stamp, ordering)
+  } by {
+    prove held[0].stamp.seen.size == newest.size and record.stamp.scanner < newest.size
+    prove newest[record.stamp.scanner] is some(event)
+      and rules.rank(event.stamp, ordering) < rules.rank(record.stamp, ordering)
+  }
+}
+
+proof fn stays_true(
+  difference: Difference,
+  place: Place,
+  ordering: [Record],
+  held: [Record],
+  lacking: [Record],
+) {
+  require is_true(difference, place, ordering, held)
+  require every record in lacking {
+    difference.end(ordering) < rules.rank(record.stamp, ordering)
+  }
+
+  claim is_true(difference, place, ordering, held + lacking)
+}
+
+proof fn awaiting_nobody_is_final(
+  report: Report,
+  reporter: Scanner,
+  ordering: [Record],
+  held: [Record],
+  lacking: [Record],
+) {
+  require rules.could_lack(reporter, lacking, held), rules.keeps_order(ordering, held + lacking, [])
+  require order.are_by_scanner(report.newest, held)
+  require every lot in report.lots {
+    lot.holds_in(ordering, held) and lot.agrees_across(ordering, report.newest)
+  }
+
+  claim report.is_final(reporter, ordering, held + lacking)
+
+  prove every lot in report.lots {
+    every difference in lot.differences {
+      if difference.finding is :gap(_, _) and report.awaited(difference, reporter).is_empty() {
+        is_true(difference, lot.place, ordering, held + lacking)
+      }
+    }
+  } by {
+    lacking_come_later(difference.counts[1], report.newest, reporter, ordering, held, lacking)
+    stays_true(difference, lot.place, ordering, held, lacking)
+  }
+}
