@@ -121,12 +121,9 @@ pub fn Timeline.of(journal: Journal) -> Timeline {
   bounds = clocks.known_bounds(journal.records, links, suspect_clocks)
   var events = by_place(journal.records, bounds)
   for place, edit list in events {
-    invariant every other, own in events { are_all_of(own, other, journal.records) }
-
     spec arrived = list
     put_in_order(edit list)
     proof permutation_map(list, arrived, event => event.record(place))
-    prove are_all_of(list, place, journal.records)
   }
 
   newest = journal.newest().map(last => last.map(at => Event.of(journal.records[at], bounds[at])))

@@ -30,6 +30,8 @@ proof fn has_ordering(times: [Int], links: [Link], records: [Record], ignored: [
   prove positions.map(at => records[at]) == records
   prove is_permutation(ordering, records)
   prove every turn, at in turns { rank(records[at].stamp, ordering) == turn }
+
+  // Each record has a turn, so the step above gives every record's rank.
   prove every at in 0..records.size { turns.has(at) }
   prove rules.is_allowed(ordering, records, ignored)
 }
