@@ -104,7 +104,7 @@ pays no heed to the times that the report says it ignored.
 - If all clocks are right, a shortage or a surplus that awaits nobody is still there in every allowed
   ordering, whatever records the reporting scanner is lacking. This takes it that a scanner lacks
   none of its own, and that each one it lacks had seen those of the same maker that it holds. That a
-  row awaits nobody needlessly is only tested.
+  row stops awaiting a scanner once it has been heard from is only tested.
 - No two shortages of a lot overlap in any allowed ordering, so no missing box is in both. Nor do
   two surpluses.
 - A lot is marked for a recount if its quantity is unknown, is a range or may be below zero.
