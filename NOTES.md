@@ -12,8 +12,13 @@ None.
 6. Scanners that hold the same records print the same report, except that none awaits itself.
 7. None of the invisible characters that README.md lists gets into the name of a scanner, a shelf or
    a lot.
-8. If all clocks are right, no record that any scanner has already made can explain away a shortage
-   that awaits nobody.
+8. If all clocks are right, no ordinary record that any scanner has already made can explain away a
+   shortage that awaits nobody. A late record or a void can.
+9. A voided record has no effect on quantities, differences, recounts or ignored times. Rules 1 to 4
+   and 8 leave it out.
+10. No late or voided record that a report holds is missing from "Corrections".
+11. What a late record had seen says nothing about its order, and never contradicts its time. It
+    still precedes each ordinary record that had seen it.
 
 ## Other rules
 - An ordering may take the stock below zero, even one that explains a shortage away. A count of 3
@@ -21,10 +26,15 @@ None.
 - A lot's stock is unknown before its first count. So a first count never shows a difference, and a
   lot with no count has no quantity.
 - A count that's short in some orderings and over in the rest is a difference, and isn't a shortage.
-- When a record is dated before one that its scanner had seen, all the times of both scanners are
-  ignored, on every shelf and for good.
-- A record is made at the moment that the boxes are counted or moved, and so after all it had seen.
-  A back-dated one can't be told from a slow clock, so it's a wrong time.
+- When an ordinary record is dated before one that it had seen, all the times of both scanners are
+  ignored, on every shelf, for as long as neither record is voided.
+- An ordinary record is made at the moment that the boxes are counted or moved, and so after all it
+  had seen. One that's back-dated without `late` can't be told from a slow clock, so it's a wrong time.
+- A late record shows that its scanner was heard from since a count only if it is that count, or its
+  time puts it after the count.
+- Any running scanner may void any record that it holds, even while the record's maker has crashed.
+- The whole script is read before it's played, so any other mistake in it is named ahead of a void
+  that has no record to cancel.
 - Time bounds include both ends, so two records in the same minute aren't ordered by their times.
 - A record holds from 0 to 4,294,967,295 boxes. Names are single words, compared exactly.
 - A script's lines end with LF or CR LF. Any other line break between words is refused, even in a
