@@ -36,6 +36,27 @@ pub fn suspects(records: [Record], links: [Link]) -> List<Scanner> {
   found
 }
 
+// A record that's dated before one that it had seen.
+pub data Contradiction { record: Record, seen: Record }
+
+// The one with the most minutes between its two times. Ties go by record order.
+pub fn worst_contradiction(records: [Record], links: [Link]) -> Contradiction? {
+  proved require are_links_of(links, records)
+
+  narrow = narrowed(stated_bounds(records, []), links)
+  keys = List.filled_by(records.size, at => {
+    (records[at].entry.window.latest - narrow[at].earliest, records[at].stamp.id())
+  })
+
+  record = records[try keys.find_min_by(key => key)]
+  dated_later = records.filter(other => {
+    record.stamp.had_seen(other.stamp) and record.entry.window.latest < other.entry.window.earliest
+  })
+
+  seen = try dated_later.min_by(other => (-other.entry.window.earliest, other.stamp.id()))
+  Contradiction { record, seen }
+}
+
 fn stated_bounds(records: [Record], ignored: [Scanner]) -> List<Bounds> {
   records.map(record => {
     Window { earliest, latest } = record.entry.window

@@ -44,6 +44,28 @@ pub fn suspect_clocks(records: [Record]) -> List<Scanner> {
   suspects.keys().sorted()
 }
 
+// The record and the one it had seen with the most minutes from the first's end to the other's
+// start.
+pub fn worst_contradiction(records: [Record]) -> (Record, Record)? {
+  var worst: (Record, Record)? = none, most = 0
+  for record in in_record_order(records) {
+    for other in in_record_order(records) {
+      minutes = other.entry.window.earliest - record.entry.window.latest
+      if saw(record, other) and minutes > most {
+        worst = (record, other)
+        most = minutes
+      }
+    }
+  }
+
+  worst
+}
+
+// A journal has each scanner's records as they were entered, and the sort is stable.
+fn in_record_order(records: [Record]) -> List<Record> {
+  records.sorted_by(record => record.stamp.scanner)
+}
+
 // The stock on the books after these records, in this order.
 pub fn stock_after(ordering: [Record]) -> Int? {
   var stock: Int? = none

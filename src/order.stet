@@ -1,5 +1,5 @@
 // Works out what's known about the order of records, from their times and what they had seen.
-import ./clocks { Bounds }
+import ./clocks { Bounds, Contradiction }
 import ./journal { Journal }
 import ./record { Boxes, Entry, Kind, Place, Record, Scanner, Stamp, Window }
 import ./rules { rank, saw }
@@ -28,6 +28,7 @@ pub data Timeline {
   events: Map<Place, List<Event>>,
   // The scanners whose times were ignored.
   suspect_clocks: List<Scanner>,
+  worst_contradiction: Contradiction?,
   // Each scanner's newest event on any shelf, if it has one.
   newest: List<Event?>,
 }
@@ -118,6 +119,12 @@ pub fn Timeline.of(journal: Journal) -> Timeline {
 
   links = clocks.seen_links(journal)
   suspect_clocks = clocks.suspects(journal.records, links)
+  worst_contradiction = if suspect_clocks.is_empty() {
+    none
+  } else {
+    clocks.worst_contradiction(journal.records, links)
+  }
+
   bounds = clocks.known_bounds(journal.records, links, suspect_clocks)
   var events = by_place(journal.records, bounds)
   for place, edit list in events {
@@ -127,7 +134,7 @@ pub fn Timeline.of(journal: Journal) -> Timeline {
   }
 
   newest = journal.newest().map(last => last.map(at => Event.of(journal.records[at], bounds[at])))
-  Timeline { events, suspect_clocks, newest }
+  Timeline { events, suspect_clocks, worst_contradiction, newest }
 }
 
 fn Event.of(record: Record, bounds: Bounds) -> Event {

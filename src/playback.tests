@@ -289,6 +289,7 @@ test "ignored times don't show that a scanner has been heard from" {
       A1  x (shortage)
     Times ignored, as they contradict what was seen
       bob
+      withdraw bob B2 y 1 11:00 had seen count bob B2 y 9 12:00
 
     == Every scanner holds 4 records ==
     Stock
@@ -300,6 +301,7 @@ test "ignored times don't show that a scanner has been heard from" {
       A1  x (shortage)
     Times ignored, as they contradict what was seen
       bob
+      withdraw bob B2 y 1 11:00 had seen count bob B2 y 9 12:00
     Network
       ticks 2, packets sent 6, repeated 0, lost 0
       crashes 0, unsaved records dropped and fetched again 0

@@ -30,13 +30,28 @@ pub type Kind = count | receive | withdraw
 // What the clerk enters.
 pub data Entry { kind: Kind, place: Place, boxes: Boxes, window: Window }
 
+// The script line that makes this entry on the scanner named `maker`.
+pub fn Entry.line(self, maker: Str) -> Text {
+  "{@kind.name} {maker} {@place.shelf} {@place.lot} {@boxes} {@window.text()}"
+}
+
 // Says who made a record, and how many of each scanner's records it held just before.
 pub data Stamp { scanner: Scanner, seen: List<Size> } where scanner < seen.size
 
 pub data Record { stamp: Stamp, entry: Entry }
 
+// `names` are the scanners' names.
+pub fn Record.line(self, names: [Text]) -> Text { @entry.line(names[@stamp.scanner]) }
+
 // Each scanner numbers its own records from 1.
 pub fn Stamp.number(self) -> Int { @seen[@scanner] + 1 }
+
+// Names one record. Ids sort in record order: by maker, and then as entered.
+pub data Id { scanner: Scanner, number: Int }
+
+pub Id is Ordered
+
+pub fn Stamp.id(self) -> Id { Id { scanner: @scanner, number: @number() } }
 
 pub fn Stamp.had_seen(self, other: Stamp) -> Bool {
   @seen.get(other.scanner) is some(held) and other.number() <= held

@@ -3,6 +3,7 @@ part proofs/report
 
 import unicode
 import ./balance
+import ./clocks { Contradiction }
 import ./differences { Difference }
 import ./history { History, ranks_in }
 import ./journal { Journal }
@@ -33,6 +34,7 @@ pub data Lot {
 pub data Report {
   lots: List<Lot>,
   suspect_clocks: List<Scanner>,
+  worst_contradiction: Contradiction? = none,
   newest: List<Event?>,  // the last that was heard from each scanner
 }
 
@@ -174,7 +176,12 @@ pub fn Report.of(journal: Journal) -> Report {
   }
 
   lots.sort_by(lot => (lot.place.shelf[..], lot.place.lot[..]))
-  Report { lots, suspect_clocks: timeline.suspect_clocks, newest: timeline.newest }
+  Report {
+    lots,
+    suspect_clocks: timeline.suspect_clocks,
+    worst_contradiction: timeline.worst_contradiction,
+    newest: timeline.newest,
+  }
 }
 
 fn Lot.of(place: Place, events: [Event]) -> Lot {
@@ -260,6 +267,10 @@ pub fn Report.text(self, names: [Text], reporter: Scanner? = none) -> Text {
   if not @suspect_clocks.is_empty() {
     suspects = @suspect_clocks.map(scanner => names[scanner]).join(", ")
     sections.push("Times ignored, as they contradict what was seen\n  {suspects}\n")
+  }
+
+  if @worst_contradiction is some(worst) {
+    sections.push("  {worst.record.line(names)} had seen {worst.seen.line(names)}\n")
   }
 
   sections.join("")

@@ -60,6 +60,7 @@ test "names counts that don't add up, and a clock that ran backward" {
       A1  amox (counts don't add up)
     Times ignored, as they contradict what was seen
       ann
+      count ann A1 amox 40 00:10 had seen count ann A1 amox 40 00:50
 
     """
 }
@@ -191,15 +192,36 @@ fn stock_row(place: Place, records: [Record]) -> Text? {
   "{place.shelf} {place.lot} {quantity}"
 }
 
+const times_ignored = "Times ignored, as they contradict what was seen"
+
+fn ignored_rows(records: [Record]) -> List<Text> {
+  (record, seen) = model.worst_contradiction(records) else return []
+  suspects = model.suspect_clocks(records).map(scanner => names[scanner])
+  [suspects.join(", "), "{record.line(names)} had seen {seen.line(names)}"]
+}
+
 test "the printed stock and suspect clocks are those of trying every ordering" (seed: u32) {
   for room in random_rooms(seed, 5) {
     journal = room.merged()
     text = Report.of(journal).text(names)
     expect printed_under("Stock", text)
       == [here, elsewhere].filter_map(place => stock_row(place, journal.records))
-    expect printed_under("Times ignored, as they contradict what was seen", text).join("")
-      == model.suspect_clocks(journal.records).map(scanner => names[scanner]).join(", ")
+    expect printed_under(times_ignored, text) == ignored_rows(journal.records)
   }
+}
+
+test "of contradictions that are as bad, the first in record order is shown" {
+  var room = Room {}
+  room.enter(2, :receive, 1, (50, 60))
+  room.enter(1, :receive, 2, (50, 50))
+  room.enter(1, :receive, 3, (50, 70))
+  room.enter(1, :receive, 4, (10, 10))
+  room.tell(2, 0)
+  room.tell(1, 0)
+  room.enter(0, :receive, 5, (5, 10))
+  room.enter(0, :receive, 6, (0, 10))
+  expect printed_under(times_ignored, Report.of(room.merged(each(0..3))).text(names))
+    == ["ann, bob, cy", "receive ann A1 amox 5 00:05..00:10 had seen receive bob A1 amox 2 00:50"]
 }
 
 test "an earlier shortage doesn't hide later counts that don't add up" {

@@ -9,8 +9,7 @@ pub fn Script.text(self) -> Text {
   var text = "scanners {@names.join(" ")}\n"
   for step in @steps {
     text.add(match step {
-      :enter(scanner, Entry { kind, place, boxes, window }) =>
-        "{kind.name} {@names[scanner]} {place.shelf} {place.lot} {boxes} {window.text()}\n"
+      :enter(scanner, entry) => "{entry.line(@names[scanner])}\n"
       :act(scanner, action) => "{action.name} {@names[scanner]}\n"
       :tick(ticks) => "tick {ticks}\n"
       :sync => "sync\n"
