@@ -3,7 +3,7 @@ part proofs/clocks
 
 import ./journal { Journal }
 import ./record { Record, Scanner, Window }
-import ./rules { rank, saw }
+import ./rules { follows, rank }
 
 // Unlike a Window's, these ends may cross, which shows that some clock was wrong.
 pub data Bounds { earliest: Int, latest: Int }
@@ -36,7 +36,7 @@ pub fn suspects(records: [Record], links: [Link]) -> List<Scanner> {
   found
 }
 
-// A record that's dated before one that it had seen.
+// An ordinary record that's dated before one that it had seen.
 pub data Contradiction { record: Record, seen: Record }
 
 // The one with the most minutes between its two times. Ties go by record order.
@@ -81,8 +81,8 @@ pub fn known_bounds(records: [Record], links: [Link], ignored: [Scanner]) -> Lis
 
   claim every a, first in records {
     every b, second in records {
-      if rules.is_known_before(first.stamp, second.stamp, records, ignored) {
-        saw(second.stamp, first.stamp) or result[a].latest < result[b].earliest
+      if rules.is_known_before(first, second, records, ignored) {
+        follows(second, first) or result[a].latest < result[b].earliest
       }
     }
   }
@@ -107,23 +107,23 @@ spec fn are_in_order(links: [Link], size: Int) -> Bool {
   }
 }
 
-// Whether the record at `later` is linked to each one that it had seen, or to another that saw it.
+// Whether the record at `later` is linked to each one that it follows, or to another that does.
 spec fn is_linked(later: Int, links: [Link], records: [Record]) -> Bool {
   0 <= later < records.size and every earlier, record in records {
-    if saw(records[later].stamp, record.stamp) {
+    if follows(records[later], record) {
       any link in links {
         link.later == later
           and link.earlier < later
-          and (link.earlier == earlier or saw(records[link.earlier].stamp, record.stamp))
+          and (link.earlier == earlier or follows(records[link.earlier], record))
       }
     }
   }
 }
 
-// Whether the links say just who had seen what.
+// Whether the links say just what each ordinary record had seen.
 pub spec fn are_links_of(links: [Link], records: [Record]) -> Bool {
   are_in_order(links, records.size)
-    and (every link in links { saw(records[link.later].stamp, records[link.earlier].stamp) })
+    and (every link in links { follows(records[link.later], records[link.earlier]) })
     and (every later in 0..records.size { is_linked(later, links, records) })
     and every later, record in records {
       every earlier in 0..later { records[earlier].stamp != record.stamp }
@@ -137,6 +137,7 @@ pub fn seen_links(journal: Journal) -> List<Link> {
   for later in 0..journal.records.size {
     invariant every done in 0..later { is_linked(done, links, journal.records) }
 
+    if journal.records[later].entry.is_late { continue }
     links.append(journal.last_seen_by(later).map(earlier => Link { earlier, later }))
   }
 
@@ -147,7 +148,7 @@ fn Bounds.is_apart_from(self, other: Bounds) -> Bool {
   @latest < other.earliest or other.latest < @earliest
 }
 
-// The scanners with a record that's dated before one it had seen, or after one that saw it.
+// The scanners with a record that's dated before one it follows, or after one that follows it.
 fn contradicted(records: [Record], stated: [Bounds], narrow: [Bounds]) -> List<Scanner> {
   require records.size == stated.size == narrow.size
   claim every at, record in records {
@@ -196,7 +197,7 @@ spec fn could_rank(ranks: [Int], bounds: [Bounds], links: [Link]) -> Bool {
     }
 }
 
-// A record is no earlier than those it had seen, and no later than those that saw it.
+// A record is no earlier than those it follows, and no later than those that follow it.
 fn narrowed(bounds: [Bounds], links: [Link]) -> List<Bounds> {
   proved require are_in_order(links, bounds.size)
 

@@ -4,7 +4,7 @@ import ./order { Event }
 
 pub type Outcome = explained | impossible | gave_up
 
-// How many of each scanner's events have happened, and the stock that they leave.
+// How many of each chain's events have happened, and the stock that they leave.
 data Progress { done: List<Size>, stock: Int? }
 
 // This is as hard as subset sum, so it gives up when it has tried `max_steps` partial orderings.

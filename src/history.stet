@@ -6,7 +6,7 @@ import ./rules { rank }
 
 pub type History {
   pub readonly events: List<Event>,       // in one of the allowed orders
-  pub readonly chains: List<List<Size>>,  // the positions of each scanner's events
+  pub readonly chains: List<List<Size>>,  // the events' positions, in runs whose order is known
   pub readonly links: List<Link>,         // enough of the known order to imply the rest
 }
   claim every link in @links { is_known(link, @events) }
@@ -44,21 +44,20 @@ pub fn History.of(events: [Event]) -> History {
   History { events, chains, links }
 }
 
-// Whether these are positions of one scanner's events, in the order that it made them.
+// Whether these are positions of one scanner's events, each known to precede the next.
 spec fn is_chain(chain: [Size], events: [Event]) -> Bool {
   (every at in chain { at < events.size }) and every b, later in chain {
-    every a in 0..b {
-      chain[a] < later and continues(events[later], events[chain[a]])
-    }
+    (b == 0 or continues(events[later], events[chain[b - 1]]))
+      and every a in 0..b { chain[a] < later }
   }
 }
 
 fn continues(event: Event, earlier: Event) -> Bool {
-  event.stamp.scanner == earlier.stamp.scanner and event.stamp.number() > earlier.stamp.number()
+  event.stamp.scanner == earlier.stamp.scanner and earlier.precedes(event)
 }
 
-// The positions of the chosen events, in a list for each scanner that has any. If a scanner's
-// events were out of order it would get several lists, so no claim depends on how they're sorted.
+// The positions of the chosen events, in a list for each scanner that has any. A scanner gets
+// several lists if late records leave the order of its own events in doubt.
 pub fn chains_of(events: [Event], is_chosen: fn(Event) -> Bool) -> List<List<Size>> {
   claim every chain in result { is_chain(chain, events) }
   claim every at, event in events {

@@ -1,11 +1,11 @@
 // The records that one scanner holds. A record is only added after all that its maker had seen, so
 // one number for each scanner says exactly what a journal holds.
 import ./record { Entry, Record, Scanner, Stamp }
-import ./rules { saw }
+import ./rules { follows, saw }
 
 pub type Journal {
-  pub readonly records: List<Record>,  // in the order that they were added
-  positions: List<List<Size>>,         // where each scanner's records are in `records`
+  pub readonly records: List<Record>,        // in the order that they were added
+  pub readonly positions: List<List<Size>>,  // where each scanner's records are in `records`
 }
   claim is_index_of(@positions, @records)
   claim every scanner, own in @positions { own.size == made_by(scanner, @records) }
@@ -56,16 +56,6 @@ pub fn Journal.new(scanners: Size) -> Journal {
 // How many of each scanner's records are here.
 pub fn Journal.held(self) -> List<Size> { @positions.map(own => own.size) }
 
-// The position of each scanner's newest record, if it has any here.
-pub fn Journal.newest(self) -> List<Size?> {
-  claim every record in @records { record.stamp.seen.size == result.size }
-  claim every scanner, last in result {
-    if last is some(at) { at < @records.size and @records[at].stamp.scanner == scanner }
-  }
-
-  @positions.map(own => own.last())
-}
-
 // Whether the record is its scanner's next one, and all that it had seen is here.
 fn Journal.is_ready_for(self, stamp: Stamp) -> Bool {
   claim result
@@ -107,7 +97,8 @@ pub fn Journal.truncate(edit self, size: Size) {
   }
 }
 
-// The positions of the newest record of each scanner that the record at `position` had seen.
+// The positions of some records that the one at `position` had seen. Any other that it had seen was
+// also seen by an ordinary one of these.
 pub fn Journal.last_seen_by(self, position: Size) -> List<Size> {
   require position < @records.size
   claim every at in result {
@@ -116,13 +107,20 @@ pub fn Journal.last_seen_by(self, position: Size) -> List<Size> {
 
   claim every earlier, record in @records {
     if saw(@records[position].stamp, record.stamp) {
-      any at in result { at == earlier or saw(@records[at].stamp, record.stamp) }
+      any at in result { at == earlier or follows(@records[at], record) }
     }
   }
 
+  stamp = @records[position].stamp
+  made_before = @positions[stamp.scanner][..stamp.seen[stamp.scanner]]
+  previous = made_before.last_where(at => not @records[at].entry.is_late)
   var found = List<Size>()
-  for scanner, seen in @records[position].stamp.seen {
-    if seen > 0 { found.push(@positions[scanner][seen - 1]) }
+  for scanner, seen in stamp.seen {
+    // Without this, a long run of late records would be listed for each record that had seen it.
+    known = if previous is some(at) { min(@records[at].stamp.seen[scanner], seen) } else { 0 }
+    news = @positions[scanner][known..seen]
+    start = news.find_last_where(at => not @records[at].entry.is_late) else 0
+    found.extend(news[start..])
   }
 
   found

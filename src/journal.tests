@@ -43,3 +43,11 @@ test "finds what another journal lacks, oldest first" {
 
 expect three_records().last_seen_by(0) == []
 expect three_records().last_seen_by(2) == [0, 1]
+
+test "a run of late records is listed just for a scanner's first record to have seen it" {
+  var journal = Journal(2)
+  for is_late in [true, false, true, true] { journal.enter(0, Entry { ..receipt(1), is_late }) }
+  for _ in 0..2 { journal.enter(1, receipt(2)) }
+  expect journal.last_seen_by(4) == [1, 2, 3]
+  expect journal.last_seen_by(5) == [4]
+}

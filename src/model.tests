@@ -15,7 +15,7 @@ fn orderings_from(now: Int, left: [Record], suspects: [Scanner]) -> List<List<Re
 
   var found = List<List<Record>>()
   for next in left {
-    if left.any(other => saw(next, other)) { continue }
+    if left.any(other => is_after(next, other)) { continue }
     others = left.filter(other => other != next)
     then = if is_timed(next, suspects) { max(now, next.entry.window.earliest) } else { now }
     for rest in orderings_from(then, others, suspects) { found.push([next] + rest) }
@@ -24,18 +24,20 @@ fn orderings_from(now: Int, left: [Record], suspects: [Scanner]) -> List<List<Re
   found
 }
 
-fn saw(record: Record, other: Record) -> Bool {
+// Whether the record is an ordinary one that had seen the other.
+fn is_after(record: Record, other: Record) -> Bool {
+  if record.entry.is_late { return false }
   other.stamp.seen[other.stamp.scanner] < record.stamp.seen[other.stamp.scanner]
 }
 
 fn is_timed(record: Record, suspects: [Scanner]) -> Bool { not suspects.has(record.stamp.scanner) }
 
-// Both scanners, wherever a record is dated before one that it had seen.
+// Both scanners, wherever an ordinary record is dated before one that it had seen.
 pub fn suspect_clocks(records: [Record]) -> List<Scanner> {
   var suspects = Set<Scanner>()
   for record in records {
     for other in records {
-      if saw(record, other) and record.entry.window.latest < other.entry.window.earliest {
+      if is_after(record, other) and record.entry.window.latest < other.entry.window.earliest {
         suspects.extend([record.stamp.scanner, other.stamp.scanner])
       }
     }
@@ -51,7 +53,7 @@ pub fn worst_contradiction(records: [Record]) -> (Record, Record)? {
   for record in in_record_order(records) {
     for other in in_record_order(records) {
       minutes = other.entry.window.earliest - record.entry.window.latest
-      if saw(record, other) and minutes > most {
+      if is_after(record, other) and minutes > most {
         worst = (record, other)
         most = minutes
       }

@@ -2,14 +2,22 @@
 import ./clocks { Bounds, Contradiction }
 import ./journal { Journal }
 import ./record { Boxes, Entry, Kind, Place, Record, Scanner, Stamp, Window }
-import ./rules { rank, saw }
+import ./rules { rank }
 
 // A record of one place. Its bounds are its window, narrowed by the records of every place.
-pub data Event { stamp: Stamp, kind: Kind, boxes: Boxes, window: Window, bounds: Bounds }
+pub data Event {
+  stamp: Stamp,
+  kind: Kind,
+  boxes: Boxes,
+  window: Window,
+  is_late: Bool,
+  bounds: Bounds,
+}
 
-// Bounds that share even one minute say nothing about the order.
+// Bounds that share even one minute say nothing about the order. Nor does what a late event had
+// seen.
 pub fn Event.precedes(self, other: Event) -> Bool {
-  other.stamp.had_seen(@stamp) or @bounds.latest < other.bounds.earliest
+  (not other.is_late and other.stamp.had_seen(@stamp)) or @bounds.latest < other.bounds.earliest
 }
 
 pub fn Event.is_count(self) -> Bool { @kind is :count }
@@ -29,12 +37,16 @@ pub data Timeline {
   // The scanners whose times were ignored.
   suspect_clocks: List<Scanner>,
   worst_contradiction: Contradiction?,
-  // Each scanner's newest event on any shelf, if it has one.
-  newest: List<Event?>,
+  // Each scanner's newest events on any shelf. Whatever precedes one of its events precedes one of
+  // these.
+  newest: List<List<Event>>,
 }
 
 pub spec fn Event.record(self, place: Place) -> Record {
-  Record { stamp: @stamp, entry: Entry { kind: @kind, place, boxes: @boxes, window: @window } }
+  Record {
+    stamp: @stamp,
+    entry: Entry { kind: @kind, place, boxes: @boxes, window: @window, is_late: @is_late },
+  }
 }
 
 // Whether the events are the place's records, each once.
@@ -52,10 +64,15 @@ pub spec fn agrees_with(ordering: [Record], events: [Event]) -> Bool {
 }
 
 // Whether each event is said to precede all those that it's known to.
-pub spec fn show_known_order(events: [Event], records: [Record], ignored: [Scanner]) -> Bool {
+pub spec fn show_known_order(
+  events: [Event],
+  place: Place,
+  records: [Record],
+  ignored: [Scanner],
+) -> Bool {
   every first in events {
     every second in events {
-      if rules.is_known_before(first.stamp, second.stamp, records, ignored) {
+      if rules.is_known_before(first.record(place), second.record(place), records, ignored) {
         first.precedes(second)
       }
     }
@@ -63,21 +80,21 @@ pub spec fn show_known_order(events: [Event], records: [Record], ignored: [Scann
 }
 
 // Whether each scanner has a slot, and an event that's in one is among that scanner's records.
-pub spec fn are_by_scanner(slots: [Event?], records: [Record]) -> Bool {
+pub spec fn are_by_scanner(slots: [List<Event>], records: [Record]) -> Bool {
   (every record in records { record.stamp.seen.size == slots.size })
     and every scanner, slot in slots {
-      if slot is some(event) {
+      every event in slot {
         event.stamp.scanner == scanner and any record in records { record.stamp == event.stamp }
       }
     }
 }
 
 // The same as `agrees_with`, from the events to those in the slots, which may be of other places.
-pub spec fn agrees_across(ordering: [Record], events: [Event], slots: [Event?]) -> Bool {
+pub spec fn agrees_across(ordering: [Record], events: [Event], slots: [List<Event>]) -> Bool {
   every first in events {
     every slot in slots {
-      if slot is some(second) and first.precedes(second) {
-        rank(first.stamp, ordering) < rank(second.stamp, ordering)
+      every second in slot {
+        if first.precedes(second) { rank(first.stamp, ordering) < rank(second.stamp, ordering) }
       }
     }
   }
@@ -105,8 +122,8 @@ pub fn Timeline.of(journal: Journal) -> Timeline {
   }
 
   // None is missed.
-  claim every _, events in result.events {
-    show_known_order(events, journal.records, result.suspect_clocks)
+  claim every place, events in result.events {
+    show_known_order(events, place, journal.records, result.suspect_clocks)
   }
 
   // Nothing is made up about the scanners' newest events either.
@@ -133,13 +150,24 @@ pub fn Timeline.of(journal: Journal) -> Timeline {
     proof permutation_map(list, arrived, event => event.record(place))
   }
 
-  newest = journal.newest().map(last => last.map(at => Event.of(journal.records[at], bounds[at])))
+  newest = journal.positions.map(own => newest_of(own, journal.records, bounds))
   Timeline { events, suspect_clocks, worst_contradiction, newest }
 }
 
+// `own` are the positions of one scanner's records. Its last ordinary one follows all that any of
+// them had seen, but a late one may be dated after that.
+fn newest_of(own: [Size], records: [Record], bounds: [Bounds]) -> List<Event> {
+  last_ordinary = own.find_last_where(at => not records[at].entry.is_late)
+  last_dated = own.find_max_by(at => bounds[at].earliest)
+  [last_ordinary, last_dated].filter_map(index => {
+    at = own[try index]
+    Event.of(records[at], bounds[at])
+  })
+}
+
 fn Event.of(record: Record, bounds: Bounds) -> Event {
-  Record { stamp, entry } = record
-  Event { stamp, kind: entry.kind, boxes: entry.boxes, window: entry.window, bounds }
+  Entry { kind, boxes, window, is_late, .. } = record.entry
+  Event { stamp: record.stamp, kind, boxes, window, is_late, bounds }
 }
 
 spec fn is_made_from(event: Event, records: [Record], bounds: [Bounds]) -> Bool {

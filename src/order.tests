@@ -82,3 +82,13 @@ test "one event precedes another just when every ordering says so, and is listed
     }
   }
 }
+
+test "a record follows all that it had seen, even past a late record" {
+  var room = Room {}
+  room.enter(0, :withdraw, 5)
+  room.enter(0, :receive, 1, is_late: true)
+  room.enter(0, :count, 40)
+  [withdrawal, late, count] = room.events() else panic("there are three")
+  expect withdrawal.precedes(count) and late.precedes(count)
+  expect not withdrawal.precedes(late) and not late.precedes(withdrawal)
+}

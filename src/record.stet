@@ -27,12 +27,13 @@ pub data Place { shelf: Text, lot: Text }
 
 pub type Kind = count | receive | withdraw
 
-// What the clerk enters.
-pub data Entry { kind: Kind, place: Place, boxes: Boxes, window: Window }
+// What the clerk enters. A late entry is made some time after the boxes were counted or moved.
+pub data Entry { kind: Kind, place: Place, boxes: Boxes, window: Window, is_late: Bool = false }
 
 // The script line that makes this entry on the scanner named `maker`.
 pub fn Entry.line(self, maker: Str) -> Text {
-  "{@kind.name} {maker} {@place.shelf} {@place.lot} {@boxes} {@window.text()}"
+  prefix = if @is_late { "late " } else { "" }
+  "{prefix}{@kind.name} {maker} {@place.shelf} {@place.lot} {@boxes} {@window.text()}"
 }
 
 // Says who made a record, and how many of each scanner's records it held just before.

@@ -35,7 +35,7 @@ pub data Report {
   lots: List<Lot>,
   suspect_clocks: List<Scanner>,
   worst_contradiction: Contradiction? = none,
-  newest: List<Event?>,  // the last that was heard from each scanner
+  newest: List<List<Event>>,  // the last that was heard from each scanner
 }
 
 // Whether a shortage or a surplus names two of the place's counts, and the ordering is off between
@@ -236,21 +236,20 @@ fn Report.awaited(self, difference: Difference, reporter: Scanner) -> List<Scann
   claim every scanner, newest in @newest {
     result.has(scanner)
       or scanner == reporter
-      or (newest is some(event) and every count in difference.counts { is_since(event, count) })
+      or every count in difference.counts { is_heard_since(count, scanner, newest) }
   }
 
   var awaited = List<Scanner>()
   for scanner, newest in @newest {
-    // If any of a scanner's records follows a count, then so does its newest.
-    is_heard = newest is some(event) and difference.counts.all(count => is_since(event, count))
+    is_heard = difference.counts.all(count => is_heard_since(count, scanner, newest))
     if scanner != reporter and not is_heard { awaited.push(scanner) }
   }
 
   awaited
 }
 
-fn is_since(event: Event, count: Event) -> Bool {
-  event.stamp == count.stamp or count.precedes(event)
+fn is_heard_since(count: Event, scanner: Scanner, newest: [Event]) -> Bool {
+  count.stamp.scanner == scanner or newest.any(event => count.precedes(event))
 }
 
 // `names` are the scanners' names. With no `reporter`, the report is one of every record, and so

@@ -299,3 +299,15 @@ test "a scanner has to be heard from since the counts that a row doesn't name, t
   room.enter(2, :receive, 1, (heard_at, heard_at), elsewhere)
   expect printed_marks(room.merged(1), 1) == [mark]
 }
+
+test "a late record shows that its scanner was heard from only by its time" {
+  (moved_at, mark) = each((20, "(awaiting bob, cy)"), (21, "(awaiting cy)"))
+  var room = Room {}
+  room.enter(1, :receive, 1, (0, 0), elsewhere)
+  room.enter(0, :count, 40, (10, 10))
+  room.enter(0, :count, 35, (20, 20))
+  room.tell(0, 1)
+  room.enter(1, :receive, 1, (moved_at, moved_at), elsewhere, is_late: true)
+  room.enter(1, :receive, 1, (5, 5), elsewhere, is_late: true)
+  expect printed_marks(room.merged(), 0) == [mark]
+}

@@ -7,6 +7,11 @@ pub spec fn saw(later: Stamp, earlier: Stamp) -> Bool {
   earlier.scanner < later.seen.size and earlier.seen[earlier.scanner] < later.seen[earlier.scanner]
 }
 
+// What a late record had seen says nothing about its order.
+pub spec fn follows(later: Record, earlier: Record) -> Bool {
+  not later.entry.is_late and saw(later.stamp, earlier.stamp)
+}
+
 // `ignored` are the scanners whose times count for nothing.
 pub spec fn is_dated_before(first: Record, second: Record, ignored: [Scanner]) -> Bool {
   not ignored.has(first.stamp.scanner)
@@ -14,16 +19,17 @@ pub spec fn is_dated_before(first: Record, second: Record, ignored: [Scanner]) -
     and first.entry.window.latest < second.entry.window.earliest
 }
 
-// Either the second had seen the first, or a pair of dates on any shelves lies between them.
+// Either the second follows the first, or a pair of dates on any shelves lies between them.
 pub spec fn is_known_before(
-  first: Stamp,
-  second: Stamp,
+  first: Record,
+  second: Record,
   records: [Record],
   ignored: [Scanner],
 ) -> Bool {
-  saw(second, first) or any early in records {
-    (early.stamp == first or saw(early.stamp, first)) and any late in records {
-      is_dated_before(early, late, ignored) and (second == late.stamp or saw(second, late.stamp))
+  follows(second, first) or any earlier in records {
+    (earlier.stamp == first.stamp or follows(earlier, first)) and any later in records {
+      is_dated_before(earlier, later, ignored)
+        and (second.stamp == later.stamp or follows(second, later))
     }
   }
 }
@@ -34,7 +40,7 @@ pub spec fn could_be_times(times: [Int], records: [Record], ignored: [Scanner]) 
     window = record.entry.window
     (ignored.has(record.stamp.scanner) or window.earliest <= times[at] <= window.latest)
       and every earlier, other in records {
-        if saw(record.stamp, other.stamp) { times[earlier] <= times[at] }
+        if follows(record, other) { times[earlier] <= times[at] }
       }
   }
 }
@@ -50,23 +56,24 @@ pub spec fn is_allowed(ordering: [Record], records: [Record], ignored: [Scanner]
   is_permutation(ordering, records) and keeps_order(ordering, records, ignored)
 }
 
-// Each record has to come after all that it had seen, and all that's dated before it, on any shelf.
+// Each record has to come after all that it follows, and all that's dated before it, on any shelf.
 // The ordering may have other records too.
 pub spec fn keeps_order(ordering: [Record], records: [Record], ignored: [Scanner]) -> Bool {
   every first in records {
     every second in records {
-      if saw(second.stamp, first.stamp) or is_dated_before(first, second, ignored) {
+      if follows(second, first) or is_dated_before(first, second, ignored) {
         rank(first.stamp, ordering) < rank(second.stamp, ordering)
       }
     }
   }
 }
 
-// Whether the reporter could be lacking these records. It holds all of its own, and a scanner's
-// records arrive in order, so one that's lacking had seen each of its maker's that's held.
+// Whether these are ordinary records that the reporter could be lacking. It holds all of its own,
+// and a scanner's records arrive in order, so one that's lacking had seen each of its maker's
+// that's held.
 pub spec fn could_lack(reporter: Scanner, lacking: [Record], held: [Record]) -> Bool {
   every record in lacking {
-    record.stamp.scanner != reporter and every other in held {
+    not record.entry.is_late and record.stamp.scanner != reporter and every other in held {
       record.stamp.scanner < other.stamp.seen.size
         and (other.stamp.scanner != record.stamp.scanner or saw(record.stamp, other.stamp))
     }
@@ -121,7 +128,7 @@ pub spec fn excess(first: Record, second: Record, ordering: [Record], own: [Reco
 // Whether this is a count that no other of its place is known to follow.
 pub spec fn may_be_baseline(count: Record, records: [Record], ignored: [Scanner]) -> Bool {
   count.entry.kind is :count and every other in made_at(count.entry.place, records) {
-    not (other.entry.kind is :count and is_known_before(count.stamp, other.stamp, records, ignored))
+    not (other.entry.kind is :count and is_known_before(count, other, records, ignored))
   }
 }
 
@@ -130,19 +137,19 @@ pub type End = low | high
 // What a movement may add on top of a count, at one end of a range.
 pub spec fn on_top(
   movement: Record,
-  count: Stamp,
+  count: Record,
   end: End,
   records: [Record],
   ignored: [Scanner],
 ) -> Int {
-  if is_known_before(movement.stamp, count, records, ignored) { return 0 }
-  if is_known_before(count, movement.stamp, records, ignored) { return change(movement) }
+  if is_known_before(movement, count, records, ignored) { return 0 }
+  if is_known_before(count, movement, records, ignored) { return change(movement) }
   if end is :low { min(change(movement), 0) } else { max(change(movement), 0) }
 }
 
 pub spec fn limit(count: Record, end: End, records: [Record], ignored: [Scanner]) -> Int {
   own = made_at(count.entry.place, records)
-  count.entry.boxes + own.sum(movement => on_top(movement, count.stamp, end, records, ignored))
+  count.entry.boxes + own.sum(movement => on_top(movement, count, end, records, ignored))
 }
 
 // Whether each end of the range is within the limit of a count that may be the last.

@@ -21,9 +21,10 @@ pub fn Room.enter(
   boxes: Boxes,
   minutes: (Int, Int) = (0, 99),
   place: Place = here,
+  is_late: Bool = false,
 ) {
   window = Window { earliest: minutes.0, latest: minutes.1 }
-  @journals[scanner].enter(scanner, Entry { kind, place, boxes, window })
+  @journals[scanner].enter(scanner, Entry { kind, place, boxes, window, is_late })
 }
 
 pub fn Room.tell(edit self, from: Scanner, to: Scanner) {
@@ -42,29 +43,36 @@ pub fn Room.merged(self, scanner: Scanner = 0) -> Journal {
 
 pub fn Room.events(self) -> List<Event> { Timeline.of(@merged()).events.get(here) else [] }
 
-// This many rooms whose clocks are honest, and as many again where some times are wrong.
+// This many rooms whose clocks are honest, and as many again where some times are wrong. Then
+// the same with late records.
 pub fn random_rooms(seed: u32, count: Size) -> List<Room> {
   var rng = random.new(seed), rooms = List<Room>()
-  for wrong_time_chance in [0.0, 0.3] {
-    for _ in 0..count { rooms.push(random_room(edit rng, wrong_time_chance)) }
+  for late_chance in [0.0, 0.4] {
+    for wrong_time_chance in [0.0, 0.3] {
+      for _ in 0..count {
+        rooms.push(random_room(edit rng, wrong_time_chance, late_chance))
+      }
+    }
   }
 
   rooms
 }
 
 // A few records, with small numbers so that windows overlap and counts often add up. The nth
-// record's window includes minute n, unless its time is wrong.
-fn random_room(edit rng: random.Rng, wrong_time_chance: F64) -> Room {
+// record's window includes minute n, unless it's late or its time is wrong.
+fn random_room(edit rng: random.Rng, wrong_time_chance: F64, late_chance: F64) -> Room {
   var room = Room {}
   slack = rng.between(1, 8)
   for minute in 10..rng.between(13, 17) {
     scanner = rng.below(3)
     if rng.chance(0.3) { room.tell(rng.below(3), scanner) }
     kind = [Kind.count, :count, :receive, :withdraw][rng.below(4)]
-    shown = if rng.chance(wrong_time_chance) { rng.between(7, 25) } else { minute }
+    is_late = rng.chance(late_chance)
+    happened = if is_late { rng.between(8, minute) } else { minute }
+    shown = if rng.chance(wrong_time_chance) { rng.between(7, 25) } else { happened }
     minutes = (shown - rng.below(slack), shown + rng.below(slack))
     place = if rng.chance(0.1) { elsewhere } else { here }
-    room.enter(scanner, kind, Boxes(rng.between(1, 4)), minutes, place)
+    room.enter(scanner, kind, Boxes(rng.between(1, 4)), minutes, place, is_late)
   }
 
   room

@@ -122,17 +122,9 @@ fn parse_names(words: [Str]) -> List<Text> {
 
 fn parse_step(words: [Str], names: [Text]) -> Step {
   verb = words[0]
-  if Kind.from_name(verb) is some(kind) {
-    [_, name, shelf, lot, boxes, time] =
-      words else fail expected("{verb} SCANNER SHELF LOT BOXES TIME")
-    scanner = parse_scanner(name, names)
-    place = Place { shelf, lot }
-    return :enter(scanner, Entry {
-      kind,
-      place,
-      boxes: parse_boxes(boxes),
-      window: parse_window(time),
-    })
+  if verb == "late" or Kind.from_name(verb) is not none {
+    (scanner, entry) = parse_record(words, names)
+    return :enter(scanner, entry)
   }
 
   if Action.from_name(verb) is some(action) {
@@ -149,6 +141,17 @@ fn parse_step(words: [Str], names: [Text]) -> Step {
     ["scanners", ..] => fail Problem { message: "the scanners are already named" }
     else => fail Problem { message: "no such step: {verb}" }
   }
+}
+
+fn parse_record(words: [Str], names: [Text]) -> (Scanner, Entry) {
+  is_late = words is ["late", ..]
+  (prefix, rest) = if is_late { ("late ", words[1..]) } else { ("", words) }
+  kind = Kind.from_name(rest.first() else "") else fail expected("count, receive or withdraw")
+  [_, name, shelf, lot, boxes, time] =
+    rest else fail expected("{prefix}{kind.name} SCANNER SHELF LOT BOXES TIME")
+  scanner = parse_scanner(name, names)
+  place = Place { shelf, lot }
+  (scanner, Entry { kind, place, boxes: parse_boxes(boxes), window: parse_window(time), is_late })
 }
 
 fn expected(form: Str) -> Problem { Problem { message: "expected {form}" } }

@@ -15,6 +15,14 @@ test "reads each kind of step, and skips comments" {
   expect parse(script.text()) == script
 }
 
+test "a late record reads back as one, and a crashed scanner can't make it" {
+  line = "late {each(Kind.all).name} ann A1 x 5 09:00\n"
+  script = parse("scanners ann\n{line}")
+  expect script.steps is [:enter(0, entry)] and entry.is_late
+  expect script.text() == "scanners ann\n{line}"
+  expect problem_with("crash ann\n{line}") == "3: ann has crashed, and needs a restart first"
+}
+
 test "a script has to name its scanners first" {
   expect parse(each("", "sync", "scanners")) fails Invalid { line_number: 1, .. }
   expect parse("scanners ann ann") fails Invalid { message: "two scanners are named ann", .. }
@@ -30,6 +38,11 @@ test problem_with {
   "count ann A1 amox 1 09:01..09:00"    => "2: 09:01..09:00 ends before it begins"
   "count cy A1 amox 1 09:00"            => "2: no such scanner: cy"
   "receive ann A1 1 09:00"              => "2: expected receive SCANNER SHELF LOT BOXES TIME"
+  "late count ann A1 amox 1 09:00"      => "none"
+  "late count ann A1 1 09:00"           => "2: expected late count SCANNER SHELF LOT BOXES TIME"
+  "late"                                => "2: expected count, receive or withdraw"
+  "late sync"                           => "2: expected count, receive or withdraw"
+  "late late count ann A1 x 1 9:00"     => "2: expected count, receive or withdraw"
   "crash"                               => "2: expected crash SCANNER"
   "tick 65536"                          => "2: expected a number of ticks from 0 to 65535"
   "sync ann"                            => "2: expected nothing after sync"

@@ -1,15 +1,13 @@
-// Why bounds that are carried along the links account for all that each record had seen.
+// Why bounds that are carried along the links account for all that each record follows.
 part of clocks
 
-// What rises along the links rises from each record to every one that had seen it.
+// What rises along the links rises from each record to every one that follows it.
 proof fn rises_along_seen(values: [Int], links: [Link], records: [Record], size: Int) {
   require are_links_of(links, records), rises_along(values, links)
   require 0 <= size <= records.size == values.size
   claim every later in 0..size {
     every earlier, record in records {
-      if saw(records[later].stamp, record.stamp) {
-        earlier < later and values[earlier] <= values[later]
-      }
+      if follows(records[later], record) { earlier < later and values[earlier] <= values[later] }
     }
   }
 

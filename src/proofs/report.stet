@@ -69,7 +69,7 @@ proof fn differences_are_true(lot: Lot, ordering: [Record], events: [Event], rec
 
 proof fn quantity_is_limited(lot: Lot, events: [Event], records: [Record], ignored: [Scanner]) {
   require order.are_all_of(events, lot.place, records),
-    order.show_known_order(events, records, ignored)
+    order.show_known_order(events, lot.place, records, ignored)
   require any ordering: List<Record> { order.agrees_with(ordering, events) }
   require if lot.quantity is some(range) { balance.is_within_limits(range, events) }
   claim lot.is_within_limits(records, ignored)
@@ -100,37 +100,39 @@ proof fn limits_are_no_wider(
   records: [Record],
   ignored: [Scanner],
 ) {
-  require order.are_all_of(events, place, records), order.show_known_order(events, records, ignored)
+  require order.are_all_of(events, place, records),
+    order.show_known_order(events, place, records, ignored)
   require events.has(count),
     every event in events { not (event.precedes(count) and count.precedes(event)) }
   claim balance.floor(count, events) >= rules.limit(count.record(place), :low, records, ignored)
   claim balance.ceiling(count, events) <= rules.limit(count.record(place), :high, records, ignored)
 
+  baseline = count.record(place)
   sum_le(
     events,
-    event => rules.on_top(event.record(place), count.stamp, :low, records, ignored),
+    event => rules.on_top(event.record(place), baseline, :low, records, ignored),
     event => balance.least_on_top(event, count),
   )
   sum_le(
     events,
     event => balance.most_on_top(event, count),
-    event => rules.on_top(event.record(place), count.stamp, :high, records, ignored),
+    event => rules.on_top(event.record(place), baseline, :high, records, ignored),
   )
   made = events.map(event => event.record(place))
   own = rules.made_at(place, records)
-  permutation_sum(made, own, record => rules.on_top(record, count.stamp, :low, records, ignored))
-  permutation_sum(made, own, record => rules.on_top(record, count.stamp, :high, records, ignored))
+  permutation_sum(made, own, record => rules.on_top(record, baseline, :low, records, ignored))
+  permutation_sum(made, own, record => rules.on_top(record, baseline, :high, records, ignored))
 }
 
 // Whether the ordering has each gap over before those of the newest events that are said to follow
 // it.
-spec fn Lot.agrees_across(self, ordering: [Record], newest: [Event?]) -> Bool {
+spec fn Lot.agrees_across(self, ordering: [Record], newest: [List<Event>]) -> Bool {
   every difference in @differences {
     if difference.finding is :gap(_, _) { order.agrees_across(ordering, difference.counts, newest) }
   }
 }
 
-proof fn gaps_agree_across(lot: Lot, ordering: [Record], events: [Event], newest: [Event?]) {
+proof fn gaps_agree_across(lot: Lot, ordering: [Record], events: [Event], newest: [List<Event>]) {
   require differences.are_real(lot.differences, ordering, events)
   require order.agrees_across(ordering, events, newest)
   claim lot.agrees_across(ordering, newest)
@@ -146,30 +148,33 @@ proof fn keeps_order_of_part(
   claim rules.keeps_order(ordering, held, ignored)
 }
 
-// A lacking record comes after its maker's newest, which is no earlier than the count.
+// A lacking record comes after those of its maker's that are held, and one of those is no earlier
+// than the count.
 proof fn lacking_come_later(
   count: Event,
-  newest: [Event?],
+  newest: [List<Event>],
   reporter: Scanner,
   ordering: [Record],
   held: [Record],
   lacking: [Record],
 ) {
-  require held.size > 0, order.are_by_scanner(newest, held)
+  require any record in held { record.stamp == count.stamp }
+  require order.are_by_scanner(newest, held)
   require rules.keeps_order(ordering, held + lacking, [])
   require rules.could_lack(reporter, lacking, held)
   require every scanner, slot in newest {
-    scanner == reporter
-      or (slot is some(event)
-        and rules.rank(count.stamp, ordering) <= rules.rank(event.stamp, ordering))
+    scanner == reporter or scanner == count.stamp.scanner or any event in slot {
+      rules.rank(count.stamp, ordering) < rules.rank(event.stamp, ordering)
+    }
   }
 
   claim every record in lacking {
     rules.rank(count.stamp, ordering) < rules.rank(record.stamp, ordering)
   } by {
     prove held[0].stamp.seen.size == newest.size and record.stamp.scanner < newest.size
-    prove newest[record.stamp.scanner] is some(event)
-      and rules.rank(event.stamp, ordering) < rules.rank(record.stamp, ordering)
+    prove every event in newest[record.stamp.scanner] {
+      rules.rank(event.stamp, ordering) < rules.rank(record.stamp, ordering)
+    }
   }
 }
 
