@@ -308,3 +308,96 @@ test "ignored times don't show that a scanner has been heard from" {
 
     """
 }
+
+test "late records are ordered by their times, and are listed as corrections" {
+  input = """
+    scanners ann
+    count ann A1 x 40 08:00
+    count ann A1 x 35 10:00
+    late withdraw ann A1 x 5 09:00
+    count ann B2 y 20 10:30
+    late withdraw ann B2 y 4 10:15..10:45
+    count ann C3 z 7 11:00
+    late count ann C3 z 9 7:00
+    """
+
+  expect printed_by(input) == """
+    == Every scanner holds 7 records ==
+    Stock
+      A1  x  35
+      B2  y  16..20
+      C3  z  7
+    Unexplained differences
+      C3  z  shortage of 2 between ann's 9 at 07:00 and ann's 7 at 11:00
+    Shelves to recount
+      C3  z (shortage)
+      B2  y (order unknown)
+    Corrections
+      late withdraw ann A1 x 5 09:00
+      late withdraw ann B2 y 4 10:15..10:45
+      late count ann C3 z 9 07:00
+    Network
+      ticks 0, packets sent 0, repeated 0, lost 0
+      crashes 0, unsaved records dropped and fetched again 0
+
+    """
+}
+
+test "a late record precedes an ordinary one that had seen it, but not a late one" {
+  input = """
+    scanners ann
+    late receive ann A1 x 10 09:00..09:30
+    count ann A1 x 50 09:20
+    late receive ann B2 y 10 09:00..09:30
+    late count ann B2 y 50 09:20
+    """
+
+  expect printed_by(input) == """
+    == Every scanner holds 4 records ==
+    Stock
+      A1  x  50
+      B2  y  50..60
+    Unexplained differences
+      none
+    Shelves to recount
+      B2  y (order unknown)
+    Corrections
+      late receive ann A1 x 10 09:00..09:30
+      late receive ann B2 y 10 09:00..09:30
+      late count ann B2 y 50 09:20
+    Network
+      ticks 0, packets sent 0, repeated 0, lost 0
+      crashes 0, unsaved records dropped and fetched again 0
+
+    """
+}
+
+test "a late record that's dated after an ordinary one that had seen it is a wrong time" {
+  input = """
+    scanners ann
+    count ann A1 x 40 08:00
+    late withdraw ann A1 x 5 12:00..12:10
+    count ann B2 y 9 09:50..10:00
+    count ann B2 y 9 10:00
+    """
+
+  expect printed_by(input) == """
+    == Every scanner holds 4 records ==
+    Stock
+      A1  x  35..40
+      B2  y  9
+    Unexplained differences
+      none
+    Shelves to recount
+      A1  x (order unknown)
+    Corrections
+      late withdraw ann A1 x 5 12:00..12:10
+    Times ignored, as they contradict what was seen
+      ann
+      count ann B2 y 9 09:50..10:00 had seen late withdraw ann A1 x 5 12:00..12:10
+    Network
+      ticks 0, packets sent 0, repeated 0, lost 0
+      crashes 0, unsaved records dropped and fetched again 0
+
+    """
+}

@@ -4,6 +4,7 @@ part proofs/report
 import unicode
 import ./balance
 import ./clocks { Contradiction }
+import ./corrections { Correction }
 import ./differences { Difference }
 import ./history { History, ranks_in }
 import ./journal { Journal }
@@ -33,6 +34,7 @@ pub data Lot {
 
 pub data Report {
   lots: List<Lot>,
+  corrections: List<Correction> = [],
   suspect_clocks: List<Scanner>,
   worst_contradiction: Contradiction? = none,
   newest: List<List<Event>>,  // the last that was heard from each scanner
@@ -178,6 +180,7 @@ pub fn Report.of(journal: Journal) -> Report {
   lots.sort_by(lot => (lot.place.shelf[..], lot.place.lot[..]))
   Report {
     lots,
+    corrections: corrections.list(journal.records),
     suspect_clocks: timeline.suspect_clocks,
     worst_contradiction: timeline.worst_contradiction,
     newest: timeline.newest,
@@ -262,6 +265,10 @@ pub fn Report.text(self, names: [Text], reporter: Scanner? = none) -> Text {
     }))),
     section("Shelves to recount", @recount_rows()),
   ]
+
+  if not @corrections.is_empty() {
+    sections.push("Corrections\n" + @corrections.map(row => "  {row.text(names)}\n").join(""))
+  }
 
   if not @suspect_clocks.is_empty() {
     suspects = @suspect_clocks.map(scanner => names[scanner]).join(", ")
