@@ -1,6 +1,6 @@
 // The records that one scanner holds. A record is only added after all that its maker had seen, so
 // one number for each scanner says exactly what a journal holds.
-import ./record { Entry, Record, Scanner, Stamp }
+import ./record { Entry, Id, Record, Scanner, Stamp }
 import ./rules { follows, saw }
 
 pub type Journal {
@@ -79,11 +79,12 @@ pub fn Journal.merge(edit self, record: Record) {
 }
 
 // Adds a new record, which has seen everything that's here.
-pub fn Journal.enter(edit self, scanner: Scanner, entry: Entry) {
-  claim @records == old @records + [Record { stamp: Stamp { scanner, seen: old @held() }, entry }]
+pub fn Journal.enter(edit self, scanner: Scanner, entry: Entry, voids: Id? = none) {
+  claim @records
+    == old @records + [Record { stamp: Stamp { scanner, seen: old @held() }, entry, voids }]
   claim every earlier in old @records { saw(@records[@records.size - 1].stamp, earlier.stamp) }
 
-  @merge(Record { stamp: Stamp { scanner, seen: @held() }, entry })
+  @merge(Record { stamp: Stamp { scanner, seen: @held() }, entry, voids })
 }
 
 // Keeps just the first `size` records.

@@ -101,6 +101,8 @@ pub spec fn agrees_across(ordering: [Record], events: [Event], slots: [List<Even
 }
 
 pub fn Timeline.of(journal: Journal) -> Timeline {
+  proved require every record in journal.records { record.voids is none }
+
   // No record is left out, repeated or put in another place.
   claim every record in journal.records { result.events.has(record.entry.place) }
   claim every place, events in result.events { are_all_of(events, place, journal.records) }
@@ -178,6 +180,7 @@ spec fn is_made_from(event: Event, records: [Record], bounds: [Bounds]) -> Bool 
 
 fn by_place(records: [Record], bounds: [Bounds]) -> Map<Place, List<Event>> {
   require bounds.size == records.size
+  proved require every record in records { record.voids is none }
   claim every record in records { result.has(record.entry.place) }
   claim every place, events in result { are_all_of(events, place, records) }
   claim every _, events in result {

@@ -1,4 +1,4 @@
-// What a scanner records: a count, a receipt or a withdrawal, with its time and what it had seen.
+// What a scanner records: a count, a receipt, a withdrawal or a void, with what it had seen.
 
 pub type Boxes = u32
 
@@ -39,7 +39,8 @@ pub fn Entry.line(self, maker: Str) -> Text {
 // Says who made a record, and how many of each scanner's records it held just before.
 pub data Stamp { scanner: Scanner, seen: List<Size> } where scanner < seen.size
 
-pub data Record { stamp: Stamp, entry: Entry }
+// A void names the record that it cancels, and repeats that record's entry.
+pub data Record { stamp: Stamp, entry: Entry, voids: Id? = none }
 
 // `names` are the scanners' names.
 pub fn Record.line(self, names: [Text]) -> Text { @entry.line(names[@stamp.scanner]) }

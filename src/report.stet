@@ -86,6 +86,20 @@ spec fn Report.is_final(self, reporter: Scanner, ordering: [Record], records: [R
 }
 
 pub fn Report.of(journal: Journal) -> Report {
+  // A journal with no voids needn't be copied.
+  report = if journal.records.all(record => record.voids is none) {
+    Report.of_standing(journal)
+  } else {
+    Report.of_standing(corrections.without_voided(journal))
+  }
+
+  Report { ..report, corrections: corrections.list(journal.records) }
+}
+
+// All of a report but its corrections, from just the records that no void has canceled.
+fn Report.of_standing(journal: Journal) -> Report {
+  proved require every record in journal.records { record.voids is none }
+
   // Each place that has a record is listed, and only once.
   claim every record in journal.records {
     any lot in result.lots { lot.place == record.entry.place }
@@ -180,7 +194,6 @@ pub fn Report.of(journal: Journal) -> Report {
   lots.sort_by(lot => (lot.place.shelf[..], lot.place.lot[..]))
   Report {
     lots,
-    corrections: corrections.list(journal.records),
     suspect_clocks: timeline.suspect_clocks,
     worst_contradiction: timeline.worst_contradiction,
     newest: timeline.newest,

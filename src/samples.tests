@@ -2,7 +2,7 @@
 import random
 import ./journal { Journal }
 import ./order { Event, Timeline }
-import ./record { Boxes, Entry, Kind, Place, Scanner, Window }
+import ./record { Boxes, Entry, Kind, Place, Record, Scanner, Window }
 
 pub const here = Place { shelf: "A1", lot: "amox" }
 pub const elsewhere = Place { shelf: "B2", lot: "amox" }
@@ -25,6 +25,10 @@ pub fn Room.enter(
 ) {
   window = Window { earliest: minutes.0, latest: minutes.1 }
   @journals[scanner].enter(scanner, Entry { kind, place, boxes, window, is_late })
+}
+
+pub fn Room.void(edit self, scanner: Scanner, record: Record) {
+  @journals[scanner].enter(scanner, record.entry, record.stamp.id())
 }
 
 pub fn Room.tell(edit self, from: Scanner, to: Scanner) {
