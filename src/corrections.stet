@@ -2,6 +2,22 @@
 import ./journal { Journal }
 import ./record { Entry, Id, Record, Scanner, Stamp }
 
+// The record that a void cancels: the newest of the maker's with this entry that isn't voided yet.
+pub fn to_void(maker: Scanner, entry: Entry, journal: Journal) -> Id? {
+  // A void comes after the record that it cancels, and has the same entry.
+  var voided = Set<Id>()
+  for record in reverse journal.records {
+    if record.entry != entry { continue }
+    if record.voids is some(id) {
+      voided.add(id)
+    } else if record.stamp.scanner == maker and not voided.has(record.stamp.id()) {
+      return record.stamp.id()
+    }
+  }
+
+  none
+}
+
 // `voiders` are in the order of the list of scanners.
 pub data Correction { record: Record, voiders: List<Scanner> }
 

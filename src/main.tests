@@ -155,3 +155,18 @@ test "a byte order mark, accents and an invisible character in a comment are fin
     expect run_command("run {perfect_network}", input: input) == CommandResult { stdout }
   })
 }
+
+test "a void with no record to cancel prints no reports, and exits with 1" with scenarios {
+  input = """
+    scanners ann bob
+    count ann A1 x 4 08:00
+    report ann
+    void bob count ann A1 x 4 08:00
+    """
+
+  stderr = "stockroom: line 4: bob holds no such record to void\n"
+  with_tool(() => {
+    expect run_command("run {perfect_network}", input: input)
+      == CommandResult { exit_code: 1, stderr }
+  })
+}

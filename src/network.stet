@@ -2,7 +2,7 @@
 // Its ticks have nothing to do with the minutes in records.
 import random
 import ./node { Node, Packet }
-import ./record { Entry, Scanner }
+import ./record { Entry, Id, Scanner }
 
 // A network that lost everything could never bring the nodes together.
 pub type Percent = Int where 0 <= it <= 99
@@ -42,12 +42,12 @@ pub fn Network.new(scanners: Size, faults: Faults, seed: Int) -> Network {
   Network { devices, faults, rng: random.new(seed) }
 }
 
-pub fn Network.enter(edit self, scanner: Scanner, entry: Entry) {
+pub fn Network.enter(edit self, scanner: Scanner, entry: Entry, voids: Id? = none) {
   require @devices[scanner].is_running
   claim @devices[scanner].node.saved == old @devices[scanner].node.journal.records.size + 1
   claim @devices[scanner].node.journal.records[@devices[scanner].node.saved - 1].entry == entry
 
-  @devices[scanner].node.enter(entry)
+  @devices[scanner].node.enter(entry, voids)
 }
 
 pub fn Network.set_online(edit self, scanner: Scanner, is_online: Bool) {

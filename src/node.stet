@@ -3,7 +3,7 @@
 // It keeps asking its peers in turn for what it lacks. Nothing is acknowledged and nothing is
 // remembered about a peer, so the next request makes up for any lost message or crash.
 import ./journal { Journal }
-import ./record { Entry, Record, Scanner }
+import ./record { Entry, Id, Record, Scanner }
 import ./rules { saw }
 
 const records_per_message = 100
@@ -33,9 +33,10 @@ pub fn Node.new(scanner: Scanner, scanners: Size) -> Node {
 
 // A new record is saved before any peer can hear of it. Otherwise a crash could lose it, and its
 // number would be given to a different record.
-pub fn Node.enter(edit self, entry: Entry) {
+pub fn Node.enter(edit self, entry: Entry, voids: Id? = none) {
   claim @saved == @journal.records.size == old @journal.records.size + 1
   claim @journal.records[@saved - 1].entry == entry
+  claim @journal.records[@saved - 1].voids == voids
 
   // It says who made it, and that it had seen all that this scanner held.
   claim @journal.records[@saved - 1].stamp.scanner == old @scanner
@@ -43,7 +44,7 @@ pub fn Node.enter(edit self, entry: Entry) {
     saw(@journal.records[@saved - 1].stamp, earlier.stamp)
   }
 
-  @journal.enter(@scanner, entry)
+  @journal.enter(@scanner, entry, voids)
   @save()
 }
 

@@ -1,8 +1,9 @@
 // Plays a script on the simulated network.
+import ./corrections
 import ./network { Faults, Network, Totals }
 import ./record { Scanner }
 import ./report { Report }
-import ./script { Script }
+import ./script { Invalid, Script, Void }
 
 // `report` is what every scanner says at the end, and `text` is all that there is to print.
 pub data Outcome { report: Report, text: Text }
@@ -13,6 +14,14 @@ pub fn play(script: Script, faults: Faults, seed: Int) -> Outcome {
   for step in script.steps {
     match step {
       :enter(scanner, entry) => network.enter(scanner, entry)
+      :void(scanner, Void { maker, entry, line_number }) => {
+        id = corrections.to_void(maker, entry, network.devices[scanner].node.journal) else {
+          message = "{script.names[scanner]} holds no such record to void"
+          fail Invalid { line_number, message }
+        }
+
+        network.enter(scanner, entry, voids: id)
+      }
       :act(scanner, :offline) => network.set_online(scanner, false)
       :act(scanner, :online) => network.set_online(scanner, true)
       :act(scanner, :crash) => network.crash(scanner)

@@ -31,7 +31,7 @@ test "a restart leaves a scanner offline or online, as it was" {
 }
 
 type Who = Int where 0 <= it < 3
-type Line = enter(Who, Kind, u8) | act(Who, Action) | sync
+type Line = enter(Who, Kind, u8) | late(Who, Kind, u8) | void(Who, u8) | act(Who, Action) | sync
 type Lines = List<Line> where it.size <= 40
 
 // A script's lines and what they should print, worked out with no packets or disks.
@@ -46,11 +46,17 @@ data Rehearsal {
 // Leaves out the lines that a script isn't allowed to give a crashed scanner.
 fn Rehearsal.add(edit self, line: Line) {
   if line is :enter(who, _, _) | :act(who, :crash | :report) and @is_crashed[who] { return }
+  if line is :late(who, _, _) | :void(who, _) and @is_crashed[who] { return }
   match line {
     :enter(who, kind, boxes) => {
       @lines.push("{kind.name} {names[who]} A1 amox {boxes} 00:00..01:39")
       @room.enter(who, kind, boxes)
     }
+    :late(who, kind, boxes) => {
+      @lines.push("late {kind.name} {names[who]} A1 amox {boxes} 00:00..01:39")
+      @room.enter(who, kind, boxes, is_late: true)
+    }
+    :void(who, choice) => @void(who, choice)
     :act(who, action) => {
       @lines.push("{action.name} {names[who]}")
       match action {
@@ -67,6 +73,20 @@ fn Rehearsal.add(edit self, line: Line) {
       }
     }
   }
+}
+
+// Voids the line of one of the records that the scanner holds and doesn't know to be voided.
+fn Rehearsal.void(edit self, who: Who, choice: Int) {
+  held = @room.journals[who].records
+  standing = held.filter(record => {
+    record.voids is none and not held.any(other => other.voids == record.stamp.id())
+  })
+
+  if standing.is_empty() { return }
+  line = standing[choice % standing.size].line(names)
+  matching = standing.filter(record => record.line(names) == line)
+  @lines.push("void {names[who]} {line}")
+  @room.void(who, matching[matching.size - 1])
 }
 
 fn titled_report(reporter: Scanner?, journal: Journal) -> Text {
@@ -400,4 +420,190 @@ test "a late record that's dated after an ordinary one that had seen it is a wro
       crashes 0, unsaved records dropped and fetched again 0
 
     """
+}
+
+test "a mistyped count is voided by value and entered again, and a mistyped lot leaves" {
+  input = """
+    scanners ann
+    count ann A1 x 4 08:00
+    late withdraw ann A1 xx 5 07:30
+    count ann A1 x 37 10:00
+    void ann count ann A1 x 04 8:00..08:00
+    late count ann A1 x 40 08:00
+    void ann late withdraw ann A1 xx 5 07:30
+    """
+
+  expect printed_by(input) == """
+    == Every scanner holds 6 records ==
+    Stock
+      A1  x  37
+    Unexplained differences
+      A1  x  shortage of 3 between ann's 40 at 08:00 and ann's 37 at 10:00
+    Shelves to recount
+      A1  x (shortage)
+    Corrections
+      count ann A1 x 4 08:00 (voided by ann)
+      late withdraw ann A1 xx 5 07:30 (voided by ann)
+      late count ann A1 x 40 08:00
+    Network
+      ticks 0, packets sent 0, repeated 0, lost 0
+      crashes 0, unsaved records dropped and fetched again 0
+
+    """
+}
+
+test "two scanners that void the same record cancel just the one, and a void survives a crash" {
+  input = """
+    scanners ann bob
+    count ann A1 x 40 08:00
+    withdraw ann A1 x 5 09:00
+    withdraw ann A1 x 5 09:00
+    sync
+    void bob withdraw ann A1 x 5 09:00
+    crash bob
+    report ann
+    void ann withdraw ann A1 x 5 09:00
+    """
+
+  expect printed_by(input) == """
+    == ann holds 3 records ==
+    Stock
+      A1  x  30
+    Unexplained differences
+      none
+    Shelves to recount
+      none
+
+    == Every scanner holds 5 records ==
+    Stock
+      A1  x  35
+    Unexplained differences
+      none
+    Shelves to recount
+      none
+    Corrections
+      withdraw ann A1 x 5 09:00 (voided by ann, bob)
+    Network
+      ticks 4, packets sent 11, repeated 0, lost 0
+      crashes 1, unsaved records dropped and fetched again 0
+
+    """
+}
+
+test "voiding a mistyped time gets the clocks trusted again" {
+  input = """
+    scanners bob ann
+    count ann A1 x 40 08:00
+    withdraw ann A1 x 5 19:00
+    sync
+    count bob A1 x 35 10:00
+    withdraw ann A1 x 2 11:00
+    sync
+    report bob
+    void bob withdraw ann A1 x 5 19:00
+    late withdraw bob A1 x 5 09:00
+    """
+
+  expect printed_by(input) == """
+    == bob holds 4 records ==
+    Stock
+      A1  x  33..35
+    Unexplained differences
+      none
+    Shelves to recount
+      A1  x (order unknown)
+    Times ignored, as they contradict what was seen
+      bob, ann
+      count bob A1 x 35 10:00 had seen withdraw ann A1 x 5 19:00
+
+    == Every scanner holds 6 records ==
+    Stock
+      A1  x  33
+    Unexplained differences
+      none
+    Shelves to recount
+      none
+    Corrections
+      late withdraw bob A1 x 5 09:00
+      withdraw ann A1 x 5 19:00 (voided by bob)
+    Network
+      ticks 6, packets sent 16, repeated 0, lost 0
+      crashes 0, unsaved records dropped and fetched again 0
+
+    """
+}
+
+test "neither a void nor its record shows that a scanner was heard from" {
+  input = """
+    scanners ann bob cy
+    count ann A1 x 40 08:00
+    count ann A1 x 35 10:00
+    sync
+    receive bob B2 y 1 10:30
+    void bob receive bob B2 y 1 10:30
+    withdraw cy A1 x 1 10:40
+    sync
+    late withdraw cy A1 x 5 09:00
+    report ann
+    """
+
+  expect printed_by(input) == """
+    == ann holds 5 records ==
+    Stock
+      A1  x  34
+    Unexplained differences
+      A1  x  shortage of 5 between ann's 40 at 08:00 and ann's 35 at 10:00 (awaiting bob)
+    Shelves to recount
+      A1  x (shortage)
+    Corrections
+      receive bob B2 y 1 10:30 (voided by bob)
+
+    == Every scanner holds 6 records ==
+    Stock
+      A1  x  34
+    Unexplained differences
+      none
+    Shelves to recount
+      none
+    Corrections
+      receive bob B2 y 1 10:30 (voided by bob)
+      late withdraw cy A1 x 5 09:00
+    Network
+      ticks 9, packets sent 35, repeated 0, lost 0
+      crashes 0, unsaved records dropped and fetched again 0
+
+    """
+}
+
+test "each void cancels the newest match that isn't voided, until there's none" {
+  withdrawal = "withdraw ann A1 x 5 09:00"
+  var lines: List<Text> = [
+    withdrawal,
+    "count ann A1 x 40 09:00",
+    withdrawal,
+    "void ann {withdrawal}",
+  ]
+  expect played(lines).contains("Stock\n  A1  x  40\n")
+  lines.push("void ann {withdrawal}")
+  expect played(lines).count("  {withdrawal} (voided by ann)\n") == 2
+  lines.push("void ann {withdrawal}")
+  expect played(lines) fails Invalid { line_number: 7, .. }
+}
+
+test "a void has to match every part of a record" {
+  other = each(
+    "late count ann A1 x 4 08:00..08:05",
+    "receive ann A1 x 4 08:00..08:05",
+    "count bob A1 x 4 08:00..08:05",
+    "count ann B2 x 4 08:00..08:05",
+    "count ann A1 y 4 08:00..08:05",
+    "count ann A1 x 5 08:00..08:05",
+    "count ann A1 x 4 08:00",
+    "count ann A1 x 4 08:05",
+  )
+
+  expect played(["count ann A1 x 4 08:00..08:05", "# oops", "void ann {other}"]) fails Invalid {
+    line_number: 4,
+    message: "ann holds no such record to void",
+  }
 }

@@ -2,14 +2,26 @@
 import ./record { Boxes, Entry, Kind, Minute, Place, Scanner, Window }
 
 pub type Action = offline | online | crash | restart | report
-pub type Step = enter(Scanner, Entry) | act(Scanner, Action) | tick(u16) | sync
+
+pub type Step =
+  | enter(Scanner, Entry)
+  | void(Scanner, Void)
+  | act(Scanner, Action)
+  | tick(u16)
+  | sync
+
 pub data Script { names: List<Text>, steps: List<Step> }
+
+// Which record to void. That there's none only shows as the script is played, so this keeps its
+// line.
+pub data Void { maker: Scanner, entry: Entry, line_number: Int }
 
 pub fn Script.text(self) -> Text {
   var text = "scanners {@names.join(" ")}\n"
   for step in @steps {
     text.add(match step {
       :enter(scanner, entry) => "{entry.line(@names[scanner])}\n"
+      :void(scanner, void) => "void {@names[scanner]} {void.entry.line(@names[void.maker])}\n"
       :act(scanner, action) => "{action.name} {@names[scanner]}\n"
       :tick(ticks) => "tick {ticks}\n"
       :sync => "sync\n"
@@ -29,8 +41,13 @@ spec fn is_visible(name: Str) -> Bool {
 }
 
 spec fn Step.has_visible_names(self) -> Bool {
-  :enter(_, entry) = self else return true
-  is_visible(entry.place.shelf) and is_visible(entry.place.lot)
+  place = match self {
+    :enter(_, entry) => entry.place
+    :void(_, void) => void.entry.place
+    :act(_, _) | :tick(_) | :sync => return true
+  }
+
+  is_visible(place.shelf) and is_visible(place.lot)
 }
 
 spec fn Script.has_visible_names(self) -> Bool {
@@ -50,7 +67,7 @@ pub fn parse(text: Str) -> Script {
 
     words = line.words().list()
     if words.is_empty() or words[0].starts_with("#") { continue }
-    script.add_line(words, edit crashed) catch problem {
+    script.add_line(words, at + 1, edit crashed) catch problem {
       fail Invalid { line_number: at + 1, message: problem.message }
     }
   }
@@ -82,7 +99,7 @@ fn refuse_invisible(word: Str) {
   }
 }
 
-fn Script.add_line(edit self, words: [Str], edit crashed: Set<Scanner>) {
+fn Script.add_line(edit self, words: [Str], line_number: Int, edit crashed: Set<Scanner>) {
   claim if succeeds and old @has_visible_names() { @has_visible_names() }
 
   for word in words { refuse_invisible(word) }
@@ -95,8 +112,9 @@ fn Script.add_line(edit self, words: [Str], edit crashed: Set<Scanner>) {
     return
   }
 
-  step = parse_step(words, @names)
-  if step is :enter(scanner, _) | :act(scanner, :crash | :report) and crashed.has(scanner) {
+  step = parse_step(words, line_number, @names)
+  if step is :enter(scanner, _) | :void(scanner, _) | :act(scanner, :crash | :report)
+      and crashed.has(scanner) {
     fail Problem { message: "{@names[scanner]} has crashed, and needs a restart first" }
   }
 
@@ -120,7 +138,7 @@ fn parse_names(words: [Str]) -> List<Text> {
   names.keys()
 }
 
-fn parse_step(words: [Str], names: [Text]) -> Step {
+fn parse_step(words: [Str], line_number: Int, names: [Text]) -> Step {
   verb = words[0]
   if verb == "late" or Kind.from_name(verb) is not none {
     (scanner, entry) = parse_record(words, names)
@@ -133,6 +151,13 @@ fn parse_step(words: [Str], names: [Text]) -> Step {
   }
 
   match words {
+    ["void", _, "void", ..] => fail Problem { message: "a void can't be voided" }
+    ["void", name, _, ..] => {
+      scanner = parse_scanner(name, names)
+      (maker, entry) = parse_record(words[2..], names)
+      :void(scanner, Void { maker, entry, line_number })
+    }
+    ["void", ..] => fail expected("void SCANNER, and then a record's line")
     ["sync"] => :sync
     ["sync", ..] => fail expected("nothing after sync")
     ["tick", digits] if digits.to_u64() is some(number) and u16.of(number) is some(ticks) =>

@@ -23,6 +23,29 @@ test "a late record reads back as one, and a crashed scanner can't make it" {
   expect problem_with("crash ann\n{line}") == "3: ann has crashed, and needs a restart first"
 }
 
+test "a void names its scanner and a record's line, and reads back the same" {
+  late = each("", "late ")
+  text = "scanners late void\nvoid void {late}count late A1 x 4 08:00\n"
+  [:void(1, void)] = parse(text).steps else panic("there's one void, by the second scanner")
+  expect void.maker == 0 and void.line_number == 2 and void.entry.is_late == (late != "")
+  expect parse(text).text() == text
+}
+
+test "a void is refused if it's malformed, is of a void, or is by a crashed scanner" {
+  (lines, problem) = each(
+    ("void bob", "2: expected void SCANNER, and then a record's line"),
+    ("void count ann A1 x 4 08:00", "2: no such scanner: count"),
+    ("void bob sync", "2: expected count, receive or withdraw"),
+    ("void bob count ann A1 x 4", "2: expected count SCANNER SHELF LOT BOXES TIME"),
+    ("late void bob count ann A1 x 4 08:00", "2: expected count, receive or withdraw"),
+    ("void bob void ann count ann A1 x 4 08:00", "2: a void can't be voided"),
+    ("crash bob\nvoid bob count ann A1 x 4 08:00", "3: bob has crashed, and needs a restart first"),
+    ("crash ann\nvoid bob count ann A1 x 4 08:00", "none"),
+  )
+
+  expect problem_with(lines) == problem
+}
+
 test "a script has to name its scanners first" {
   expect parse(each("", "sync", "scanners")) fails Invalid { line_number: 1, .. }
   expect parse("scanners ann ann") fails Invalid { message: "two scanners are named ann", .. }
@@ -105,7 +128,7 @@ fn char_for(code: Str) -> Char {
 
 test "an invisible character is refused and named anywhere in a line, unless it's a comment" {
   code = each(invisible_codes.words().list())
-  lines = ["scanners ann bob"] + sample_lines
+  lines = ["scanners ann bob"] + sample_lines + ["void bob late count ann A1 amox 40 09:00"]
   for at, line in lines {
     for column in 0..=line.size {
       var pasted = copy lines
