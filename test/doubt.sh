@@ -45,3 +45,15 @@ awk 'BEGIN {
 }' > script
 timeout 30 "$PROGRAM" run script > out
 grep -A1 -xF 'Unexplained differences' out | grep -qxF '  none'
+
+# A pile of slips is entered late, each with the same bounds, and half were taken before a count.
+awk 'BEGIN {
+  print "scanners ann"
+  print "count ann A1 amox 5000 08:00"
+  print "count ann A1 amox 2500 10:00"
+  for (n = 0; n < 5000; n++) print "late withdraw ann A1 amox 1 09:00..11:00"
+}' > script
+timeout 30 "$PROGRAM" run script > out
+grep -qxF '  A1  amox  -2500..2500' out
+grep -A1 -xF 'Unexplained differences' out | grep -qxF '  none'
+[ "$(grep -c '^  late withdraw' out)" = 5000 ]
