@@ -115,6 +115,7 @@ data Survey {
   side: Side,
   levels: List<Int>,
   unordered: List<List<Size>>,  // for each count, the movements that may be on either side of it
+  earliest_levels: List<Int>,  // each count's level if it comes before all of those
   level_spans: Map<Size, Span> = Map(),  // those that have been needed so far
 }
 
@@ -128,7 +129,13 @@ fn Survey.of(side: Side, events: [Event]) -> Survey {
     }
   }
 
-  Survey { side, levels: listed_levels(side, events), unordered }
+  levels = listed_levels(side, events)
+  earliest_levels = List.filled_by(events.size, count => {
+    put_off = unordered[count].sum(at => if at < count { events[at].change() } else { 0 })
+    if side is :shortage { levels[count] - put_off } else { levels[count] + put_off }
+  })
+
+  Survey { side, levels, unordered, earliest_levels }
 }
 
 // The trail that shows the most boxes once a gap up to `end` is added, if that's more than
@@ -149,6 +156,7 @@ fn Survey.best_start(
     // The listed order is allowed, so no more can be certain than it shows.
     could_be_better = trail.boxes + @levels[end] - @levels[trail.end] > most
     if not could_be_better or not events[trail.end].precedes(events[end]) { continue }
+    if trail.boxes + @possible_gap(trail.end, end, events) <= most { continue }
     boxes = trail.boxes + @least_gap(trail.end, end, events)
     if boxes > most {
       start = at
@@ -157,6 +165,12 @@ fn Survey.best_start(
   }
 
   start
+}
+
+// The gap in one allowed ordering, with the first count as early as it can be and the second at its
+// lowest. Late records whose times are ignored may be listed far from where they'd explain a gap.
+fn Survey.possible_gap(edit self, from: Size, to: Size, events: [Event]) -> Int {
+  @level_span(to, events).low - @earliest_levels[from]
 }
 
 // Only the movements around the two counts can make a gap smaller than it is in the listed order.

@@ -56,6 +56,7 @@ test "the survey agrees with the whole history, and no larger gap is missed" (
         if not (first.is_count() and second.is_count() and first.precedes(second)) { continue }
         least = boxes_off(side, balance.excess_span(from, to, history)).low
         expect survey.least_gap(from, to, history.events) == least
+        expect survey.possible_gap(from, to, history.events) >= least
         expect reported >= least
       }
     }

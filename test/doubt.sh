@@ -57,3 +57,20 @@ timeout 30 "$PROGRAM" run script > out
 grep -qxF '  A1  amox  -2500..2500' out
 grep -A1 -xF 'Unexplained differences' out | grep -qxF '  none'
 [ "$(grep -c '^  late withdraw' out)" = 5000 ]
+
+# With a wrong time, each late withdrawal may precede any count that was entered before it. The
+# report still comes, and shows that time. Once it's voided, everything is explained.
+awk 'BEGIN {
+  print "scanners ann"
+  print "receive ann B2 zinc 1 99999:00"
+  for (n = 1; n <= 1500; n++) {
+    print "count ann A1 amox", 500 - int(n / 15), n ":30"
+    if (n % 15 == 0) print "late withdraw ann A1 amox 1", n ":00"
+  }
+  print "report ann"
+  print "void ann receive ann B2 zinc 1 99999:00"
+}' > script
+timeout 30 "$PROGRAM" run script > out
+grep -qxF '  count ann A1 amox 500 01:30 had seen receive ann B2 zinc 1 99999:00' out
+[ "$(grep -c 'Times ignored' out)" = 1 ]
+[ "$(grep -A1 -xF 'Unexplained differences' out | grep -cxF '  none')" = 2 ]
