@@ -106,6 +106,17 @@ spec fn is_as_listed(a: Int, b: Int, ordering: [Record], events: [Event]) -> Boo
     and (b >= a or rank(events[b].stamp, ordering) < rank(events[a].stamp, ordering))
 }
 
+proof fn chain_is_in_order(size: Int, chain: [Size], ordering: [Record], events: [Event]) {
+  require 0 <= size <= chain.size, is_chain(chain, events), order.agrees_with(ordering, events)
+  claim every b in 0..size {
+    every a in 0..b {
+      rank(events[chain[a]].stamp, ordering) < rank(events[chain[b]].stamp, ordering)
+    }
+  }
+
+  if size > 0 { chain_is_in_order(size - 1, chain, ordering, events) }
+}
+
 // Whether the order is known between the event at `position` and every other event in these chains.
 pub fn is_settled(position: Size, chains: [List<Size>], events: [Event]) -> Bool {
   proved require position < events.size and every chain in chains { is_chain(chain, events) }
@@ -115,6 +126,18 @@ pub fn is_settled(position: Size, chains: [List<Size>], events: [Event]) -> Bool
         every at in chain { is_as_listed(at, position, ordering, events) }
       }
     }
+  }
+
+  prove every ordering: List<Record> {
+    every chain in chains {
+      if order.agrees_with(ordering, events) {
+        every a in chain {
+          every b in chain { is_as_listed(a, b, ordering, events) }
+        }
+      }
+    }
+  } by {
+    chain_is_in_order(chain.size, chain, ordering, events)
   }
 
   for chain in chains {

@@ -117,6 +117,14 @@ pub fn Journal.last_seen_by(self, position: Size) -> List<Size> {
   previous = made_before.last_where(at => not @records[at].entry.is_late)
   var found = List<Size>()
   for scanner, seen in stamp.seen {
+    invariant if previous is some(at) and stamp.scanner < scanner { found.has(at) }
+    invariant every earlier, record in @records {
+      if record.stamp.scanner < scanner and saw(stamp, record.stamp) {
+        (previous is some(own) and follows(@records[own], record))
+          or any at in found { at == earlier or follows(@records[at], record) }
+      }
+    }
+
     // Without this, a long run of late records would be listed for each record that had seen it.
     known = if previous is some(at) { min(@records[at].stamp.seen[scanner], seen) } else { 0 }
     news = @positions[scanner][known..seen]

@@ -159,6 +159,10 @@ pub fn Timeline.of(journal: Journal) -> Timeline {
 // `own` are the positions of one scanner's records. Its last ordinary one follows all that any of
 // them had seen, but a late one may be dated after that.
 fn newest_of(own: [Size], records: [Record], bounds: [Bounds]) -> List<Event> {
+  claim every event in result {
+    is_made_from(event, records, bounds) and any at in own { records.get(at)?.stamp == event.stamp }
+  }
+
   last_ordinary = own.find_last_where(at => not records[at].entry.is_late)
   last_dated = own.find_max_by(at => bounds[at].earliest)
   [last_ordinary, last_dated].filter_map(index => {
@@ -174,7 +178,9 @@ fn Event.of(record: Record, bounds: Bounds) -> Event {
 
 spec fn is_made_from(event: Event, records: [Record], bounds: [Bounds]) -> Bool {
   any at, record in records {
-    event.stamp == record.stamp and bounds.get(at) == event.bounds
+    event.stamp == record.stamp
+      and event.is_late == record.entry.is_late
+      and bounds.get(at) == event.bounds
   }
 }
 

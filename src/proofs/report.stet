@@ -215,6 +215,7 @@ proof fn awaiting_nobody_is_final(
       }
     }
   } by {
+    prove held.has(difference.counts[1].record(lot.place))
     lacking_come_later(difference.counts[1], report.newest, reporter, ordering, held, lacking)
     stays_true(difference, lot.place, ordering, held, lacking)
   }
