@@ -1,12 +1,33 @@
 // What staff have put right by late records and voids, and which records that leaves standing.
+part proofs/corrections
+
 import ./journal { Journal }
 import ./record { Entry, Id, Record, Scanner, Stamp }
+import ./rules { cancels, is_voided, stands }
 
 // The record that a void cancels: the newest of the maker's with this entry that isn't voided yet.
 pub fn to_void(maker: Scanner, entry: Entry, journal: Journal) -> Id? {
+  // It never cancels a record that the void's line doesn't give, or another void.
+  claim if result is some(id) {
+    id.scanner == maker and any record in journal.records {
+      record.stamp.id() == id and record.entry == entry and record.voids is none
+    }
+  }
+
+  // It never passes over a match that still stands.
+  claim every record in journal.records {
+    if record.stamp.scanner == maker and record.entry == entry and stands(record, journal.records) {
+      result is some(id) and id.number >= record.stamp.number()
+    }
+  }
+
   // A void comes after the record that it cancels, and has the same entry.
   var voided = Set<Id>()
   for record in reverse journal.records {
+    invariant every id in voided {
+      any void in journal.records { void.voids == id }
+    }
+
     if record.entry != entry { continue }
     if record.voids is some(id) {
       voided.add(id)
@@ -21,14 +42,35 @@ pub fn to_void(maker: Scanner, entry: Entry, journal: Journal) -> Id? {
 // `voiders` are in the order of the list of scanners.
 pub data Correction { record: Record, voiders: List<Scanner> }
 
+// Whether a late or voided record has a row, which names just the scanners that voided it.
+pub spec fn is_disclosed(record: Record, rows: [Correction], records: [Record]) -> Bool {
+  needs_row = record.voids is none and (record.entry.is_late or is_voided(record, records))
+  not needs_row or any row in rows {
+    row.record == record and are_voiders_of(row.voiders, record, records)
+  }
+}
+
+spec fn are_voiders_of(voiders: [Scanner], record: Record, records: [Record]) -> Bool {
+  (every void in records { voiders.has(void.stamp.scanner) or not cancels(void, record) })
+    and every voider in voiders {
+      any void in records { void.stamp.scanner == voider and cancels(void, record) }
+    }
+}
+
 // The late and the voided records, in record order.
 pub fn list(records: [Record]) -> List<Correction> {
+  claim every record in records { is_disclosed(record, result, records) }
+
   voided = voiders_by_id(records)
   var found = List<Correction>()
-  for record in records {
+  for at, record in records {
+    invariant every done in records[..at] { is_disclosed(done, found, records) }
+
     id = record.stamp.id()
     if record.voids is none and (record.entry.is_late or voided.has(id)) {
-      found.push(Correction { record, voiders: voided.get(id)?.sorted() else [] })
+      voiders = voided.get(id)?.sorted() else []
+      prove are_voiders_of(voiders, record, records)
+      found.push(Correction { record, voiders })
     }
   }
 
@@ -42,6 +84,16 @@ pub fn Correction.text(self, names: [Text]) -> Text {
 }
 
 fn voiders_by_id(records: [Record]) -> Map<Id, List<Scanner>> {
+  claim every void in records {
+    if void.voids is some(id) { result.get(id) is some(own) and own.has(void.stamp.scanner) }
+  }
+
+  claim every id, own in result {
+    own.size > 0 and every voider in own {
+      any void in records { void.voids == id and void.stamp.scanner == voider }
+    }
+  }
+
   var voiders = Map<Id, List<Scanner>>()
   for record in records {
     if record.voids is some(id) { voiders.get_or_insert(id, []).push(record.stamp.scanner) }
@@ -50,15 +102,30 @@ fn voiders_by_id(records: [Record]) -> Map<Id, List<Scanner>> {
   voiders
 }
 
+// Whether `left` has just the records that stand, each having seen just the same ones of them.
+pub spec fn is_left_of(left: Journal, journal: Journal) -> Bool {
+  rules.are_alike(left.records, journal.records.filter(record => stands(record, journal.records)))
+}
+
 // The journal that there would be if no void, and no record that one cancels, had been made. The
 // rest are numbered afresh, since how many records each had seen breaks ties in a report.
 pub fn without_voided(journal: Journal) -> Journal {
+  claim is_left_of(result, journal)
+
   voided = voiders_by_id(journal.records)
   var left = Journal(journal.positions.size)
 
   // How many of a scanner's first n records are left, for each n so far.
   var kept = List.filled(journal.positions.size, List.filled(1, Size(0)))
-  for record in journal.records {
+  for at, record in journal.records {
+    invariant covers_first(at, kept, journal)
+    invariant ends_with_held(kept, left)
+    invariant is_renumbered(
+      left.records,
+      journal.records[..at].filter(done => stands(done, journal.records)),
+      kept,
+    )
+
     maker = record.stamp.scanner
     if record.voids is none and not voided.has(record.stamp.id()) {
       seen = List.filled_by(kept.size, scanner => kept[scanner][record.stamp.seen[scanner]])
@@ -68,5 +135,10 @@ pub fn without_voided(journal: Journal) -> Journal {
     kept[maker].push(left.positions[maker].size)
   }
 
+  proof renumbered_are_alike(
+    left.records,
+    journal.records.filter(done => stands(done, journal.records)),
+    kept,
+  )
   left
 }

@@ -86,6 +86,17 @@ spec fn Report.is_final(self, reporter: Scanner, ordering: [Record], records: [R
 }
 
 pub fn Report.of(journal: Journal) -> Report {
+  // No late or voided record is missing from the corrections.
+  claim every record in journal.records {
+    corrections.is_disclosed(record, result.corrections, journal.records)
+  }
+
+  // All the rest is the report on just the records that stand, so a voided one has no effect on it.
+  claim any left: Journal {
+    corrections.is_left_of(left, journal)
+      and result == Report { ..Report.of_standing(left), corrections: result.corrections }
+  }
+
   // A journal with no voids needn't be copied.
   report = if journal.records.all(record => record.voids is none) {
     Report.of_standing(journal)

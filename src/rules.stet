@@ -80,6 +80,32 @@ pub spec fn could_lack(reporter: Scanner, lacking: [Record], held: [Record]) -> 
   }
 }
 
+pub spec fn cancels(void: Record, record: Record) -> Bool {
+  void.voids is some(id)
+    and id.scanner == record.stamp.scanner
+    and id.number == record.stamp.seen[record.stamp.scanner] + 1
+}
+
+pub spec fn is_voided(record: Record, held: [Record]) -> Bool {
+  any void in held { cancels(void, record) }
+}
+
+pub spec fn stands(record: Record, held: [Record]) -> Bool {
+  record.voids is none and not is_voided(record, held)
+}
+
+// Whether the two lists differ just in how their records are numbered.
+pub spec fn are_alike(records: [Record], others: [Record]) -> Bool {
+  records.size == others.size and every a, record in records {
+    record.entry == others[a].entry
+      and record.voids == others[a].voids
+      and record.stamp.scanner == others[a].stamp.scanner
+      and every b, seen in records {
+        saw(record.stamp, seen.stamp) == saw(others[a].stamp, others[b].stamp)
+      }
+  }
+}
+
 // The functions below take these as `own`.
 pub spec fn made_at(place: Place, records: [Record]) -> [Record] {
   records.filter(record => record.entry.place == place)
