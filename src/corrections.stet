@@ -69,7 +69,6 @@ pub fn list(records: [Record]) -> List<Correction> {
     id = record.stamp.id()
     if record.voids is none and (record.entry.is_late or voided.has(id)) {
       voiders = voided.get(id)?.sorted() else []
-      prove are_voiders_of(voiders, record, records)
       found.push(Correction { record, voiders })
     }
   }

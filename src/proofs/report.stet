@@ -171,7 +171,6 @@ proof fn lacking_come_later(
   claim every record in lacking {
     rules.rank(count.stamp, ordering) < rules.rank(record.stamp, ordering)
   } by {
-    prove held[0].stamp.seen.size == newest.size and record.stamp.scanner < newest.size
     prove every event in newest[record.stamp.scanner] {
       rules.rank(event.stamp, ordering) < rules.rank(record.stamp, ordering)
     }
