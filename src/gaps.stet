@@ -115,7 +115,6 @@ data Survey {
   side: Side,
   levels: List<Int>,
   unordered: List<List<Size>>,  // for each count, the movements that may be on either side of it
-  earliest_levels: List<Int>,  // each count's level if it comes before all of those
   level_spans: Map<Size, Span> = Map(),  // those that have been needed so far
 }
 
@@ -129,13 +128,7 @@ fn Survey.of(side: Side, events: [Event]) -> Survey {
     }
   }
 
-  levels = listed_levels(side, events)
-  earliest_levels = List.filled_by(events.size, count => {
-    put_off = unordered[count].sum(at => if at < count { events[at].change() } else { 0 })
-    if side is :shortage { levels[count] - put_off } else { levels[count] + put_off }
-  })
-
-  Survey { side, levels, unordered, earliest_levels }
+  Survey { side, levels: listed_levels(side, events), unordered }
 }
 
 // The trail that shows the most boxes once a gap up to `end` is added, if that's more than
@@ -167,19 +160,27 @@ fn Survey.best_start(
   start
 }
 
-// The gap in one allowed ordering, with the first count as early as it can be and the second at its
-// lowest. Late records whose times are ignored may be listed far from where they'd explain a gap.
+// Whether some movement may be around both counts.
+fn Survey.may_share(self, from: Size, to: Size) -> Bool {
+  @unordered[from].last() is some(last) and @unordered[to].first() is some(next) and next <= last
+}
+
+// Some allowed ordering has no larger a gap than this. It has the second count at its lowest, and
+// the first at its highest, but for the movements that are around both.
 fn Survey.possible_gap(edit self, from: Size, to: Size, events: [Event]) -> Int {
-  @level_span(to, events).low - @earliest_levels[from]
+  gap = @level_span(to, events).low - @level_span(from, events).high
+  if not @may_share(from, to) { return gap }
+  sign = if @side is :shortage { 1 } else { -1 }
+  gap + @unordered[from].sum(at => {
+    if events[at].precedes(events[to]) { 0 } else { max(sign * events[at].change(), 0) }
+  })
 }
 
 // Only the movements around the two counts can make a gap smaller than it is in the listed order.
 fn Survey.least_gap(edit self, from: Size, to: Size, events: [Event]) -> Int {
   // If no movement is around both, one count can be at its highest while the other is at its
   // lowest.
-  may_share =
-    @unordered[from].last() is some(last) and @unordered[to].first() is some(next) and next <= last
-  if not may_share {
+  if not @may_share(from, to) {
     return @level_span(to, events).low - @level_span(from, events).high
   }
 

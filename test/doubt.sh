@@ -3,9 +3,10 @@
 set -eu
 
 # Three scanners share their records now and then. `slack` is in hours, `stolen` boxes vanish
-# halfway, and if `is_mistyped`, one wrong time gets all their times ignored.
+# halfway, and if `is_mistyped`, one wrong time gets all their times ignored. If `has_late`, about
+# one record in a hundred is marked late.
 play() {
-  awk -v slack="$1" -v stolen="$2" -v is_mistyped="$3" 'BEGIN {
+  awk -v slack="$1" -v stolen="$2" -v is_mistyped="$3" -v has_late="${4:-0}" 'BEGIN {
     print "scanners s0 s1 s2"
     if (is_mistyped) print "receive s0 B2 zinc 1 99999:00"
     stock = 500
@@ -15,6 +16,7 @@ play() {
       if (n % 4 == 0) { kind = "count"; boxes = stock }
       else if (stock < 500) { kind = "receive"; stock += boxes }
       else { kind = "withdraw"; stock -= boxes }
+      if (has_late && n % 101 == 0) kind = "late " kind
       print kind, "s" n % 3, "A1 amox", boxes, n ":00.." n + slack ":00"
       if (n % 50 == 0) print "sync"
     }
@@ -33,6 +35,10 @@ for doubt in '0 1' '5 0' '30 0'; do
   [ "$(grep -cE 'shortage of|surplus of|ordering' out)" = 1 ]
   grep -qF 'shortage of' out
 done
+
+# With the times ignored, each late record overlaps every count before it. A theft is still found.
+play 0 450 1 1
+[ "$(grep -c 'shortage of' out)" = 1 ]
 
 # Counts that agree as they're listed needn't be compared, however many movements they overlap.
 awk 'BEGIN {
