@@ -14,3 +14,25 @@ awk 'BEGIN {
   for (n = 1000; n >= 0; n--) print "count ann A1 amox", 7 * n, "01:00"
 }' | "$PROGRAM" run > out
 grep -qF "shortage of 6995..7000 between ann's 7000 at 01:00 and ann's 0 at 01:00" out
+
+# On an honest day, every tenth record has a mistyped number and time, and is voided. They're all
+# entered again at the end, which leaves nothing unexplained and no time ignored.
+"$PROGRAM" generate --records 100000 --shelves 100 --theft 0 | awk '
+  /^(count|receive|withdraw) / && ++n % 10 == 0 {
+    late[++lates] = $0
+    $5 += 7
+    $6 = "99999:00"
+    print
+    print "void", $2, $0
+    next
+  }
+  { print }
+  END {
+    for (n = 1; n <= 3; n++) print "restart scanner" n
+    for (n = 1; n <= lates; n++) print "late", late[n]
+  }' | "$PROGRAM" run > out
+grep -qxF '== Every scanner holds 120,000 records ==' out
+grep -A1 -xF 'Unexplained differences' out | grep -qxF '  none'
+[ "$(grep -c 'Times ignored' out)" = 0 ]
+[ "$(grep -c '(voided by scanner.)$' out)" = 10000 ]
+[ "$(grep -c '^  late ' out)" = 10000 ]
