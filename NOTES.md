@@ -52,7 +52,7 @@ None.
 - A lot is worth recounting for the first of these that applies, and shelves are listed in the same
   order: a shortage, stock that may be below zero, counts that don't add up, a surplus, counts not
   fully checked, a quantity that's a range, or no count at all.
-- A difference stays in the report for good, but stops asking for a recount once another count is
-  known to follow it.
+- A difference stays in the report until it's explained or corrected, but stops asking for a recount
+  once another count is known to follow it.
 - A crashed scanner can't record, report or crash again until it's restarted. A restart doesn't
   bring an offline scanner online.

@@ -34,6 +34,8 @@ file, and 3 if a report or a script couldn't be written.
 |-|-|
 | `scanners NAME...` | Names the scanners. It comes first. |
 | `count SCANNER SHELF LOT BOXES TIME` | Records a count. `receive` and `withdraw` have the same form. |
+| `late count ...` | Records what was done earlier, at TIME. `late` may begin any of those three lines. |
+| `void SCANNER LINE` | Cancels the record that LINE made. LINE has `late` if the record did. |
 | `offline SCANNER`, `online SCANNER` | An offline scanner still records, but sends and hears nothing. |
 | `crash SCANNER`, `restart SCANNER` | A crash drops what has arrived but isn't saved yet. |
 | `tick N` | Runs the network for N ticks, up to 65535. |
@@ -45,16 +47,45 @@ TIME is `09:00`, or bounds such as `09:00..09:05`. Hours carry on past midnight,
 the next morning. Records only travel during `tick` and `sync`, and at the end of the script, when
 every scanner is brought back for the last report.
 
-A `count`, `receive` or `withdraw` line is made when the boxes are counted or moved. A back-dated one
-can't be told from a slow clock, so it's a wrong time: when a record is dated before one that its
-scanner had seen, the times of both scanners are ignored. **Back-dating can show a false shortage.**
-If ann counts 40 at 08:00 and 35 at 10:00, and then enters a withdrawal of 5 dated 09:00, it goes on
-top of both counts, which gives 30 and a shortage of 5.
+An *ordinary* record, one without `late`, is made when the boxes are counted or moved. A back-dated
+one can't be told from a slow clock, so it's a wrong time: when it's dated before one that its scanner
+had seen, the times of both scanners are ignored. **Back-dating without `late` can show a false
+shortage.** If ann counts 40 at 08:00 and 35 at 10:00, and then enters an ordinary withdrawal of 5
+dated 09:00, it goes on top of both counts, which gives 30 and a shortage of 5.
 
 Names may have accents and use any alphabet. Any line but a comment is refused if it has one of these
 invisible characters: U+00A0, U+00AD, U+2000 to U+200D, U+202F, U+205F, U+2060, U+3000 or U+FEFF. A
 script may still begin with a byte order mark. **Other names that look alike are still different
 names,** such as a Latin `A1` and a Cyrillic `А1`, or `é` as one character and as `e` with an accent.
+
+## Correcting a mistake
+Enter a forgotten record with `late`. **To correct a mistaken one, void it, and enter it again, late.**
+Here ann typed 4 for 40:
+
+    count ann A1 x 4 08:00
+    count ann A1 x 40 10:00
+    void ann count ann A1 x 4 08:00
+    late count ann A1 x 40 08:00
+
+A report that holds a void works as if neither it nor its record had been made. But it lists each late
+or voided record, by maker and then as entered:
+
+    Corrections
+      count ann A1 x 4 08:00 (voided by ann)
+      late count ann A1 x 40 08:00
+
+A void cancels the newest matching record that its scanner holds and doesn't know to be voided.
+Numbers and times match by value. If there's no such record, that's a mistake in the script, and no
+report is printed. **After a `tick`, whether a scanner holds the record to void can depend on the
+seed,** so `sync` first, or void it on the scanner that made it. Two scanners may void the same
+record, which cancels just the one. A void can't be voided.
+
+To find a mistyped time, look under "Times ignored", which shows the worst contradiction. Times are
+trusted again once the records that contradict them are voided.
+
+    Times ignored, as they contradict what was seen
+      ann, bob
+      count bob A1 x 35 10:00 had seen withdraw ann A1 x 5 19:00
 
 ## A scanner's own report
 A `report` line uses just the records that its scanner holds, so each unexplained difference says
@@ -65,33 +96,49 @@ whose records could still explain it:
 A row awaits each other scanner, in the order of the `scanners` line, unless that scanner has been
 heard from since all of the row's counts. It's been heard from since a count if the report holds a
 record of that scanner's, on any shelf, that is the count or is known to follow it. Ignored times
-show nothing. Only the records that are held decide this, so **an idle scanner is awaited even after
-a `sync`.** The last report has every record, and never awaits anybody.
+show nothing, and nor does a void or its record. Only the records that are held decide this, so **an
+idle scanner is awaited even after a `sync`.** The last report has every record, and never awaits
+anybody.
+
+**A late record or a void that hasn't arrived can explain away even a shortage that awaits nobody.**
+Only ordinary records are ruled out.
 
 ## How it decides
-One record is known to precede another if the second's scanner had seen it, if its time ends before
-the second's begins, or if a chain of such facts leads there, through any shelves. An *allowed
-ordering* is one that goes against none of that. In each, a lot holds its last count plus the
-movements after it.
+One record is known to precede another if the second is ordinary and had seen it, if its time ends
+before the second's begins, or if a chain of such facts leads there, through any shelves. What a late
+record had seen says nothing. An *allowed ordering* is one that goes against none of that. In each, a
+lot holds its last count plus the movements after it.
 
 | In src/ | Job |
 |-|-|
 | record, journal, node | What a scanner keeps, and the rules by which it shares it |
+| corrections | Which record a void cancels, which are left standing, and the list for an auditor |
 | clocks, order, history | What's known about the order |
 | balance, selection | Ranges over all orderings, by a maximum flow and not by trying them |
 | gaps, explanation, differences, report | Shortages, surpluses, counts that don't add up, whom they await, and recounts |
 | network, script, playback, workday, main | The simulation and the command |
-| rules, proofs/ | The terms that the claims on `Report.of` are stated in, and the longer lemmas |
+| rules, proofs/ | The terms that the claims on a report are stated in, and the longer lemmas |
 
-A million random records on a thousand shelves take about 7 seconds and 900 MB. Doubt within one lot
-costs more, roughly by its square: 10,000 movements that all overlap a count take 2 seconds, and
-3,000 counts that all overlap one movement take 12. If the movements in doubt are of billions of
-boxes, memory grows that way too, and 4,000 take 1 GB. So it does with scanners: 2,000 take 2 GB.
+A million random records on a thousand shelves take about 7 seconds and 1 GB, or 8 and 1.4 GB if a
+tenth are voided at once and entered again. Doubt within one lot costs more, roughly by its square:
+10,000 movements that all overlap a count take 2 seconds, and 3,000 counts that all overlap one
+movement take up to 12. If the movements in doubt are of billions of boxes, memory grows that way too,
+and 4,000 take 1 GB. So it does with scanners: 2,000 take 2 GB.
+
+Late records of one lot add doubt if their times overlap or are ignored. A few dozen of different
+sizes around a count may be too many orderings to tell if one fits, and 1,000 take 1 GB. A void
+searches back from the newest record, so voiding all of 50,000, oldest first, takes 16 seconds.
 
 ## What's proved
 These hold for the report on any records that a scanner can hold. They start from the records
-themselves, and stop at the report's values, before those are laid out as text. An allowed ordering
-pays no heed to the times that the report says it ignored.
+themselves, and stop at the report's values, before those are laid out as text.
+- Every late or voided record is among the corrections, with just the scanners that voided it. That
+  nothing else is, and that each is there once and in order, is only tested.
+- All the rest of the report is worked out from just the records that aren't voids or voided, each
+  having seen the same ones of those as before.
+
+The next are about those records. An allowed ordering pays no heed to the times that the report says
+it ignored.
 - Every lot that has a record is listed once. Its net movement, which is shown if it was never
   counted, adds up each of its records once.
 - A quantity's range covers the stock in every allowed ordering.
@@ -102,9 +149,9 @@ pays no heed to the times that the report says it ignored.
 - Where a shortage is reported, every allowed ordering is short between its two counts, by at least
   one box and by a number in the given range. The same goes for a surplus.
 - If all clocks are right, a shortage or a surplus that awaits nobody is still there in every allowed
-  ordering, whatever records the reporting scanner is lacking. This takes it that a scanner lacks
-  none of its own, and that each one it lacks had seen those of the same maker that it holds. That a
-  row stops awaiting a scanner once it has been heard from is only tested.
+  ordering, whatever ordinary records the reporting scanner is lacking. This takes it that a scanner
+  lacks none of its own, and that each one it lacks had seen those of the same maker that it holds.
+  That a row stops awaiting a scanner once it has been heard from is only tested.
 - No two shortages of a lot overlap in any allowed ordering, so no missing box is in both. Nor do
   two surpluses.
 - A lot is marked for a recount if its quantity is unknown, is a range or may be below zero.
@@ -115,8 +162,10 @@ And of the scanners:
 - None ever holds a record twice, or two with the same scanner and number, or one without all that
   it had seen. It accepts a record that's its maker's next, once it has all that the record had seen.
 - A record that one makes has that scanner's name, and has seen every record that it held.
-- Each saves every record that it makes, and no message, crash or restart loses or changes a saved
-  record.
+- Each saves every record that it makes, voids too, and no message, crash or restart loses or changes
+  a saved record.
+- The record that's found for a void matches it and isn't a void, and no newer match still stands.
+  One is found if any match stands. That it wasn't voided already is only tested.
 
 And of scripts:
 - In one that's accepted, no scanner, shelf or lot has a listed invisible character in its name.
@@ -124,15 +173,18 @@ And of scripts:
 No proof says that the program finishes, or that it doesn't panic.
 
 ## What's only tested
-- Against a model that tries every ordering of small histories, with honest clocks and wrong ones:
-  whose times are ignored when some are wrong, that longer chains of facts add nothing to the known
-  order, that some ordering reaches each end of a range, that the shortages shown account for as
-  many boxes as any could, that a lot has no difference just when some ordering fits all its counts,
-  that "no ordering fits" is printed just when the shortages and surpluses can't account for what's
-  wrong, that a lot is marked for a recount if its last count fits no ordering, the printed
-  quantities, and just whom each printed row awaits.
-- Against a model with no network: which records each scanner reports on, as a script takes scanners
-  offline, crashes and restarts them.
+- Against a model that tries every ordering of small histories, with honest clocks and wrong ones,
+  and with late records and without: the worst contradiction, whose times are ignored when some are
+  wrong, that longer chains of facts add nothing to the known order, that some ordering reaches each
+  end of a range, that the shortages shown account for as many boxes as any could, that a lot has no
+  difference just when some ordering fits all its counts, that "no ordering fits" is printed just
+  when the shortages and surpluses can't account for what's wrong, that a lot is marked for a
+  recount if its last count fits no ordering, the printed quantities, and just whom each printed row
+  awaits.
+- Against a model with no network: which records each scanner reports on, as a script voids
+  records, takes scanners offline, crashes and restarts them.
+- Against the same work done with no mistakes: that voiding them gives the same report, apart from
+  its corrections.
 - Under random losses, repeats, delays and crashes: that every record reaches every scanner, that
   reports agree with the true stock, and that with no thief every difference awaits somebody.
 - With each listed invisible character at every position of a sample script: that it's refused and
