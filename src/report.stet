@@ -97,13 +97,12 @@ pub fn Report.of(journal: Journal) -> Report {
       and result == Report { ..Report.of_standing(left), corrections: result.corrections }
   }
 
-  // A journal with no voids needn't be copied.
-  report = if journal.records.all(record => record.voids is none) {
-    Report.of_standing(journal)
-  } else {
-    Report.of_standing(corrections.without_voided(journal))
+  // A journal with nothing to correct needn't be copied or searched.
+  if journal.records.all(record => record.voids is none and not record.entry.is_late) {
+    return Report.of_standing(journal)
   }
 
+  report = Report.of_standing(corrections.without_voided(journal))
   Report { ..report, corrections: corrections.list(journal.records) }
 }
 
