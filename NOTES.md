@@ -1,7 +1,13 @@
 # Notes
 
 ## Open questions
-None.
+- What should `replace` do when the old scanner has the last copy of a record? The ticket would lose
+  it, and rule 5 forbids that. So a script that ends up losing a record is refused. To let a script
+  show that loss, rule 5 needs an exception.
+- Should a report await a replaced scanner whose records are still on their way? By the ticket, a
+  spare is simply bob, so it never awaits bob, and hearing from either bob is hearing from both. That
+  can break rule 8, so such a row does await bob (README.md says when). The simulation knows which of
+  bob's records a report lacks. A real scanner would have to be told.
 
 ## Rules that must always hold
 1. A movement that's known to precede a count is never applied on top of it.
@@ -9,7 +15,8 @@ None.
 3. A shortage is reported only when no allowed ordering explains it.
 4. The same missing boxes are never reported twice.
 5. A saved record is never lost or applied twice, whatever is dropped, repeated or crashes.
-6. Scanners that hold the same records print the same report, except that none awaits itself.
+6. Scanners that hold the same records print the same report, except that none awaits itself. A spare
+   may await a scanner that it replaced, for the sake of rule 8.
 7. None of the invisible characters that README.md lists gets into the name of a scanner, a shelf or
    a lot.
 8. If all clocks are right, no ordinary record that any scanner has already made can explain away a
@@ -19,6 +26,8 @@ None.
 10. No late or voided record that a report holds is missing from "Corrections".
 11. What a late record had seen says nothing about its order, and never contradicts its time. It
     still precedes each ordinary record that had seen it.
+12. After a `sync`, a spare that's running and online holds the same records as each other scanner
+    that is.
 
 ## Other rules
 - An ordering may take the stock below zero, even one that explains a shortage away. A count of 3
@@ -34,7 +43,7 @@ None.
   time puts it after the count.
 - Any running scanner may void any record that it holds, even while the record's maker has crashed.
 - The whole script is read before it's played, so any other mistake in it is named ahead of a void
-  that has no record to cancel.
+  that has no record to cancel. A `replace` that loses a record is named last of all.
 - Time bounds include both ends, so two records in the same minute aren't ordered by their times.
 - A record holds from 0 to 4,294,967,295 boxes. Names are single words, compared exactly.
 - A script's lines end with LF or CR LF. Any other line break between words is refused, even in a
@@ -54,5 +63,11 @@ None.
   fully checked, a quantity that's a range, or no count at all.
 - A difference stays in the report until it's explained or corrected, but stops asking for a recount
   once another count is known to follow it.
-- A crashed scanner can't record, report or crash again until it's restarted. A restart doesn't
-  bring an offline scanner online.
+- A crashed scanner can't record, report or crash again until it's restarted or replaced. A restart
+  doesn't bring an offline scanner online.
+- A spare can record at once. Its record has seen just what the spare held, so it isn't known to
+  follow even the old scanner's records, unless it had seen them or its time says so.
+- A spare's records count as entered after the old scanner's, in "Corrections" and for a void.
+- Times are ignored by name, so a spare's and the old scanner's are ignored together.
+- Packets that are on their way outlast a `replace`, and those for the old scanner go to the spare.
+- If several `replace` lines threw away a record that ends up lost, the last of them is named.
