@@ -17,26 +17,45 @@ pub fn to_void(maker: Scanner, entry: Entry, journal: Journal) -> Id? {
   // It never passes over a match that still stands.
   claim every record in journal.records {
     if record.stamp.scanner == maker and record.entry == entry and stands(record, journal.records) {
-      result is some(id) and id.number >= record.stamp.number()
+      result is some(id) and id >= record.stamp.id()
     }
   }
 
   // A void comes after the record that it cancels, and has the same entry.
-  var voided = Set<Id>()
-  for record in reverse journal.records {
+  var voided = Set<Id>(), newest: Id? = none, start = 0
+  for at, record in reverse journal.records {
     invariant every id in voided {
       any void in journal.records { void.voids == id }
     }
 
+    if at < start { break }
     if record.entry != entry { continue }
     if record.voids is some(id) {
       voided.add(id)
     } else if record.stamp.scanner == maker and not voided.has(record.stamp.id()) {
-      return record.stamp.id()
+      if newest is some(id) and id >= record.stamp.id() { continue }
+      newest = record.stamp.id()
+      start = first_by_spares(record.stamp, journal)
     }
   }
 
-  none
+  newest
+}
+
+// Where the records of the spares that came after this one's device begin, or else the journal's
+// end. They're newer than it is, even if they arrived first.
+fn first_by_spares(stamp: Stamp, journal: Journal) -> Size {
+  claim every at, record in journal.records {
+    if record.stamp.scanner == stamp.scanner and record.stamp.serial > stamp.serial { result <= at }
+  }
+
+  var first = journal.records.size
+  for serial, own in journal.positions {
+    is_later = serial > stamp.serial and journal.fleet.scanner_of(serial) == stamp.scanner
+    if is_later and own.first() is some(at) { first = min(first, at) }
+  }
+
+  first
 }
 
 // `voiders` are in the order of the list of scanners.
@@ -82,6 +101,7 @@ pub fn Correction.text(self, names: [Text]) -> Text {
   "{@record.line(names)} (voided by {@voiders.map(scanner => names[scanner]).join(", ")})"
 }
 
+// A scanner is listed once, even if a spare voided the same record as the one that it replaced.
 fn voiders_by_id(records: [Record]) -> Map<Id, List<Scanner>> {
   claim every void in records {
     if void.voids is some(id) { result.get(id) is some(own) and own.has(void.stamp.scanner) }
@@ -95,7 +115,9 @@ fn voiders_by_id(records: [Record]) -> Map<Id, List<Scanner>> {
 
   var voiders = Map<Id, List<Scanner>>()
   for record in records {
-    if record.voids is some(id) { voiders.get_or_insert(id, []).push(record.stamp.scanner) }
+    if record.voids is some(id) {
+      voiders.get_or_insert(id, []).push_unique(record.stamp.scanner)
+    }
   }
 
   voiders
@@ -112,9 +134,9 @@ pub fn without_voided(journal: Journal) -> Journal {
   claim is_left_of(result, journal)
 
   voided = voiders_by_id(journal.records)
-  var left = Journal(journal.positions.size)
+  var left = Journal(journal.fleet.scanners, journal.fleet.spares)
 
-  // How many of a scanner's first n records are left, for each n so far.
+  // How many of a device's first n records are left, for each n so far.
   var kept = List.filled(journal.positions.size, List.filled(1, Size(0)))
   for at, record in journal.records {
     invariant covers_first(at, kept, journal)
@@ -125,10 +147,13 @@ pub fn without_voided(journal: Journal) -> Journal {
       kept,
     )
 
-    maker = record.stamp.scanner
+    maker = record.stamp.serial
     if record.voids is none and not voided.has(record.stamp.id()) {
-      seen = List.filled_by(kept.size, scanner => kept[scanner][record.stamp.seen[scanner]])
-      left.merge(Record { stamp: Stamp { scanner: maker, seen }, entry: record.entry })
+      seen = List.filled_by(kept.size, serial => kept[serial][record.stamp.seen[serial]])
+      left.merge(Record {
+        stamp: Stamp { scanner: record.stamp.scanner, serial: maker, seen },
+        entry: record.entry,
+      })
     }
 
     kept[maker].push(left.positions[maker].size)

@@ -72,3 +72,35 @@ test "apart from its corrections, a report is as if no voided record had been ma
   expect Report { ..Report.of(messy.merged(rng.below(3))), corrections: [] }
     == Report { ..Report.of(clean.merged()), corrections: [] }
 }
+
+test "a void cancels a spare's record ahead of the old scanner's, however they arrived" {
+  var room = Room.with_spares([1, 1])
+  for serial in [1, 3, 4] { room.enter(serial, :withdraw, 5) }
+  var journal = room.merged(each(0..5))
+  entry = journal.records[0].entry
+  for serial in [4, 3, 1] {
+    id = to_void(1, entry, journal)
+    expect id?.serial == serial
+    journal.enter(0, entry, id)
+  }
+
+  expect to_void(1, entry, journal) is none
+}
+
+test "a spare's corrections follow the old scanner's, and the two are one voider" {
+  var room = Room.with_spares([0])
+  for serial in [0, 1, 3] {
+    room.enter(serial, :receive, Boxes(serial), (1, 1), is_late: true)
+  }
+
+  for serial in [0, 2, 3] {
+    room.tell(1, serial)
+    room.void(serial, room.journals[1].records[0])
+  }
+
+  expect rows(room.merged(each(0..4))) == [
+    "late receive ann A1 amox 0 00:01",
+    "late receive ann A1 amox 3 00:01",
+    "late receive bob A1 amox 1 00:01 (voided by ann, cy)",
+  ]
+}

@@ -27,7 +27,7 @@ fn orderings_from(now: Int, left: [Record], suspects: [Scanner]) -> List<List<Re
 // Whether the record is an ordinary one that had seen the other.
 fn is_after(record: Record, other: Record) -> Bool {
   if record.entry.is_late { return false }
-  other.stamp.seen[other.stamp.scanner] < record.stamp.seen[other.stamp.scanner]
+  other.stamp.seen[other.stamp.serial] < record.stamp.seen[other.stamp.serial]
 }
 
 fn is_timed(record: Record, suspects: [Scanner]) -> Bool { not suspects.has(record.stamp.scanner) }
@@ -63,9 +63,9 @@ pub fn worst_contradiction(records: [Record]) -> (Record, Record)? {
   worst
 }
 
-// A journal has each scanner's records as they were entered, and the sort is stable.
+// A journal has each device's records as they were entered, and the sort is stable.
 fn in_record_order(records: [Record]) -> List<Record> {
-  records.sorted_by(record => record.stamp.scanner)
+  records.sorted_by(record => (record.stamp.scanner, record.stamp.serial))
 }
 
 // The stock on the books after these records, in this order.
@@ -125,10 +125,15 @@ pub fn most_off_by(count: Stamp, sign: Int, orderings: [List<Record>]) -> Int {
 }
 
 // Each scanner but the reporter that hasn't been heard from since all of these counts.
-pub fn awaited(counts: [Stamp], reporter: Scanner, records: [Record]) -> List<Scanner> {
+pub fn awaited(
+  counts: [Stamp],
+  reporter: Scanner,
+  scanners: Size,
+  records: [Record],
+) -> List<Scanner> {
   all = orderings_from(0, records, suspect_clocks(records))
   var found = List<Scanner>()
-  for scanner in 0..counts[0].seen.size {
+  for scanner in 0..scanners {
     own = records.filter(record => record.stamp.scanner == scanner)
     is_heard = counts.all(count => own.any(record => {
       all.all(ordering => position(ordering, count) <= position(ordering, record.stamp))

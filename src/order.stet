@@ -152,11 +152,27 @@ pub fn Timeline.of(journal: Journal) -> Timeline {
     proof permutation_map(list, arrived, event => event.record(place))
   }
 
-  newest = journal.positions.map(own => newest_of(own, journal.records, bounds))
+  newest = newest_by_scanner(journal, bounds)
   Timeline { events, suspect_clocks, worst_contradiction, newest }
 }
 
-// `own` are the positions of one scanner's records. Its last ordinary one follows all that any of
+fn newest_by_scanner(journal: Journal, bounds: [Bounds]) -> List<List<Event>> {
+  claim result.size == journal.fleet.scanners
+  claim every scanner, slot in result {
+    every event in slot {
+      event.stamp.scanner == scanner and is_made_from(event, journal.records, bounds)
+    }
+  }
+
+  var newest = List.filled(journal.fleet.scanners, List<Event>())
+  for own in journal.positions {
+    for event in newest_of(own, journal.records, bounds) { newest[event.stamp.scanner].push(event) }
+  }
+
+  newest
+}
+
+// `own` are the positions of one device's records. Its last ordinary one follows all that any of
 // them had seen, but a late one may be dated after that.
 fn newest_of(own: [Size], records: [Record], bounds: [Bounds]) -> List<Event> {
   claim every event in result {
@@ -215,5 +231,12 @@ fn by_place(records: [Record], bounds: [Bounds]) -> Map<Place, List<Event>> {
 fn put_in_order(edit events: List<Event>) {
   claim is_permutation(events, old events)
 
-  events.sort_by(event => (event.bounds.earliest, event.stamp.seen.sum(), event.stamp.scanner))
+  events.sort_by(
+    event => (
+      event.bounds.earliest,
+      event.stamp.seen.sum(),
+      event.stamp.scanner,
+      event.stamp.serial,
+    )
+  )
 }

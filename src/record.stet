@@ -5,6 +5,18 @@ pub type Boxes = u32
 // A scanner's position in the stockroom's list of scanners.
 pub type Scanner = Size
 
+// Tells apart the devices that have had one scanner's name. A spare can't know how many records the
+// old one made, so each device numbers its own.
+pub type Serial = Size
+
+// Every device. Each scanner's first has that scanner's position as its serial. Then come the
+// spares, in the order that they're used, each given by the scanner whose place it takes.
+pub data Fleet { scanners: Size, spares: List<Scanner> }
+
+pub fn Fleet.scanner_of(self, serial: Serial) -> Scanner {
+  if serial < @scanners { serial } else { @spares[serial - @scanners] }
+}
+
 // Minutes since midnight on the first day.
 pub type Minute = Int where it >= 0
 
@@ -36,8 +48,8 @@ pub fn Entry.line(self, maker: Str) -> Text {
   "{prefix}{@kind.name} {maker} {@place.shelf} {@place.lot} {@boxes} {@window.text()}"
 }
 
-// Says who made a record, and how many of each scanner's records it held just before.
-pub data Stamp { scanner: Scanner, seen: List<Size> } where scanner < seen.size
+// Says who made a record, and how many of each device's records it held just before.
+pub data Stamp { scanner: Scanner, serial: Serial, seen: List<Size> } where serial < seen.size
 
 // A void names the record that it cancels, and repeats that record's entry.
 pub data Record { stamp: Stamp, entry: Entry, voids: Id? = none }
@@ -45,24 +57,24 @@ pub data Record { stamp: Stamp, entry: Entry, voids: Id? = none }
 // `names` are the scanners' names.
 pub fn Record.line(self, names: [Text]) -> Text { @entry.line(names[@stamp.scanner]) }
 
-// Each scanner numbers its own records from 1.
-pub fn Stamp.number(self) -> Int { @seen[@scanner] + 1 }
+// Each device numbers its own records from 1.
+pub fn Stamp.number(self) -> Int { @seen[@serial] + 1 }
 
 // Names one record. Ids sort in record order: by maker, and then as entered.
-pub data Id { scanner: Scanner, number: Int }
+pub data Id { scanner: Scanner, serial: Serial, number: Int }
 
 pub Id is Ordered
 
-pub fn Stamp.id(self) -> Id { Id { scanner: @scanner, number: @number() } }
+pub fn Stamp.id(self) -> Id { Id { scanner: @scanner, serial: @serial, number: @number() } }
 
 pub fn Stamp.had_seen(self, other: Stamp) -> Bool {
-  @seen.get(other.scanner) is some(held) and other.number() <= held
+  @seen.get(other.serial) is some(held) and other.number() <= held
 }
 
 test "a scanner has seen the records that it held, and no others" {
-  stamp = Stamp { scanner: 0, seen: [1, 2] }
-  expect stamp.had_seen(Stamp { scanner: 0, seen: [0, 0] })
-  expect stamp.had_seen(Stamp { scanner: 1, seen: [0, 1] })
-  expect not stamp.had_seen(Stamp { scanner: 1, seen: [0, 2] })
+  stamp = Stamp { scanner: 0, serial: 0, seen: [1, 2] }
+  expect stamp.had_seen(Stamp { scanner: 0, serial: 0, seen: [0, 0] })
+  expect stamp.had_seen(Stamp { scanner: 1, serial: 1, seen: [0, 1] })
+  expect not stamp.had_seen(Stamp { scanner: 1, serial: 1, seen: [0, 2] })
   expect not stamp.had_seen(stamp)
 }

@@ -67,8 +67,8 @@ test "names counts that don't add up, and a clock that ran backward" {
 
 test "the order in which records arrive makes no difference" (seed: u32) {
   for room in random_rooms(seed, 3) {
-    for scanner in 1..3 {
-      expect Report.of(room.merged(scanner)) == Report.of(room.merged(0))
+    for serial in 1..room.journals.size {
+      expect Report.of(room.merged(serial)) == Report.of(room.merged(0))
     }
   }
 }
@@ -282,7 +282,8 @@ test "each row awaits the scanners that trying every ordering says it does" (see
         expect printed_marks(journal, none).all(mark => mark == "")
         expect printed_marks(journal, reporter) == found.map(difference => {
           counts = difference.counts.map(count => count.stamp)
-          awaited = model.awaited(counts, reporter, journal.records).map(scanner => names[scanner])
+          awaited =
+            model.awaited(counts, reporter, 3, journal.records).map(scanner => names[scanner])
           if awaited.is_empty() { "" } else { "(awaiting {awaited.join(", ")})" }
         })
       }
@@ -310,4 +311,12 @@ test "a late record shows that its scanner was heard from only by its time" {
   room.enter(1, :receive, 1, (moved_at, moved_at), elsewhere, is_late: true)
   room.enter(1, :receive, 1, (5, 5), elsewhere, is_late: true)
   expect printed_marks(room.merged(), 0) == [mark]
+}
+
+test "counts at once by a scanner and its spare are named in the same order everywhere" {
+  var room = Room.with_spares([0])
+  room.enter(0, :count, 40, (5, 5))
+  room.enter(3, :count, 38, (5, 5))
+  text = Report.of(room.merged(each(0..4))).text(names)
+  expect text.contains("both ann's 40 at 00:05 and ann's 38")
 }

@@ -4,7 +4,7 @@ import ./record { Place, Record, Scanner, Stamp }
 import ./selection { Span }
 
 pub spec fn saw(later: Stamp, earlier: Stamp) -> Bool {
-  earlier.scanner < later.seen.size and earlier.seen[earlier.scanner] < later.seen[earlier.scanner]
+  earlier.serial < later.seen.size and earlier.seen[earlier.serial] < later.seen[earlier.serial]
 }
 
 // What a late record had seen says nothing about its order.
@@ -83,7 +83,8 @@ pub spec fn could_lack(reporter: Scanner, lacking: [Record], held: [Record]) -> 
 pub spec fn cancels(void: Record, record: Record) -> Bool {
   void.voids is some(id)
     and id.scanner == record.stamp.scanner
-    and id.number == record.stamp.seen[record.stamp.scanner] + 1
+    and id.serial == record.stamp.serial
+    and id.number == record.stamp.seen[record.stamp.serial] + 1
 }
 
 pub spec fn is_voided(record: Record, held: [Record]) -> Bool {
@@ -100,6 +101,7 @@ pub spec fn are_alike(records: [Record], others: [Record]) -> Bool {
     record.entry == others[a].entry
       and record.voids == others[a].voids
       and record.stamp.scanner == others[a].stamp.scanner
+      and record.stamp.serial == others[a].stamp.serial
       and every b, seen in records {
         saw(record.stamp, seen.stamp) == saw(others[a].stamp, others[b].stamp)
       }

@@ -2,7 +2,7 @@
 import random
 import ./journal { Journal }
 import ./order { Event, Timeline }
-import ./record { Boxes, Entry, Kind, Place, Record, Scanner, Window }
+import ./record { Boxes, Entry, Kind, Place, Record, Scanner, Serial, Window }
 
 pub const here = Place { shelf: "A1", lot: "amox" }
 pub const elsewhere = Place { shelf: "B2", lot: "amox" }
@@ -14,9 +14,14 @@ pub fn receipt(boxes: Boxes) -> Entry {
 // Three scanners, which only hear of each other's records when a test says so.
 pub data Room { journals: List<Journal> = List.filled(3, Journal(3)) }
 
+// The same three, and then a spare for each of these scanners.
+pub fn Room.with_spares(spares: [Scanner]) -> Room {
+  Room { journals: List.filled(3 + spares.size, Journal(3, spares)) }
+}
+
 pub fn Room.enter(
   edit self,
-  scanner: Scanner,
+  serial: Serial,
   kind: Kind,
   boxes: Boxes,
   minutes: (Int, Int) = (0, 99),
@@ -24,20 +29,20 @@ pub fn Room.enter(
   is_late: Bool = false,
 ) {
   window = Window { earliest: minutes.0, latest: minutes.1 }
-  @journals[scanner].enter(scanner, Entry { kind, place, boxes, window, is_late })
+  @journals[serial].enter(serial, Entry { kind, place, boxes, window, is_late })
 }
 
-pub fn Room.void(edit self, scanner: Scanner, record: Record) {
-  @journals[scanner].enter(scanner, record.entry, record.stamp.id())
+pub fn Room.void(edit self, serial: Serial, record: Record) {
+  @journals[serial].enter(serial, record.entry, record.stamp.id())
 }
 
-pub fn Room.tell(edit self, from: Scanner, to: Scanner) {
+pub fn Room.tell(edit self, from: Serial, to: Serial) {
   for record in copy @journals[from].records { @journals[to].merge(record) }
 }
 
 // What one scanner holds once it has heard from them all.
-pub fn Room.merged(self, scanner: Scanner = 0) -> Journal {
-  var merged = @journals[scanner]
+pub fn Room.merged(self, serial: Serial = 0) -> Journal {
+  var merged = @journals[serial]
   for journal in @journals {
     for record in journal.records { merged.merge(record) }
   }
@@ -48,14 +53,16 @@ pub fn Room.merged(self, scanner: Scanner = 0) -> Journal {
 pub fn Room.events(self) -> List<Event> { Timeline.of(@merged()).events.get(here) else [] }
 
 // This many rooms whose clocks are honest, and as many again where some times are wrong. Then
-// the same with late records.
+// the same with late records. Each kind has one more room, with spares.
 pub fn random_rooms(seed: u32, count: Size) -> List<Room> {
   var rng = random.new(seed), rooms = List<Room>()
   for late_chance in [0.0, 0.4] {
     for wrong_time_chance in [0.0, 0.3] {
       for _ in 0..count {
-        rooms.push(random_room(edit rng, wrong_time_chance, late_chance))
+        rooms.push(random_room(edit rng, wrong_time_chance, late_chance, []))
       }
+
+      rooms.push(random_room(edit rng, wrong_time_chance, late_chance, [1, 0, 1]))
     }
   }
 
@@ -64,19 +71,24 @@ pub fn random_rooms(seed: u32, count: Size) -> List<Room> {
 
 // A few records, with small numbers so that windows overlap and counts often add up. The nth
 // record's window includes minute n, unless it's late or its time is wrong.
-fn random_room(edit rng: random.Rng, wrong_time_chance: F64, late_chance: F64) -> Room {
-  var room = Room {}
+fn random_room(
+  edit rng: random.Rng,
+  wrong_time_chance: F64,
+  late_chance: F64,
+  spares: [Scanner],
+) -> Room {
+  var room = Room.with_spares(spares)
   slack = rng.between(1, 8)
   for minute in 10..rng.between(13, 17) {
-    scanner = rng.below(3)
-    if rng.chance(0.3) { room.tell(rng.below(3), scanner) }
+    serial = rng.below(room.journals.size)
+    if rng.chance(0.3) { room.tell(rng.below(room.journals.size), serial) }
     kind = [Kind.count, :count, :receive, :withdraw][rng.below(4)]
     is_late = rng.chance(late_chance)
     happened = if is_late { rng.between(8, minute) } else { minute }
     shown = if rng.chance(wrong_time_chance) { rng.between(7, 25) } else { happened }
     minutes = (shown - rng.below(slack), shown + rng.below(slack))
     place = if rng.chance(0.1) { elsewhere } else { here }
-    room.enter(scanner, kind, Boxes(rng.between(1, 4)), minutes, place, is_late)
+    room.enter(serial, kind, Boxes(rng.between(1, 4)), minutes, place, is_late)
   }
 
   room

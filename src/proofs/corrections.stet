@@ -3,8 +3,8 @@ part of corrections
 
 // Whether `kept` has a number for each of the journal's first `size` records, after one for none.
 spec fn covers_first(size: Int, kept: [List<Size>], journal: Journal) -> Bool {
-  kept.size == journal.positions.size and every scanner, own in journal.positions {
-    every index, at in own { (at < size) == (index + 1 < kept[scanner].size) }
+  kept.size == journal.positions.size and every serial, own in journal.positions {
+    every index, at in own { (at < size) == (index + 1 < kept[serial].size) }
   }
 }
 
@@ -17,20 +17,21 @@ spec fn never_falls(kept: [List<Size>]) -> Bool {
 }
 
 spec fn ends_with_held(kept: [List<Size>], left: Journal) -> Bool {
-  never_falls(kept) and kept.size == left.positions.size and every scanner, own in kept {
-    own.size > 0 and own[own.size - 1] == left.positions[scanner].size
+  never_falls(kept) and kept.size == left.positions.size and every serial, own in kept {
+    own.size > 0 and own[own.size - 1] == left.positions[serial].size
   }
 }
 
 // Whether `fresh` is the stamp by the numbers in `kept`, which go up by one for its own record.
 spec fn is_restamped(fresh: Stamp, stamp: Stamp, kept: [List<Size>]) -> Bool {
   fresh.scanner == stamp.scanner
+    and fresh.serial == stamp.serial
     and fresh.seen.size == stamp.seen.size == kept.size
-    and (every scanner, seen in stamp.seen {
-      seen < kept[scanner].size and fresh.seen[scanner] == kept[scanner][seen]
+    and (every serial, seen in stamp.seen {
+      seen < kept[serial].size and fresh.seen[serial] == kept[serial][seen]
     })
-    and stamp.seen[stamp.scanner] + 1 < kept[stamp.scanner].size
-    and kept[stamp.scanner][stamp.seen[stamp.scanner] + 1] == fresh.seen[stamp.scanner] + 1
+    and stamp.seen[stamp.serial] + 1 < kept[stamp.serial].size
+    and kept[stamp.serial][stamp.seen[stamp.serial] + 1] == fresh.seen[stamp.serial] + 1
 }
 
 spec fn is_renumbered(left: [Record], standing: [Record], kept: [List<Size>]) -> Bool {
