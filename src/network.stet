@@ -16,29 +16,48 @@ pub data Totals {
   repeated: Int = 0,
   crashes: Int = 0,
   forgotten: Int = 0,  // records that a crash dropped before they were saved
+  replaced: Size = 0,
 }
 
 pub data Device { node: Node, is_running: Bool = true, is_online: Bool = true }
 
 fn Device.is_reachable(self) -> Bool { @is_running and @is_online }
 
+// What a device held when it was replaced. Only the simulation knows this, and no node can ask.
+data Retired { held: List<Size> }
+
 pub type Network {
   pub readonly devices: List<Device>,
   pub readonly totals: Totals = Totals {},
   in_flight: Map<Int, List<Packet>> = Map(),  // by the tick when they arrive
+  retired: List<Retired> = [],
   faults: Faults,
   rng: random.Rng,
 }
-  // Whatever the network does, each device still has all that it had saved.
-  claim every method { keeps_saved(old @devices, @devices) }
+  // The next spare's serial isn't in use.
+  claim every device in @devices { device.node.serial < @devices.size + @totals.replaced }
+
+  // Whatever the network does, each device still has all that it had saved, until it's replaced.
+  claim every method {
+    keeps_saved(old @devices, @devices)
+      and (@totals.replaced > old @totals.replaced or are_same_devices(old @devices, @devices))
+  }
 
 spec fn keeps_saved(before: [Device], after: [Device]) -> Bool {
-  after.size == before.size
-    and every scanner, device in before { after[scanner].node.has_saved_all_of(device.node) }
+  after.size == before.size and every scanner, device in before {
+    node = after[scanner].node
+    node.serial != device.node.serial or node.has_saved_all_of(device.node)
+  }
 }
 
-pub fn Network.new(scanners: Size, faults: Faults, seed: Int) -> Network {
-  devices = List.filled_by(scanners, scanner => Device { node: Node(scanner, scanners) })
+spec fn are_same_devices(before: [Device], after: [Device]) -> Bool {
+  after.size == before.size
+    and every scanner, device in before { after[scanner].node.serial == device.node.serial }
+}
+
+// `spares` are the scanners that will be replaced, in turn.
+pub fn Network.new(scanners: Size, faults: Faults, seed: Int, spares: [Scanner] = []) -> Network {
+  devices = List.filled_by(scanners, scanner => Device { node: Node(scanner, scanners, spares) })
   Network { devices, faults, rng: random.new(seed) }
 }
 
@@ -63,6 +82,31 @@ pub fn Network.crash(edit self, scanner: Scanner) {
 }
 
 pub fn Network.restart(edit self, scanner: Scanner) { @devices[scanner].is_running = true }
+
+// Puts the next spare in the scanner's place.
+pub fn Network.replace(edit self, scanner: Scanner) {
+  require @devices[scanner].node.journal.fleet.spares[@totals.replaced] == scanner
+  claim @devices[scanner].is_running and @devices[scanner].is_online
+  claim @devices[scanner].node.journal.records.is_empty()
+  claim every other, device in old @devices { other == scanner or @devices[other] == device }
+  claim @totals == Totals { ..old @totals, replaced: @totals.replaced }
+  claim @totals.replaced == old @totals.replaced + 1
+
+  journal = @devices[scanner].node.journal
+  @retired.push(Retired { held: journal.held() })
+  node = Node(@devices.size + @totals.replaced, @devices.size, journal.fleet.spares)
+  @devices[scanner] = Device { node }
+  @totals.replaced += 1
+}
+
+// The last replacement, counting from 0, to have thrown away a record that no node holds now.
+pub fn Network.last_loss(self) -> Size? {
+  @retired.find_last_where(retired => {
+    any serial, held in retired.held {
+      @devices.all(device => device.node.journal.positions[serial].size < held)
+    }
+  })
+}
 
 // Nodes save at the start of a tick, so a crash loses whatever arrived in the last one.
 pub fn Network.tick(edit self) {

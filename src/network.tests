@@ -5,6 +5,21 @@ import ./samples { receipt }
 type Who = Int where 0 <= it < 3
 type Action = enter(Who) | crash(Who) | restart(Who) | connect(Who, Bool) | tick | sync
 
+// Each record has its own number of boxes, which is added to `entered`.
+fn Network.act(edit self, action: Action, edit entered: List<Boxes>) {
+  match action {
+    :enter(who) => if @devices[who].is_running {
+      @enter(who, receipt(Boxes(entered.size)))
+      entered.push(Boxes(entered.size))
+    }
+    :crash(who) => @crash(who)
+    :restart(who) => @restart(who)
+    :connect(who, is_online) => @set_online(who, is_online)
+    :tick => @tick()
+    :sync => @sync()
+  }
+}
+
 test "whatever fails, every node ends with each record once, in the same timeline" (
   actions: List<Action>,
   faults: Faults,
@@ -12,17 +27,7 @@ test "whatever fails, every node ends with each record once, in the same timelin
 ) {
   var network = Network(3, faults, seed), entered = List<Boxes>()
   for action in [Action.enter(0), :enter(1), :enter(2), :tick] + actions {
-    match action {
-      :enter(who) => if network.devices[who].is_running {
-        network.enter(who, receipt(Boxes(entered.size)))
-        entered.push(Boxes(entered.size))
-      }
-      :crash(who) => network.crash(who)
-      :restart(who) => network.restart(who)
-      :connect(who, is_online) => network.set_online(who, is_online)
-      :tick => network.tick()
-      :sync => network.sync()
-    }
+    network.act(action, edit entered)
   }
 
   network.heal()
@@ -76,4 +81,58 @@ test "a packet is late by anything up to the longest delay" {
   }
 
   expect network.in_flight.keys().sorted() == [0, 1, 2, 3]
+}
+
+type Change = replace(Who) | other(Action)
+type Changes = List<Change> where it.size <= 40
+
+fn Network.boxes_on(self, who: Scanner) -> List<Boxes> {
+  @devices[who].node.journal.records.map(record => record.entry.boxes).sorted()
+}
+
+// Each spare records at once, before it can know how many records the old scanner made.
+test "after a sync, a spare holds what the others do, and no record is lost unnoticed" (
+  changes: Changes,
+  faults: Faults,
+  seed: Int,
+) {
+  spares: List<Scanner> =
+    changes.filter_map(change => if change is :replace(who) { Scanner(who) } else { none })
+  var network = Network(3, faults, seed, spares), entered = List<Boxes>()
+  for change in changes {
+    match change {
+      :replace(who) => {
+        network.replace(who)
+        network.act(:enter(who), edit entered)
+      }
+      :other(action) => network.act(action, edit entered)
+    }
+
+    if change is not :other(:sync) { continue }
+    reachable = [0, 1, 2].filter(who => network.devices[who].is_reachable())
+    for who in reachable {
+      expect network.boxes_on(who) == network.boxes_on(reachable[0])
+    }
+  }
+
+  network.heal()
+  for who in 0..3 {
+    expect (network.boxes_on(who) == entered) == (network.last_loss() is none)
+  }
+}
+
+test "a spare that records at once hides none of the old scanner's records" (
+  faults: Faults,
+  seed: Int,
+) {
+  var network = Network(3, faults, seed, [1, 1]), entered = List<Boxes>()
+  network.act(:enter(1), edit entered)
+  for _ in 0..2 {
+    network.sync()
+    network.replace(1)
+    network.act(:enter(1), edit entered)
+  }
+
+  network.sync()
+  for who in 0..3 { expect network.boxes_on(who) == [0, 1, 2] }
 }

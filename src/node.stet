@@ -3,7 +3,7 @@
 // It keeps asking its peers in turn for what it lacks. Nothing is acknowledged and nothing is
 // remembered about a peer, so the next request makes up for any lost message or crash.
 import ./journal { Journal }
-import ./record { Entry, Id, Record, Scanner }
+import ./record { Entry, Id, Record, Scanner, Serial }
 import ./rules { saw }
 
 const records_per_message = 100
@@ -13,11 +13,13 @@ pub data Packet { from: Scanner, to: Scanner, message: Message }
 
 pub type Node {
   scanner: Scanner,
+  pub readonly serial: Serial,
   pub readonly journal: Journal,
   pub readonly saved: Size = 0,  // how many of the journal's records are on disk
   last_asked: Scanner,
 }
   claim @saved <= @journal.records.size
+  claim @serial < @journal.positions.size and @scanner == @journal.fleet.scanner_of(@serial)
 
   // A saved record is never lost or changed.
   claim every method { @has_saved_all_of(old self) }
@@ -27,8 +29,10 @@ pub spec fn Node.has_saved_all_of(self, earlier: Node) -> Bool {
     and every at in 0..earlier.saved { @journal.records.get(at) == earlier.journal.records.get(at) }
 }
 
-pub fn Node.new(scanner: Scanner, scanners: Size) -> Node {
-  Node { scanner, journal: Journal(scanners), last_asked: scanner }
+pub fn Node.new(serial: Serial, scanners: Size, spares: [Scanner] = []) -> Node {
+  journal = Journal(scanners, spares)
+  scanner = journal.fleet.scanner_of(serial)
+  Node { scanner, serial, journal, last_asked: scanner }
 }
 
 // A new record is saved before any peer can hear of it. Otherwise a crash could lose it, and its
@@ -44,7 +48,7 @@ pub fn Node.enter(edit self, entry: Entry, voids: Id? = none) {
     saw(@journal.records[@saved - 1].stamp, earlier.stamp)
   }
 
-  @journal.enter(@scanner, entry, voids)
+  @journal.enter(@serial, entry, voids)
   @save()
 }
 
@@ -58,11 +62,11 @@ pub fn Node.crash(edit self) {
 
 // Returns none if there's nobody else to ask.
 pub fn Node.ask_next_peer(edit self) -> Packet? {
-  held = @journal.held()
-  if held.size < 2 { return none }
-  @last_asked = (@last_asked + 1) % held.size
-  if @last_asked == @scanner { @last_asked = (@last_asked + 1) % held.size }
-  Packet { from: @scanner, to: @last_asked, message: :request(held) }
+  scanners = @journal.fleet.scanners
+  if scanners < 2 { return none }
+  @last_asked = (@last_asked + 1) % scanners
+  if @last_asked == @scanner { @last_asked = (@last_asked + 1) % scanners }
+  Packet { from: @scanner, to: @last_asked, message: :request(@journal.held()) }
 }
 
 // Returns the packet to send back, if any.
