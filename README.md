@@ -38,6 +38,7 @@ file, and 3 if a report or a script couldn't be written.
 | `void SCANNER LINE` | Cancels the record that LINE made. LINE has `late` if the record did. |
 | `offline SCANNER`, `online SCANNER` | An offline scanner still records, but sends and hears nothing. |
 | `crash SCANNER`, `restart SCANNER` | A crash drops what has arrived but isn't saved yet. |
+| `replace SCANNER` | A spare with no records takes its place and its name, running and online. |
 | `tick N` | Runs the network for N ticks, up to 65535. |
 | `sync` | Runs it until the scanners that can reach each other have saved the same records. |
 | `report SCANNER` | Prints what that scanner can tell so far. |
@@ -102,6 +103,17 @@ anybody.
 
 **A late record or a void that hasn't arrived can explain away even a shortage that awaits nobody.**
 Only ordinary records are ruled out.
+
+## Replacing a scanner
+After `replace bob`, the spare is bob. It fetches records as any scanner does, and can record before
+it has caught up, though it has then seen only what it holds. "Network" ends with a line such as
+`scanners replaced 1`.
+
+**A script is refused if a `replace` loses a record,** since a saved record must never be lost. The
+old scanner's disk goes with it, so each of its records has to survive on another scanner. After a
+`tick` that can depend on the seed, so `sync` first, while the old one and another are in reach.
+
+    stockroom: line 3: replacing bob loses a record that no other scanner has saved
 
 ## How it decides
 One record is known to precede another if the second is ordinary and had seen it, if its time ends

@@ -3,14 +3,16 @@ import ./corrections
 import ./network { Faults, Network, Totals }
 import ./record { Scanner }
 import ./report { Report }
-import ./script { Invalid, Script, Void }
+import ./script { Invalid, Replacement, Script, Void }
 
 // `report` is what every scanner says at the end, and `text` is all that there is to print.
 pub data Outcome { report: Report, text: Text }
 
 // When the script ends, every scanner is brought back to share its records.
 pub fn play(script: Script, faults: Faults, seed: Int) -> Outcome {
-  var network = Network(script.names.size, faults, seed), text = ""
+  replacements = script.replacements()
+  spares = replacements.map(replacement => replacement.scanner)
+  var network = Network(script.names.size, faults, seed, spares), text = ""
   for step in script.steps {
     match step {
       :enter(scanner, entry) => network.enter(scanner, entry)
@@ -30,12 +32,21 @@ pub fn play(script: Script, faults: Faults, seed: Int) -> Outcome {
         text.add("== {script.names[scanner]} holds {records_held(network, scanner)} ==\n")
         text.add("{report_of(network, scanner).text(script.names, scanner)}\n")
       }
+      :replace(replacement) => network.replace(replacement.scanner)
       :tick(ticks) => for _ in 0..ticks { network.tick() }
       :sync => network.sync()
     }
   }
 
   network.heal()
+
+  // This can't be told any sooner, since a record's only other copy may be unsaved or in a packet.
+  if network.last_loss() is some(at) {
+    Replacement { scanner, line_number } = replacements[at]
+    message = "replacing {script.names[scanner]} loses a record that no other scanner has saved"
+    fail Invalid { line_number, message }
+  }
+
   report = report_of(network, 0)
   for scanner in 1..script.names.size {
     if report_of(network, scanner) != report { panic("scanners that are in sync always agree") }
@@ -56,10 +67,12 @@ fn records_held(network: Network, scanner: Scanner) -> Text {
 }
 
 fn describe(totals: Totals) -> Text {
-  """
+  text = """
     Network
       ticks {totals.ticks}, packets sent {totals.sent}, repeated {totals.repeated}, lost {totals.lost}
       crashes {totals.crashes}, unsaved records dropped and fetched again {totals.forgotten}
 
     """
+
+  if totals.replaced == 0 { text } else { "{text}  scanners replaced {totals.replaced}\n" }
 }

@@ -607,3 +607,228 @@ test "a void has to match every part of a record" {
     message: "ann holds no such record to void",
   }
 }
+
+test "a spare fetches the records, and carries on under the same name" {
+  input = """
+    scanners ann bob
+    count ann A1 x 40 08:00
+    withdraw bob A1 x 5 09:00
+    sync
+    replace bob
+    sync
+    withdraw bob A1 x 2 10:00
+    report bob
+    """
+
+  expect printed_by(input) == """
+    == bob holds 3 records ==
+    Stock
+      A1  x  33
+    Unexplained differences
+      none
+    Shelves to recount
+      none
+
+    == Every scanner holds 3 records ==
+    Stock
+      A1  x  33
+    Unexplained differences
+      none
+    Shelves to recount
+      none
+    Network
+      ticks 6, packets sent 16, repeated 0, lost 0
+      crashes 0, unsaved records dropped and fetched again 0
+      scanners replaced 1
+
+    """
+}
+
+test "a spare starts with no records" {
+  input = """
+    scanners ann bob
+    count ann A1 x 40 08:00
+    sync
+    report bob
+    replace bob
+    report bob
+    """
+
+  expect printed_by(input) == """
+    == bob holds 1 record ==
+    Stock
+      A1  x  40
+    Unexplained differences
+      none
+    Shelves to recount
+      none
+
+    == bob holds 0 records ==
+    Stock
+      none
+    Unexplained differences
+      none
+    Shelves to recount
+      none
+
+    == Every scanner holds 1 record ==
+    Stock
+      A1  x  40
+    Unexplained differences
+      none
+    Shelves to recount
+      none
+    Network
+      ticks 4, packets sent 10, repeated 0, lost 0
+      crashes 0, unsaved records dropped and fetched again 0
+      scanners replaced 1
+
+    """
+}
+
+test "a spare hasn't seen what the old scanner had" {
+  input = """
+    scanners ann bob
+    withdraw ann A1 x 5 09:00
+    sync
+    replace bob
+    count bob A1 x 40 09:00
+    """
+
+  expect printed_by(input) == """
+    == Every scanner holds 2 records ==
+    Stock
+      A1  x  35..40
+    Unexplained differences
+      none
+    Shelves to recount
+      A1  x (order unknown)
+    Network
+      ticks 4, packets sent 11, repeated 0, lost 0
+      crashes 0, unsaved records dropped and fetched again 0
+      scanners replaced 1
+
+    """
+}
+
+test "a spare is running and online, and can correct the old scanner's record" {
+  input = """
+    scanners ann bob
+    count bob A1 x 4 08:00
+    sync
+    offline bob
+    crash bob
+    replace bob
+    sync
+    void bob count bob A1 x 4 08:00
+    late count bob A1 x 40 08:00
+    """
+
+  expect printed_by(input) == """
+    == Every scanner holds 3 records ==
+    Stock
+      A1  x  40
+    Unexplained differences
+      none
+    Shelves to recount
+      none
+    Corrections
+      count bob A1 x 4 08:00 (voided by bob)
+      late count bob A1 x 40 08:00
+    Network
+      ticks 6, packets sent 15, repeated 0, lost 0
+      crashes 1, unsaved records dropped and fetched again 0
+      scanners replaced 1
+
+    """
+}
+
+test "a spare can itself be replaced" {
+  input = """
+    scanners ann bob
+    count ann A1 x 40 08:00
+    sync
+    replace ann
+    sync
+    replace bob
+    sync
+    count bob A1 x 35 10:00
+    sync
+    replace bob
+    sync
+    report bob
+    """
+
+  expect printed_by(input) == """
+    == bob holds 2 records ==
+    Stock
+      A1  x  35
+    Unexplained differences
+      A1  x  shortage of 5 between ann's 40 at 08:00 and bob's 35 at 10:00 (awaiting ann)
+    Shelves to recount
+      A1  x (shortage)
+
+    == Every scanner holds 2 records ==
+    Stock
+      A1  x  35
+    Unexplained differences
+      A1  x  shortage of 5 between ann's 40 at 08:00 and bob's 35 at 10:00
+    Shelves to recount
+      A1  x (shortage)
+    Network
+      ticks 10, packets sent 25, repeated 0, lost 0
+      crashes 0, unsaved records dropped and fetched again 0
+      scanners replaced 3
+
+    """
+}
+
+fn loss_at(line_number: Int, name: Str) -> Invalid {
+  Invalid {
+    line_number,
+    message: "replacing {name} loses a record that no other scanner has saved",
+  }
+}
+
+test "a script is refused at the line that threw away a record's last copy" {
+  (rest, loss) = each(
+    ("replace bob", loss_at(3, "bob")),
+    ("offline bob\nsync\ncrash bob\nreplace bob\nreplace ann", loss_at(6, "bob")),
+    ("replace bob\ncount bob A1 x 40 08:00\nsync\nreplace bob", loss_at(3, "bob")),
+    ("sync\nreplace bob\nreplace cy\nreplace ann", loss_at(6, "ann")),
+    ("tick 1\nreplace bob\ncrash ann", loss_at(4, "bob")),
+  )
+
+  _ = played(["count bob A1 x 40 08:00", rest]) catch e {
+    expect e == loss
+    return
+  }
+
+  panic("the record is lost")
+}
+
+test "one other copy of a record is enough, even if it's unsaved or out of reach" {
+  before = each("tick 1", "sync\noffline ann\ncrash cy", "sync\nreplace ann")
+  text = played(["count bob A1 x 40 08:00", before, "replace bob", "withdraw bob A1 x 5 09:00"])
+  expect text.starts_with("== Every scanner holds 2 records ==\nStock\n  A1  x  35\n")
+}
+
+test "a spare's record follows the old scanner's once it has seen it" {
+  (wait, quantity) = each(("tick 0", "35..40"), ("sync", "40"))
+  text =
+    played(["withdraw bob A1 x 5 09:00", "sync", "replace bob", wait, "count bob A1 x 40 09:00"])
+  expect text.contains("Stock\n  A1  x  {quantity}\n")
+}
+
+test "the old scanner's wrong time gets its spare's times ignored too" {
+  text = played([
+    "receive bob B2 y 1 12:00",
+    "receive bob B2 y 1 11:00",
+    "count ann A1 x 40 08:00",
+    "sync",
+    "replace bob",
+    "withdraw bob A1 x 5 13:00",
+  ])
+
+  expect text.contains("  A1  x  35..40\n") and text.contains("what was seen\n  bob\n")
+}

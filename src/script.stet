@@ -7,6 +7,7 @@ pub type Step =
   | enter(Scanner, Entry)
   | void(Scanner, Void)
   | act(Scanner, Action)
+  | replace(Replacement)
   | tick(u16)
   | sync
 
@@ -16,6 +17,13 @@ pub data Script { names: List<Text>, steps: List<Step> }
 // line.
 pub data Void { maker: Scanner, entry: Entry, line_number: Int }
 
+// That a replacement loses a record only shows at the end, so this keeps its line too.
+pub data Replacement { scanner: Scanner, line_number: Int }
+
+pub fn Script.replacements(self) -> List<Replacement> {
+  @steps.filter_map(step => if step is :replace(replacement) { replacement } else { none })
+}
+
 pub fn Script.text(self) -> Text {
   var text = "scanners {@names.join(" ")}\n"
   for step in @steps {
@@ -23,6 +31,7 @@ pub fn Script.text(self) -> Text {
       :enter(scanner, entry) => "{entry.line(@names[scanner])}\n"
       :void(scanner, void) => "void {@names[scanner]} {void.entry.line(@names[void.maker])}\n"
       :act(scanner, action) => "{action.name} {@names[scanner]}\n"
+      :replace(replacement) => "replace {@names[replacement.scanner]}\n"
       :tick(ticks) => "tick {ticks}\n"
       :sync => "sync\n"
     })
@@ -44,7 +53,7 @@ spec fn Step.has_visible_names(self) -> Bool {
   place = match self {
     :enter(_, entry) => entry.place
     :void(_, void) => void.entry.place
-    :act(_, _) | :tick(_) | :sync => return true
+    :act(_, _) | :replace(_) | :tick(_) | :sync => return true
   }
 
   is_visible(place.shelf) and is_visible(place.lot)
@@ -120,6 +129,7 @@ fn Script.add_line(edit self, words: [Str], line_number: Int, edit crashed: Set<
 
   if step is :act(scanner, :crash) { crashed.add(scanner) }
   if step is :act(scanner, :restart) { _ = crashed.swap_remove(scanner) }
+  if step is :replace(replacement) { _ = crashed.swap_remove(replacement.scanner) }
   @steps.push(step)
 }
 
@@ -158,6 +168,8 @@ fn parse_step(words: [Str], line_number: Int, names: [Text]) -> Step {
       :void(scanner, Void { maker, entry, line_number })
     }
     ["void", ..] => fail expected("void SCANNER, and then a record's line")
+    ["replace", name] => :replace(Replacement { scanner: parse_scanner(name, names), line_number })
+    ["replace", ..] => fail expected("replace SCANNER")
     ["sync"] => :sync
     ["sync", ..] => fail expected("nothing after sync")
     ["tick", digits] if digits.to_u64() is some(number) and u16.of(number) is some(ticks) =>

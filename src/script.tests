@@ -46,6 +46,12 @@ test "a void is refused if it's malformed, is of a void, or is by a crashed scan
   expect problem_with(lines) == problem
 }
 
+test "a replacement keeps its line's number, and reads back the same" {
+  text = "scanners ann bob\nsync\nreplace bob\n"
+  expect parse(text).replacements() == [Replacement { scanner: 1, line_number: 3 }]
+  expect parse(text).text() == text
+}
+
 test "a script has to name its scanners first" {
   expect parse(each("", "sync", "scanners")) fails Invalid { line_number: 1, .. }
   expect parse("scanners ann ann") fails Invalid { message: "two scanners are named ann", .. }
@@ -67,6 +73,9 @@ test problem_with {
   "late sync"                           => "2: expected count, receive or withdraw"
   "late late count ann A1 x 1 9:00"     => "2: expected count, receive or withdraw"
   "crash"                               => "2: expected crash SCANNER"
+  "replace"                             => "2: expected replace SCANNER"
+  "report ann\nreplace ann bob"         => "3: expected replace SCANNER"
+  "report ann\nreplace cy"              => "3: no such scanner: cy"
   "tick 65536"                          => "2: expected a number of ticks from 0 to 65535"
   "sync ann"                            => "2: expected nothing after sync"
   "scanners cy"                         => "2: the scanners are already named"
@@ -76,6 +85,8 @@ test problem_with {
   "crash ann\ncrash ann"                => "3: ann has crashed, and needs a restart first"
   "crash ann\nreport ann"               => "3: ann has crashed, and needs a restart first"
   "crash ann\nrestart ann\nreport ann"  => "none"
+  "crash ann\nreplace ann\nreport ann"  => "none"
+  "crash ann\nreplace bob\nreport ann"  => "4: ann has crashed, and needs a restart first"
 }
 
 expect parse_minute("999999999999999999:00") is none
