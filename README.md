@@ -102,7 +102,7 @@ idle scanner is awaited even after a `sync`.** The last report has every record,
 anybody.
 
 **A late record or a void that hasn't arrived can explain away even a shortage that awaits nobody.**
-Only ordinary records are ruled out.
+Only ordinary records are ruled out. A replaced scanner may be awaited for one more reason, below.
 
 ## Replacing a scanner
 After `replace bob`, the spare is bob. It fetches records as any scanner does, and can record before
@@ -114,6 +114,12 @@ old scanner's disk goes with it, so each of its records has to survive on anothe
 `tick` that can depend on the seed, so `sync` first, while the old one and another are in reach.
 
     stockroom: line 3: replacing bob loses a record that no other scanner has saved
+
+A spare's records and the old scanner's can arrive in either order. So a row also awaits a scanner
+that has been replaced, **even in that scanner's own report,** while the report lacks an ordinary
+movement of its, in that lot, that isn't dated before all the row's counts or after them all. That
+doesn't apply if the scanner has been heard from since the counts, and the movement had seen all of
+its records that the report holds.
 
 ## How it decides
 One record is known to precede another if the second is ordinary and had seen it, if its time ends

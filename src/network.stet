@@ -2,7 +2,7 @@
 // Its ticks have nothing to do with the minutes in records.
 import random
 import ./node { Node, Packet }
-import ./record { Entry, Id, Scanner }
+import ./record { Entry, Id, Record, Scanner, Serial }
 
 // A network that lost everything could never bring the nodes together.
 pub type Percent = Int where 0 <= it <= 99
@@ -23,8 +23,8 @@ pub data Device { node: Node, is_running: Bool = true, is_online: Bool = true }
 
 fn Device.is_reachable(self) -> Bool { @is_running and @is_online }
 
-// What a device held when it was replaced. Only the simulation knows this, and no node can ask.
-data Retired { held: List<Size> }
+// What a device had made and held when it was replaced. No node can fetch records from here.
+data Retired { serial: Serial, made: List<Record>, held: List<Size> }
 
 pub type Network {
   pub readonly devices: List<Device>,
@@ -92,9 +92,14 @@ pub fn Network.replace(edit self, scanner: Scanner) {
   claim @totals == Totals { ..old @totals, replaced: @totals.replaced }
   claim @totals.replaced == old @totals.replaced + 1
 
-  journal = @devices[scanner].node.journal
-  @retired.push(Retired { held: journal.held() })
-  node = Node(@devices.size + @totals.replaced, @devices.size, journal.fleet.spares)
+  broken = @devices[scanner].node
+  @retired.push(Retired {
+    serial: broken.serial,
+    made: broken.made_after(0),
+    held: broken.journal.held(),
+  })
+
+  node = Node(@devices.size + @totals.replaced, @devices.size, broken.journal.fleet.spares)
   @devices[scanner] = Device { node }
   @totals.replaced += 1
 }
@@ -106,6 +111,19 @@ pub fn Network.last_loss(self) -> Size? {
       @devices.all(device => device.node.journal.positions[serial].size < held)
     }
   })
+}
+
+// The records that the reporter lacks, of those made by a spare or by a device that was replaced.
+pub fn Network.overdue_at(self, reporter: Scanner) -> List<Record> {
+  held = @devices[reporter].node.journal.held()
+  var overdue = List<Record>()
+  for retired in @retired { overdue.extend(retired.made[held[retired.serial]..]) }
+  for device in @devices {
+    serial = device.node.serial
+    if serial >= @devices.size { overdue.append(device.node.made_after(held[serial])) }
+  }
+
+  overdue
 }
 
 // Nodes save at the start of a tick, so a crash loses whatever arrived in the last one.

@@ -52,6 +52,11 @@ pub fn Node.enter(edit self, entry: Entry, voids: Id? = none) {
   @save()
 }
 
+// The records that this device has made, apart from its first `skipped`.
+pub fn Node.made_after(self, skipped: Size) -> List<Record> {
+  @journal.positions[@serial][skipped..].map(at => @journal.records[at])
+}
+
 pub fn Node.save(edit self) { @saved = @journal.records.size }
 
 // Forgets the records that have arrived since the last save.

@@ -1,6 +1,7 @@
 // Plays a script on the simulated network.
 import ./corrections
 import ./network { Faults, Network, Totals }
+import ./overdue { Overdue }
 import ./record { Scanner }
 import ./report { Report }
 import ./script { Invalid, Replacement, Script, Void }
@@ -30,7 +31,8 @@ pub fn play(script: Script, faults: Faults, seed: Int) -> Outcome {
       :act(scanner, :restart) => network.restart(scanner)
       :act(scanner, :report) => {
         text.add("== {script.names[scanner]} holds {records_held(network, scanner)} ==\n")
-        text.add("{report_of(network, scanner).text(script.names, scanner)}\n")
+        overdue = Overdue.of(network.overdue_at(scanner), network.devices[scanner].node.journal)
+        text.add("{report_of(network, scanner).text(script.names, scanner, overdue)}\n")
       }
       :replace(replacement) => network.replace(replacement.scanner)
       :tick(ticks) => for _ in 0..ticks { network.tick() }

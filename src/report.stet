@@ -9,6 +9,7 @@ import ./differences { Difference }
 import ./history { History, ranks_in }
 import ./journal { Journal }
 import ./order { Event, Timeline }
+import ./overdue { Lacked, Overdue }
 import ./record { Place, Record, Scanner }
 import ./rules
 import ./selection { Span }
@@ -78,7 +79,7 @@ spec fn Lot.is_certain(self) -> Bool {
 spec fn Report.is_final(self, reporter: Scanner, ordering: [Record], records: [Record]) -> Bool {
   every lot in @lots {
     every difference in lot.differences {
-      if @awaited(difference, reporter).is_empty() {
+      if @awaited(difference, reporter, []).is_empty() {
         is_true(difference, lot.place, ordering, records)
       }
     }
@@ -258,7 +259,13 @@ fn doubt_about(quantity: Span?) -> Reason? {
 }
 
 // The scanners that may hold a record which the reporter lacks, and which explains the difference.
-fn Report.awaited(self, difference: Difference, reporter: Scanner) -> List<Scanner> {
+// `lacked` are the overdue records of its lot.
+fn Report.awaited(
+  self,
+  difference: Difference,
+  reporter: Scanner,
+  lacked: [Lacked],
+) -> List<Scanner> {
   claim every scanner, newest in @newest {
     result.has(scanner)
       or scanner == reporter
@@ -268,7 +275,13 @@ fn Report.awaited(self, difference: Difference, reporter: Scanner) -> List<Scann
   var awaited = List<Scanner>()
   for scanner, newest in @newest {
     is_heard = difference.counts.all(count => is_heard_since(count, scanner, newest))
-    if scanner != reporter and not is_heard { awaited.push(scanner) }
+    is_overdue = lacked.any(one => {
+      one.record.stamp.scanner == scanner
+        and not (is_heard and one.is_in_turn)
+        and one.may_explain(difference.counts, @suspect_clocks)
+    })
+
+    if is_overdue or (scanner != reporter and not is_heard) { awaited.push(scanner) }
   }
 
   awaited
@@ -280,11 +293,18 @@ fn is_heard_since(count: Event, scanner: Scanner, newest: [Event]) -> Bool {
 
 // `names` are the scanners' names. With no `reporter`, the report is one of every record, and so
 // awaits nobody.
-pub fn Report.text(self, names: [Text], reporter: Scanner? = none) -> Text {
+pub fn Report.text(
+  self,
+  names: [Text],
+  reporter: Scanner? = none,
+  overdue: Overdue = Overdue {},
+) -> Text {
   var sections: List<Text> = [
     section("Stock", @lots.map(lot => lot.row(lot.quantity_text()))),
     section("Unexplained differences", @lots.flat_map(lot => lot.differences.map(found => {
-      lot.row(describe(found, names) + @awaiting_mark(found, names, reporter))
+      lot.row(
+        describe(found, names) + @awaiting_mark(found, names, reporter, overdue.at(lot.place))
+      )
     }))),
     section("Shelves to recount", @recount_rows()),
   ]
@@ -334,9 +354,15 @@ fn describe(difference: Difference, names: [Text]) -> Text {
   }
 }
 
-fn Report.awaiting_mark(self, difference: Difference, names: [Text], reporter: Scanner?) -> Text {
+fn Report.awaiting_mark(
+  self,
+  difference: Difference,
+  names: [Text],
+  reporter: Scanner?,
+  lacked: [Lacked],
+) -> Text {
   own = reporter else return ""
-  awaited = @awaited(difference, own).map(scanner => names[scanner])
+  awaited = @awaited(difference, own, lacked).map(scanner => names[scanner])
   if awaited.is_empty() { "" } else { " (awaiting {awaited.join(", ")})" }
 }
 

@@ -80,6 +80,13 @@ pub spec fn could_lack(reporter: Scanner, lacking: [Record], held: [Record]) -> 
   }
 }
 
+// Whether the record had seen each of its scanner's that's held.
+pub spec fn is_in_turn(record: Record, held: [Record]) -> Bool {
+  every other in held {
+    other.stamp.scanner != record.stamp.scanner or saw(record.stamp, other.stamp)
+  }
+}
+
 pub spec fn cancels(void: Record, record: Record) -> Bool {
   void.voids is some(id)
     and id.scanner == record.stamp.scanner

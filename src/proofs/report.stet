@@ -209,7 +209,7 @@ proof fn awaiting_nobody_is_final(
 
   prove every lot in report.lots {
     every difference in lot.differences {
-      if difference.finding is :gap(_, _) and report.awaited(difference, reporter).is_empty() {
+      if difference.finding is :gap(_, _) and report.awaited(difference, reporter, []).is_empty() {
         is_true(difference, lot.place, ordering, held + lacking)
       }
     }

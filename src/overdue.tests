@@ -1,0 +1,120 @@
+import random
+import ./network { Faults }
+import ./playback
+import ./script
+
+// The rows of differences that each report prints, the last one included.
+fn differences_in(input: Str, faults: Faults = Faults {}) -> List<List<Text>> {
+  text = playback.play(script.parse(input), faults, 1).text
+  text.split_text("\n\n").map(report => {
+    report.lines().filter(line => line.contains("'s ")).map(line => "{line}")
+  })
+}
+
+fn marks_in(input: Str) -> List<List<Text>> {
+  differences_in(input).map(rows => rows.map(row => "{row[row.find_or_end('(')..]}"))
+}
+
+test "hearing from a spare doesn't rule out a movement by the old scanner" {
+  (line, mark) = each(
+    ("withdraw bob A1 x 5 09:00", "(awaiting bob)"),
+    ("withdraw bob A1 x 5 08:00", "(awaiting bob)"),
+    ("withdraw bob A1 x 5 10:00", "(awaiting bob)"),
+    ("withdraw bob A1 x 5 07:59", ""),
+    ("withdraw bob A1 x 5 10:01", ""),
+    ("withdraw bob A1 y 5 09:00", ""),
+    ("late withdraw bob A1 x 5 09:00", ""),
+    ("count bob A1 x 40 09:00", ""),
+  )
+
+  input = """
+    scanners ann bob cy
+    receive cy B2 y 1 11:00
+    count ann A1 x 40 08:00
+    count ann A1 x 35 10:00
+    offline bob
+    {line}
+    sync
+    offline ann
+    online bob
+    sync
+    offline cy
+    online ann
+    replace bob
+    receive bob B2 y 1 11:00
+    sync
+    report ann
+    report bob
+    """
+
+  expect marks_in(input)[..2] == [[mark], [mark]]
+}
+
+test "hearing from the old scanner doesn't rule out a movement by a spare that hadn't caught up" {
+  (wait, mark, left) = each(("tick 0", "(awaiting bob)", 0), ("sync", "", 1))
+  input = """
+    scanners ann bob
+    count bob A1 x 40 08:00
+    count bob A1 x 35 10:00
+    sync
+    replace bob
+    {wait}
+    withdraw bob A1 x 5 09:55..10:05
+    report ann
+    """
+
+  marks = marks_in(input)
+  expect marks[0] == [mark] and marks[1].size == left
+}
+
+test "a spare that's partway through fetching awaits the scanner that it replaced" {
+  input = """
+    scanners ann bob
+    count ann A1 x 40 08:00
+    count ann A1 x 35 10:00
+    {"receive ann B2 y 1 11:00\n".repeat(98)}
+    withdraw bob A1 x 5 09:00
+    sync
+    replace bob
+    tick 1
+    report bob
+    tick 1
+    report bob
+    """
+
+  expect marks_in(input) == [["(awaiting bob)"], [], []]
+}
+
+// A day with no thief, on which scanners are often offline. Each shares its records with one other
+// just before it's replaced. They all report after each record.
+fn honest_day(edit rng: random.Rng) -> Text {
+  var text = "scanners s0 s1 s2\n", stock = 100
+  for hour in 1..30 {
+    (who, other) = (rng.below(3), rng.below(3))
+    if who != other and rng.chance(0.5) {
+      text.add("online s{who}\nonline s{other}\nsync\nreplace s{who}\n")
+    }
+
+    text.add("{["offline", "online"][rng.below(2)]} s{other}\nonline s{rng.below(3)}\n")
+    text.add("tick {rng.below(3)}\n")
+    time = "{hour}:00..{hour + rng.below(3)}:00"
+    if rng.chance(0.6) {
+      text.add("count s{who} A1 x {stock} {time}\n")
+    } else {
+      stock -= 1
+      text.add("withdraw s{who} A1 x 1 {time}\n")
+    }
+
+    text.add("report s0\nreport s1\nreport s2\n")
+  }
+
+  text
+}
+
+test "with no thief, every difference awaits somebody, however scanners are replaced" (seed: Int) {
+  set_time_limit(120s)
+  var rng = random.new(seed)
+  for rows in differences_in(honest_day(edit rng), Faults { loss: 20, repeats: 20, max_delay: 2 }) {
+    for row in rows { expect row.contains("(awaiting ") }
+  }
+}
