@@ -1,6 +1,6 @@
 import ./journal { Journal }
 import ./network { Percent }
-import ./record { Kind }
+import ./record { Kind, Serial }
 import ./samples { Room }
 import ./script { Action }
 
@@ -39,6 +39,8 @@ data Rehearsal {
   lines: List<Text> = [],
   printed: Text = "",
   room: Room = Room {},
+  serials: [Serial; 3] = [0, 1, 2],
+  replaced: List<Scanner> = [],
   is_offline: [Bool; 3] = [false; 3],
   is_crashed: [Bool; 3] = [false; 3],
 }
@@ -50,11 +52,11 @@ fn Rehearsal.add(edit self, line: Line) {
   match line {
     :enter(who, kind, boxes) => {
       @lines.push("{kind.name} {names[who]} A1 amox {boxes} 00:00..01:39")
-      @room.enter(who, kind, boxes)
+      @room.enter(@serials[who], kind, boxes)
     }
     :late(who, kind, boxes) => {
       @lines.push("late {kind.name} {names[who]} A1 amox {boxes} 00:00..01:39")
-      @room.enter(who, kind, boxes, is_late: true)
+      @room.enter(@serials[who], kind, boxes, is_late: true)
     }
     :void(who, choice) => @void(who, choice)
     :act(who, action) => {
@@ -62,22 +64,39 @@ fn Rehearsal.add(edit self, line: Line) {
       match action {
         :offline | :online => @is_offline[who] = action is :offline
         :crash | :restart => @is_crashed[who] = action is :crash
-        :report => @printed.add("{titled_report(who, @room.journals[who])}\n")
+        :report => @report(who)
       }
     }
     :sync => {
       @lines.push("sync")
       reachable = [0, 1, 2].filter(who => not @is_offline[who] and not @is_crashed[who])
       for from in reachable {
-        for to in reachable { @room.tell(from, to) }
+        for to in reachable { @room.tell(@serials[from], @serials[to]) }
       }
     }
   }
 }
 
+fn Rehearsal.report(edit self, who: Who) {
+  journal = @room.journals[@serials[who]]
+  lacking = @room.merged().records.filter(record => {
+    @replaced.has(record.stamp.scanner) and not journal.records.has(record)
+  })
+
+  @printed.add("{titled_report(who, journal, Overdue.of(lacking, journal))}\n")
+}
+
+fn Rehearsal.replace(edit self, who: Who) {
+  @lines.push("replace {names[who]}")
+  @serials[who] = 3 + @replaced.size
+  @replaced.push(who)
+  @is_offline[who] = false
+  @is_crashed[who] = false
+}
+
 // Voids the line of one of the records that the scanner holds and doesn't know to be voided.
 fn Rehearsal.void(edit self, who: Who, choice: Int) {
-  held = @room.journals[who].records
+  held = @room.journals[@serials[who]].records
   standing = held.filter(record => {
     record.voids is none and not held.any(other => other.voids == record.stamp.id())
   })
@@ -86,13 +105,13 @@ fn Rehearsal.void(edit self, who: Who, choice: Int) {
   line = standing[choice % standing.size].line(names)
   matching = standing.filter(record => record.line(names) == line)
   @lines.push("void {names[who]} {line}")
-  @room.void(who, matching[matching.size - 1])
+  @room.void(@serials[who], matching[matching.size - 1])
 }
 
-fn titled_report(reporter: Scanner?, journal: Journal) -> Text {
+fn titled_report(reporter: Scanner?, journal: Journal, overdue: Overdue = Overdue {}) -> Text {
   holder = reporter.map(who => names[who]) else "Every scanner"
   held = journal.records.size.with_noun("record", "records")
-  "== {holder} holds {held} ==\n{Report.of(journal).text(names, reporter)}"
+  "== {holder} holds {held} ==\n{Report.of(journal).text(names, reporter, overdue)}"
 }
 
 // There are no delays here, since a late packet may bring records from a scanner that's gone
@@ -114,6 +133,35 @@ test "each scanner reports what it made, and what a sync could bring it" (
 
   (reports, _) = played(rehearsal.lines, Faults { loss, repeats }, seed).cut_text("Network\n")
   expect reports == rehearsal.printed + titled_report(none, rehearsal.room.merged())
+}
+
+// Some work, and then a replacement.
+data Shift { lines: FewLines, ends_with_sync: Bool, broken: Who }
+type FewLines = List<Line> where it.size <= 8
+type Shifts = List<Shift> where it.size <= 4
+
+test "a spare reports what it made or fetched, and a script is refused just if a record is lost" (
+  shifts: Shifts,
+  loss: Percent,
+  seed: Int,
+) {
+  set_time_limit(120s)
+  var rehearsal = Rehearsal { room: Room.with_spares(shifts.map(shift => Scanner(shift.broken))) }
+  for shift in shifts {
+    for line in shift.lines { rehearsal.add(line) }
+    if shift.ends_with_sync { rehearsal.add(:sync) }
+    rehearsal.replace(shift.broken)
+    for who in 0..3 { rehearsal.add(:act(who, :report)) }
+  }
+
+  made = rehearsal.room.merged()
+  left = rehearsal.serials.flat_map(serial => rehearsal.room.journals[serial].records)
+  if made.records.all(record => left.has(record)) {
+    (reports, _) = played(rehearsal.lines, Faults { loss }, seed).cut_text("Network\n")
+    expect reports == rehearsal.printed + titled_report(none, made)
+  } else {
+    expect played(rehearsal.lines, Faults { loss }, seed) fails Invalid { .. }
+  }
 }
 
 fn printed_by(input: Str) -> Text { play(script.parse(input), Faults {}, 1).text }
