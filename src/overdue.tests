@@ -85,20 +85,20 @@ test "a spare that's partway through fetching awaits the scanner that it replace
   expect marks_in(input) == [["(awaiting bob)"], [], []]
 }
 
-// A day with no thief, on which scanners are often offline. Each shares its records with one other
-// just before it's replaced. They all report after each record.
+// A day with no thief, on which scanners only meet in pairs, and one is often replaced as they
+// part. They all report after each record.
 fn honest_day(edit rng: random.Rng) -> Text {
-  var text = "scanners s0 s1 s2\n", stock = 100
+  var text = "scanners s0 s1 s2\n", stock = 100, absent = 0
   for hour in 1..30 {
-    (who, other) = (rng.below(3), rng.below(3))
-    if who != other and rng.chance(0.5) {
-      text.add("online s{who}\nonline s{other}\nsync\nreplace s{who}\n")
+    if rng.chance(0.3) {
+      returning = absent
+      absent = (absent + 1) % 3
+      text.add("offline s{absent}\nsync\nonline s{absent}\n")
+      if rng.chance(0.4) { text.add("replace s{returning}\n") }
     }
 
-    text.add("{["offline", "online"][rng.below(2)]} s{other}\nonline s{rng.below(3)}\n")
-    text.add("tick {rng.below(3)}\n")
-    time = "{hour}:00..{hour + rng.below(3)}:00"
-    if rng.chance(0.6) {
+    (who, time) = (rng.below(3), "{hour}:00..{hour + rng.below(2)}:00")
+    if rng.chance(0.7) {
       text.add("count s{who} A1 x {stock} {time}\n")
     } else {
       stock -= 1
@@ -114,7 +114,13 @@ fn honest_day(edit rng: random.Rng) -> Text {
 test "with no thief, every difference awaits somebody, however scanners are replaced" (seed: Int) {
   set_time_limit(120s)
   var rng = random.new(seed)
-  for rows in differences_in(honest_day(edit rng), Faults { loss: 20, repeats: 20, max_delay: 2 }) {
-    for row in rows { expect row.contains("(awaiting ") }
+  for _ in 0..5 {
+    for rows in differences_in(honest_day(edit rng), Faults {
+      loss: 20,
+      repeats: 20,
+      max_delay: 2,
+    }) {
+      for row in rows { expect row.contains("(awaiting ") }
+    }
   }
 }
