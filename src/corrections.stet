@@ -28,6 +28,13 @@ pub fn to_void(maker: Scanner, entry: Entry, journal: Journal) -> Id? {
       any void in journal.records { void.voids == id }
     }
 
+    // A newer match that stands is still ahead, and no further back than `start`.
+    invariant every position, other in journal.records {
+      if other.stamp.scanner == maker and other.entry == entry and stands(other, journal.records) {
+        start <= position < at or (newest is some(id) and id >= other.stamp.id())
+      }
+    }
+
     if at < start { break }
     if record.entry != entry { continue }
     if record.voids is some(id) {
@@ -51,6 +58,12 @@ fn first_by_spares(stamp: Stamp, journal: Journal) -> Size {
 
   var first = journal.records.size
   for serial, own in journal.positions {
+    invariant every done in 0..serial {
+      if done > stamp.serial and journal.fleet.scanner_of(done) == stamp.scanner {
+        every at in journal.positions[done] { first <= at }
+      }
+    }
+
     is_later = serial > stamp.serial and journal.fleet.scanner_of(serial) == stamp.scanner
     if is_later and own.first() is some(at) { first = min(first, at) }
   }

@@ -88,6 +88,7 @@ pub fn Network.replace(edit self, scanner: Scanner) {
   require @devices[scanner].node.journal.fleet.spares[@totals.replaced] == scanner
   claim @devices[scanner].is_running and @devices[scanner].is_online
   claim @devices[scanner].node.journal.records.is_empty()
+  claim @devices[scanner].node.serial == @devices.size + old @totals.replaced
   claim every other, device in old @devices { other == scanner or @devices[other] == device }
   claim @totals == Totals { ..old @totals, replaced: @totals.replaced }
   claim @totals.replaced == old @totals.replaced + 1
@@ -143,6 +144,14 @@ pub fn Network.tick(edit self) {
 
 // Ticks until the nodes that can reach each other have saved the same records.
 pub fn Network.sync(edit self) {
+  claim every first in @devices {
+    every second in @devices {
+      if first.is_running and first.is_online and second.is_running and second.is_online {
+        first.node.journal.held() == second.node.journal.held()
+      }
+    }
+  }
+
   while not @is_in_sync() { @tick() }
 }
 

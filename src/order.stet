@@ -79,14 +79,13 @@ pub spec fn show_known_order(
   }
 }
 
-// Whether each scanner has a slot, and an event that's in one is among that scanner's records.
+// Whether each event that's in a scanner's slot is among that scanner's records.
 pub spec fn are_by_scanner(slots: [List<Event>], records: [Record]) -> Bool {
-  (every record in records { record.stamp.seen.size == slots.size })
-    and every scanner, slot in slots {
-      every event in slot {
-        event.stamp.scanner == scanner and any record in records { record.stamp == event.stamp }
-      }
+  every scanner, slot in slots {
+    every event in slot {
+      event.stamp.scanner == scanner and any record in records { record.stamp == event.stamp }
     }
+  }
 }
 
 // The same as `agrees_with`, from the events to those in the slots, which may be of other places.
@@ -129,6 +128,7 @@ pub fn Timeline.of(journal: Journal) -> Timeline {
   }
 
   // Nothing is made up about the scanners' newest events either.
+  claim result.newest.size == journal.fleet.scanners
   claim are_by_scanner(result.newest, journal.records)
   claim every ordering: List<Record> {
     if rules.keeps_order(ordering, journal.records, result.suspect_clocks) {

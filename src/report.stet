@@ -76,10 +76,16 @@ spec fn Lot.is_certain(self) -> Bool {
 }
 
 // Whether each shortage or surplus that awaits nobody is true of these records.
-spec fn Report.is_final(self, reporter: Scanner, ordering: [Record], records: [Record]) -> Bool {
+spec fn Report.is_final(
+  self,
+  reporter: Scanner,
+  overdue: Overdue,
+  ordering: [Record],
+  records: [Record],
+) -> Bool {
   every lot in @lots {
     every difference in lot.differences {
-      if @awaited(difference, reporter, []).is_empty() {
+      if @awaited(difference, reporter, overdue.at(lot.place)).is_empty() {
         is_true(difference, lot.place, ordering, records)
       }
     }
@@ -152,17 +158,19 @@ fn Report.of_standing(journal: Journal) -> Report {
   // If all clocks are right, no records that the reporter could be lacking can explain away a
   // shortage or a surplus that awaits nobody.
   claim every reporter: Scanner {
-    every lacking: List<Record> {
-      every ordering: List<Record> {
-        if rules.could_lack(reporter, lacking, journal.records)
-            and rules.is_allowed(ordering, journal.records + lacking, []) {
-          result.is_final(reporter, ordering, journal.records + lacking)
+    every overdue: Overdue {
+      every lacking: List<Record> {
+        every ordering: List<Record> {
+          if rules.could_lack(reporter, lacking, journal.records, journal.fleet.scanners, overdue)
+              and rules.is_allowed(ordering, journal.records + lacking, []) {
+            result.is_final(reporter, overdue, ordering, journal.records + lacking)
+          }
         }
       }
     }
   } by {
     keeps_order_of_part(ordering, journal.records, lacking, result.suspect_clocks)
-    awaiting_nobody_is_final(result, reporter, ordering, journal.records, lacking)
+    awaiting_nobody_is_final(result, reporter, overdue, ordering, journal.records, lacking)
   }
 
   timeline = Timeline.of(journal)
@@ -270,6 +278,15 @@ fn Report.awaited(
     result.has(scanner)
       or scanner == reporter
       or every count in difference.counts { is_heard_since(count, scanner, newest) }
+  }
+
+  claim every one in lacked {
+    maker = one.record.stamp.scanner
+    if maker < @newest.size and one.may_explain(difference.counts, @suspect_clocks) {
+      result.has(maker)
+        or (one.is_in_turn
+          and every count in difference.counts { is_heard_since(count, maker, @newest[maker]) })
+    }
   }
 
   var awaited = List<Scanner>()

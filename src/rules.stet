@@ -1,5 +1,6 @@
 // The terms that SPEC.md's rules are stated in, for the claims on a report. They speak only of
 // records, and call none of the code that they judge.
+import ./overdue { Overdue }
 import ./record { Place, Record, Scanner, Stamp }
 import ./selection { Span }
 
@@ -68,15 +69,20 @@ pub spec fn keeps_order(ordering: [Record], records: [Record], ignored: [Scanner
   }
 }
 
-// Whether these are ordinary records that the reporter could be lacking. It holds all of its own,
-// and a scanner's records arrive in order, so one that's lacking had seen each of its maker's
-// that's held.
-pub spec fn could_lack(reporter: Scanner, lacking: [Record], held: [Record]) -> Bool {
+// Whether these are ordinary records that the reporter could be lacking. Apart from those that are
+// overdue, it holds all of its own, and a scanner's records arrive in order.
+pub spec fn could_lack(
+  reporter: Scanner,
+  lacking: [Record],
+  held: [Record],
+  scanners: Size,
+  overdue: Overdue,
+) -> Bool {
   every record in lacking {
-    not record.entry.is_late and record.stamp.scanner != reporter and every other in held {
-      record.stamp.scanner < other.stamp.seen.size
-        and (other.stamp.scanner != record.stamp.scanner or saw(record.stamp, other.stamp))
-    }
+    not record.entry.is_late
+      and record.stamp.scanner < scanners
+      and (overdue.lists(record, held)
+        or (record.stamp.scanner != reporter and is_in_turn(record, held)))
   }
 }
 

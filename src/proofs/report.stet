@@ -148,74 +148,117 @@ proof fn keeps_order_of_part(
   claim rules.keeps_order(ordering, held, ignored)
 }
 
-// A lacking record comes after those of its maker's that are held, and one of those is no earlier
-// than the count.
-proof fn lacking_come_later(
+// A record that's in turn comes after those of its scanner's that are held, and one of those is no
+// earlier than the count.
+proof fn comes_later(
+  record: Record,
   count: Event,
   newest: [List<Event>],
-  reporter: Scanner,
   ordering: [Record],
   held: [Record],
   lacking: [Record],
 ) {
-  require any record in held { record.stamp == count.stamp }
-  require order.are_by_scanner(newest, held)
+  require any other in held { other.stamp == count.stamp }
+  require order.are_by_scanner(newest, held), record.stamp.scanner < newest.size
   require rules.keeps_order(ordering, held + lacking, [])
-  require rules.could_lack(reporter, lacking, held)
-  require every scanner, slot in newest {
-    scanner == reporter or scanner == count.stamp.scanner or any event in slot {
-      rules.rank(count.stamp, ordering) < rules.rank(event.stamp, ordering)
-    }
+  require lacking.has(record), not record.entry.is_late, rules.is_in_turn(record, held)
+  require record.stamp.scanner == count.stamp.scanner or any event in newest[record.stamp.scanner] {
+    rules.rank(count.stamp, ordering) < rules.rank(event.stamp, ordering)
   }
 
-  claim every record in lacking {
-    rules.rank(count.stamp, ordering) < rules.rank(record.stamp, ordering)
-  } by {
-    prove every event in newest[record.stamp.scanner] {
-      rules.rank(event.stamp, ordering) < rules.rank(record.stamp, ordering)
-    }
+  claim rules.rank(count.stamp, ordering) < rules.rank(record.stamp, ordering)
+
+  prove every event in newest[record.stamp.scanner] {
+    rules.rank(event.stamp, ordering) < rules.rank(record.stamp, ordering)
   }
 }
 
+// Whether the record moves none of the place's boxes between the gap's two counts.
+spec fn is_outside(record: Record, gap: Difference, place: Place, ordering: [Record]) -> Bool {
+  record.entry.place != place
+    or record.entry.kind is :count
+    or rules.rank(record.stamp, ordering) < gap.start(ordering)
+    or gap.end(ordering) < rules.rank(record.stamp, ordering)
+}
+
 proof fn stays_true(
-  difference: Difference,
+  gap: Difference,
   place: Place,
   ordering: [Record],
   held: [Record],
   lacking: [Record],
 ) {
-  require is_true(difference, place, ordering, held)
-  require every record in lacking {
-    difference.end(ordering) < rules.rank(record.stamp, ordering)
-  }
+  require gap.finding is :gap(_, _), is_true(gap, place, ordering, held)
+  require every record in lacking { is_outside(record, gap, place, ordering) }
+  claim is_true(gap, place, ordering, held + lacking)
 
-  claim is_true(difference, place, ordering, held + lacking)
+  own = rules.made_at(place, lacking)
+  prove rules.net_after(gap.start(ordering), ordering, own)
+    == rules.net_after(gap.end(ordering), ordering, own)
+}
+
+proof fn unawaited_is_outside(
+  record: Record,
+  gap: Difference,
+  place: Place,
+  report: Report,
+  reporter: Scanner,
+  overdue: Overdue,
+  ordering: [Record],
+  held: [Record],
+  lacking: [Record],
+) {
+  require lacking.has(record),
+    rules.could_lack(reporter, lacking, held, report.newest.size, overdue)
+  require rules.keeps_order(ordering, held + lacking, [])
+  require gap.finding is :gap(_, _), is_true(gap, place, ordering, held)
+  require order.are_by_scanner(report.newest, held),
+    order.agrees_across(ordering, gap.counts, report.newest)
+  require report.awaited(gap, reporter, overdue.at(place)).is_empty()
+  claim is_outside(record, gap, place, ordering)
+
+  (first, second) = (gap.counts[0], gap.counts[1])
+  prove held.has(first.record(place)) and held.has(second.record(place))
+  maker = record.stamp.scanner
+  if rules.is_in_turn(record, held) and is_heard_since(second, maker, report.newest[maker]) {
+    comes_later(record, second, report.newest, ordering, held, lacking)
+  } else if record.entry.place == place and record.entry.kind is not :count {
+    prove rules.is_dated_before(record, first.record(place), [])
+      or rules.is_dated_before(second.record(place), record, [])
+  }
 }
 
 proof fn awaiting_nobody_is_final(
   report: Report,
   reporter: Scanner,
+  overdue: Overdue,
   ordering: [Record],
   held: [Record],
   lacking: [Record],
 ) {
-  require rules.could_lack(reporter, lacking, held), rules.keeps_order(ordering, held + lacking, [])
+  require rules.could_lack(reporter, lacking, held, report.newest.size, overdue)
+  require rules.keeps_order(ordering, held + lacking, [])
   require order.are_by_scanner(report.newest, held)
   require every lot in report.lots {
     lot.holds_in(ordering, held) and lot.agrees_across(ordering, report.newest)
   }
 
-  claim report.is_final(reporter, ordering, held + lacking)
+  claim report.is_final(reporter, overdue, ordering, held + lacking)
 
   prove every lot in report.lots {
-    every difference in lot.differences {
-      if difference.finding is :gap(_, _) and report.awaited(difference, reporter, []).is_empty() {
-        is_true(difference, lot.place, ordering, held + lacking)
+    every gap in lot.differences {
+      if gap.finding is :gap(_, _)
+          and report.awaited(gap, reporter, overdue.at(lot.place)).is_empty() {
+        is_true(gap, lot.place, ordering, held + lacking)
       }
     }
   } by {
-    prove held.has(difference.counts[1].record(lot.place))
-    lacking_come_later(difference.counts[1], report.newest, reporter, ordering, held, lacking)
-    stays_true(difference, lot.place, ordering, held, lacking)
+    prove every record in lacking { is_outside(record, gap, lot.place, ordering) } by {
+      unawaited_is_outside(
+        record, gap, lot.place, report, reporter, overdue, ordering, held, lacking,
+      )
+    }
+
+    stays_true(gap, lot.place, ordering, held, lacking)
   }
 }
