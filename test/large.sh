@@ -36,3 +36,23 @@ grep -A1 -xF 'Unexplained differences' out | grep -qxF '  none'
 [ "$(grep -c 'Times ignored' out)" = 0 ]
 [ "$(grep -c '(voided by scanner.)$' out)" = 10000 ]
 [ "$(grep -c '^  late ' out)" = 10000 ]
+
+# On an honest day, a scanner is replaced after every 5,000 records, and its spare records at once.
+# The report is the one without replacements, as every time is different.
+day() {
+  awk -v has_spares="$1" 'BEGIN {
+    print "scanners s0 s1 s2"
+    for (n = 1; n <= 100000; n++) {
+      if (has_spares && n % 5000 == 0) print "sync\nreplace s" n % 3
+      shelf = n % 100
+      if (n % 7 == 0) print "count s" n % 3, shelf, "amox", stock[shelf] + 0, n ":00"
+      else { print "receive s" n % 3, shelf, "amox", 2, n ":00"; stock[shelf] += 2 }
+    }
+  }' | "$PROGRAM" run
+}
+
+day 0 | sed '/^Network$/,$d' > expected
+day 1 > out
+grep -qxF '== Every scanner holds 100,000 records ==' out
+grep -qxF '  scanners replaced 20' out
+sed '/^Network$/,$d' out | diff expected -
