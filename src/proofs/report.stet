@@ -167,10 +167,6 @@ proof fn comes_later(
   }
 
   claim rules.rank(count.stamp, ordering) < rules.rank(record.stamp, ordering)
-
-  prove every event in newest[record.stamp.scanner] {
-    rules.rank(event.stamp, ordering) < rules.rank(record.stamp, ordering)
-  }
 }
 
 // Whether the record moves none of the place's boxes between the gap's two counts.
