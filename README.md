@@ -116,10 +116,11 @@ old scanner's disk goes with it, so each of its records has to survive on anothe
     stockroom: line 3: replacing bob loses a record that no other scanner has saved
 
 A spare's records and the old scanner's can arrive in either order. So a row also awaits a scanner
-that has been replaced, **even in that scanner's own report,** while the report lacks an ordinary
-movement of its, in that lot, that isn't dated before all the row's counts or after them all. That
-doesn't apply if the scanner has been heard from since the counts, and the movement had seen all of
-its records that the report holds.
+that has been replaced, **even in that scanner's own report,** while the report lacks a movement made
+under that name which could explain it. That's an ordinary one in the row's lot, voided since or not,
+that isn't dated before all the row's counts or after them all. But it isn't awaited if the scanner
+has been heard from since the counts, and the movement had seen each record under that name that the
+report holds.
 
 ## How it decides
 One record is known to precede another if the second is ordinary and had seen it, if its time ends
@@ -133,7 +134,7 @@ lot holds its last count plus the movements after it.
 | corrections | Which record a void cancels, which are left standing, and the list for an auditor |
 | clocks, order, history | What's known about the order |
 | balance, selection | Ranges over all orderings, by a maximum flow and not by trying them |
-| gaps, explanation, differences, report | Shortages, surpluses, counts that don't add up, whom they await, and recounts |
+| gaps, explanation, differences, overdue, report | Shortages, surpluses, counts that don't add up, whom they await, and recounts |
 | network, script, playback, workday, main | The simulation and the command |
 | rules, proofs/ | The terms that the claims on a report are stated in, and the longer lemmas |
 
@@ -142,6 +143,9 @@ tenth are voided at once and entered again. Doubt within one lot costs more, rou
 10,000 movements that all overlap a count take 2 seconds, and 3,000 counts that all overlap one
 movement take up to 12. If the movements in doubt are of billions of boxes, memory grows that way too,
 and 4,000 take 1 GB. So it does with scanners: 2,000 take 2 GB.
+
+Each `replace` makes every record a little larger, and has a spare fetch them all. A million records
+with 10 replacements take 9 seconds and 1.5 GB, and 2,000 with one after each take 26 seconds.
 
 Late records of one lot add doubt if their times overlap or are ignored. A few dozen of different
 sizes around a count may be too many orderings to tell if one fits, and 1,000 take 1 GB. A void
@@ -167,9 +171,11 @@ it ignored.
 - Where a shortage is reported, every allowed ordering is short between its two counts, by at least
   one box and by a number in the given range. The same goes for a surplus.
 - If all clocks are right, a shortage or a surplus that awaits nobody is still there in every allowed
-  ordering, whatever ordinary records the reporting scanner is lacking. This takes it that a scanner
-  lacks none of its own, and that each one it lacks had seen those of the same maker that it holds.
-  That a row stops awaiting a scanner once it has been heard from is only tested.
+  ordering, whatever ordinary records the reporting scanner is lacking. This takes it that the report
+  is told of those it lacks from replaced scanners, and which of them had seen all of their maker's
+  that it holds. Of any others, it takes it that none is the reporter's own, and that each had seen
+  those of the same maker that it holds. Finding the former is only tested, and so is that a row stops
+  awaiting a scanner once it has been heard from.
 - No two shortages of a lot overlap in any allowed ordering, so no missing box is in both. Nor do
   two surpluses.
 - A lot is marked for a recount if its quantity is unknown, is a range or may be below zero.
@@ -177,11 +183,16 @@ it ignored.
   ordering, so wrong clocks never make a shortage certain just because no ordering is allowed.
 
 And of the scanners:
-- None ever holds a record twice, or two with the same scanner and number, or one without all that
-  it had seen. It accepts a record that's its maker's next, once it has all that the record had seen.
+- None ever holds a record twice, or two with the same device and number, or one without all that
+  it had seen. It accepts a record that's its device's next, once it has all that the record had seen.
+  A spare is a new device, and numbers its records afresh.
 - A record that one makes has that scanner's name, and has seen every record that it held.
 - Each saves every record that it makes, voids too, and no message, crash or restart loses or changes
   a saved record.
+- A spare starts with no records, running and online. A `replace` changes no other scanner, and no
+  number under "Network" but its own.
+- After a `sync`, the scanners that are running and online hold equally many of each device's records.
+  That those are the same records is only tested.
 - The record that's found for a void matches it and isn't a void, and no newer match still stands.
   One is found if any match stands. That it wasn't voided already is only tested.
 
@@ -200,7 +211,8 @@ No proof says that the program finishes, or that it doesn't panic.
   recount if its last count fits no ordering, the printed quantities, and just whom each printed row
   awaits.
 - Against a model with no network: which records each scanner reports on, as a script voids
-  records, takes scanners offline, crashes and restarts them.
+  records, takes scanners offline, crashes, restarts and replaces them, and that it's refused just
+  when that loses a record.
 - Against the same work done with no mistakes: that voiding them gives the same report, apart from
   its corrections.
 - Under random losses, repeats, delays and crashes: that every record reaches every scanner, that
@@ -210,5 +222,5 @@ No proof says that the program finishes, or that it doesn't panic.
 - By examples: the other reasons and the order of shelves to recount, the limit on the search for a fit,
   reading scripts and options, and the rest of the printing.
 
-That all scanners end with the same report is checked on every run. The disks are simulated, and a
-save is taken to be all or nothing.
+That all scanners end with the same report, and that no `replace` has lost a record, are checked on
+every run. The disks are simulated, and a save is taken to be all or nothing.
