@@ -156,43 +156,43 @@ These hold for the report on any records that a scanner can hold. They start fro
 themselves, and stop at the report's values, before those are laid out as text.
 - Every late or voided record is among the corrections, with just the scanners that voided it. That
   nothing else is, and that each is there once and in order, is only tested.
-- All the rest of the report is worked out from just the records that aren't voids or voided, each
-  having seen the same ones of those as before.
+- Voids and voided records that a scanner holds have no effect on the rest of its report.
 
-The next are about those records. An allowed ordering pays no heed to the times that the report says
-it ignored.
+The next are about the records that are left. An allowed ordering obeys every time that the report
+doesn't say it ignored. **So if a time is wrong and nothing contradicts it, what really happened may
+not be an allowed ordering.**
 - Every lot that has a record is listed once. Its net movement, which is shown if it was never
   counted, adds up each of its records once.
 - A quantity's range covers the stock in every allowed ordering.
-- The range is no wider than the counts that may be last allow, when each leaves out the movements
-  known to precede it and applies those known to follow it. Here one record is known to precede
-  another if the other had seen it, or if it, or a record that saw it, is dated before the other, or
-  before a record that the other saw.
+- A movement that's known to precede a count is never applied on top of it, and one that's known to
+  follow it always is. The range is no wider than that allows, from the counts that may be last. This
+  is proved for chains of facts that compare times at most once. That longer chains add nothing is
+  only tested.
 - Where a shortage is reported, every allowed ordering is short between its two counts, by at least
-  one box and by a number in the given range. The same goes for a surplus.
-- If all clocks are right, a shortage or a surplus that awaits nobody is still there in every allowed
-  ordering, whatever ordinary records the reporting scanner is lacking. This takes it that the report
-  is told of those it lacks from replaced scanners, and which of them had seen all of their maker's
-  that it holds. Of any others, it takes it that none is the reporter's own, and that each had seen
-  those of the same maker that it holds. Finding the former is only tested, and so is that a row stops
-  awaiting a scanner once it has been heard from.
+  one box and by a number in the given range. The same goes for a surplus. That none is missed is only
+  tested.
+- If all clocks are right, no ordinary record that the scanner lacks can explain away a shortage or a
+  surplus that awaits nobody. The proof assumes that a scanner holds all its own records and gets each
+  other scanner's in order, or else is told which ones it lacks. After a `replace` the simulation tells
+  it, and that's only tested. It isn't proved that a row awaits only those that it has to.
 - No two shortages of a lot overlap in any allowed ordering, so no missing box is in both. Nor do
   two surpluses.
 - A lot is marked for a recount if its quantity is unknown, is a range or may be below zero.
 - If every clock could be right, no time is ignored. The times that are left always allow some
   ordering, so wrong clocks never make a shortage certain just because no ordering is allowed.
 
-And of the scanners:
+These hold for the scanners. That each line of a script does the right thing to the right scanner is
+only tested.
 - None ever holds a record twice, or two with the same device and number, or one without all that
   it had seen. It accepts a record that's its device's next, once it has all that the record had seen.
   A spare is a new device, and numbers its records afresh.
 - A record that one makes has that scanner's name, and has seen every record that it held.
 - Each saves every record that it makes, voids too, and no message, crash or restart loses or changes
-  a saved record.
+  a saved record. A `replace` does throw away the old scanner's copies.
 - A spare starts with no records, running and online. A `replace` changes no other scanner, and no
-  number under "Network" but its own.
+  number under "Network" but its own. That the spare takes the old one's name is only tested.
 - After a `sync`, the scanners that are running and online hold equally many of each device's records.
-  That those are the same records is only tested.
+  That they're the same records, and that a `sync` always ends, is only tested.
 - The record that's found for a void matches it and isn't a void, and no newer match still stands.
   One is found if any match stands. That it wasn't voided already is only tested.
 
