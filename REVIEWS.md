@@ -79,3 +79,75 @@ separates a script's lines, which follow `scanners ann bob`.
 - The largest time and number of boxes, keywords as names, a byte order mark, replacing a lone scanner
   and replacing them all. A script that's empty, doubled, cut short or behind a link, a report piped
   back in, and a full disk.
+
+## 2027-01-08, a second review, at 75724b8
+Two more bugs, neither fixed. I found no wrong quantity, no silently lost record and no panic. The
+numbers carry on from the review above.
+
+### Bug 3: one wrong time on an offline scanner stalls the report for minutes
+This is a generated workday with no thief, in which scanner1 mistypes a time and stays offline:
+
+    tmp/main generate --records 4000 --theft 0 | awk '/^online scanner1/ { next } { print }
+      NR == 1 { print "offline scanner1\nreceive scanner1 B2 zinc 1 19:00" }' | tmp/main run
+
+**Right:** a report in seconds. Without the wrong time, or without keeping scanner1 offline, it takes
+under 0.1 s. An offline scanner is SPEC.md's own case, and this report is how staff find the wrong
+time. README.md says that doubt costs "roughly by its square", and gives 12 s for 3,000 counts. Each of
+these six lots has about 200 counts and 470 movements.
+
+**Seen:** it printed nothing for 120 s, and then its report. 2,000 records take 11 s, so twice as many
+cost 11 times as much. With `--shelves 1`, just 1,500 take 78 s. It's like bug 1, but needs no `replace`
+and far fewer records, so try a cure on both. It's as slow at a37e2c9, before there were spares.
+
+### Bug 4 (minor): a script is refused for losing a record that's still on its way
+Run this with `--seed 6`:
+
+    scanners ann bob
+    withdraw bob A1 x 5 09:00
+    tick 4
+    replace bob
+
+**Right:** a last report that holds the withdrawal. By NOTES.md, packets that are on their way outlast a
+`replace`, and a script is refused if it "ends up" losing a record. By README.md, records travel at the
+end of the script too. With `tick 5` added as a last line, the same seed does print that report.
+
+**Seen:** `line 4: replacing bob loses a record that no other scanner has saved`, exit 1, and no report.
+A `sync` as the last line doesn't help. Of seeds 1 to 200, 65 are refused, and 50 of those play once
+`tick 5` is added.
+
+### For the owner
+No rule forbids these, but each could hurt a user. As above, the lines follow `scanners ann bob`.
+
+8. **Boxes that are missing in every ordering aren't always called a shortage.** `count ann A1 x 40
+   08:00; receive ann A1 x 5 T; count ann A1 x 45 T; receive bob A1 x 5 T; count bob A1 x 45 T`, where T
+   is `09:00..09:05`, is exactly 5 short in every ordering, and never over. But which count finds that
+   varies, so the report says "no ordering fits", with no number. With receipts of 100 and counts of 139,
+   it says "shortage of 1..101", though exactly 101 are gone. README.md's "none is missed" holds only
+   for a fixed pair of counts. Should the total be reported?
+9. **A count that's entered twice cancels its own recount.** `count ann A1 x 40 08:00; count ann A1 x 10
+   09:00; count ann A1 x 10 09:00` lists the shortage of 30, but no shelf to recount.
+10. **Two clerks who void one double entry can cancel both copies.** `count ann A1 x 40 08:00; withdraw
+    ann A1 x 5 09:00; sync; withdraw ann A1 x 5 09:00`, with that line then voided by ann and by bob,
+    gives exactly 40 and no recount, since bob held only the first copy. Only "Corrections" shows it.
+11. **A comment after the names on the `scanners` line becomes more scanners.** With `scanners ann bob #
+    day shift`, a shortage that would await nobody ends with `(awaiting #, day, shift)`. A record's line
+    with such a comment is refused.
+12. **17 late slips can be "too many orderings",** where README.md says a few dozen. Ann counts 500 at
+    08:30 and 483 at 10:00, and enters late withdrawals of 33, 32, … 17, all at `09:00..11:00`. The last
+    one alone explains the drop, but the lot gets a row under "Unexplained differences".
+13. **Many scanners cost more than README.md's "2,000 take 2 GB" suggests.** `simulate --records 10000
+    --scanners 200` takes 44 s and 4.5 GB, and `simulate --records 2000 --scanners 100 --slack 240` 72 s.
+
+### What I tried
+- 58,240 random histories of 6 to 26 records on 2 to 6 scanners, with partial syncs, late records, wrong
+  clocks and billions of boxes, against a separate model of every ordering. Quantities, each shortage's
+  and surplus's range, their totals, "no ordering fits" and each lot's reason to recount all matched.
+  Packets were lost and repeated, but not delayed, since the model can't tell what a late one brings.
+  That found point 8.
+- 1,000 workdays across the range of `--loss`, `--repeats` and `--max-delay`. `simulate` printed the
+  same report as `generate | run`. With late records, voids and reports added, each printed just what it
+  does at a37e2c9, as the ticket asks.
+- The time and memory for heavy theft, bounds of a whole day, a slip with no known date, a backlog of
+  late records, scanners that never meet, up to 200 scanners, 65,535 shelves and a million records.
+- Wrong options, signed and malformed numbers and times, tabs, odd line ends, direction marks, and wide
+  and right-to-left names. U+1680, a space that isn't listed, splits a lot as in point 6.
