@@ -880,3 +880,67 @@ test "the old scanner's wrong time gets its spare's times ignored too" {
 
   expect text.contains("  A1  x  35..40\n") and text.contains("what was seen\n  bob\n")
 }
+
+test "a shortage is found while an offline scanner has its times ignored" {
+  input = """
+    scanners ann bob
+    offline bob
+    receive bob B2 zinc 1 19:00
+    count ann A1 x 40 08:00
+    withdraw bob A1 x 5 08:30
+    count ann A1 x 35 09:00
+    count ann A1 x 30 10:00
+    """
+
+  expect printed_by(input) == """
+    == Every scanner holds 5 records ==
+    Stock
+      A1  x     25..30
+      B2  zinc  unknown (net movement 1)
+    Unexplained differences
+      A1  x  shortage of 5..10 between ann's 40 at 08:00 and ann's 30 at 10:00
+    Shelves to recount
+      A1  x (shortage)
+      B2  zinc (never counted)
+    Times ignored, as they contradict what was seen
+      bob
+      withdraw bob A1 x 5 08:30 had seen receive bob B2 zinc 1 19:00
+    Network
+      ticks 2, packets sent 6, repeated 0, lost 0
+      crashes 0, unsaved records dropped and fetched again 0
+
+    """
+}
+
+test "a shortage is found while a spare that has seen nothing has its times ignored" {
+  input = """
+    scanners ann bob
+    receive ann B2 zinc 1 19:00
+    count ann A1 x 40 08:00
+    sync
+    count bob A1 x 33 09:00
+    sync
+    replace bob
+    withdraw bob A1 x 5 10:00
+    """
+
+  expect printed_by(input) == """
+    == Every scanner holds 4 records ==
+    Stock
+      A1  x     28..33
+      B2  zinc  unknown (net movement 1)
+    Unexplained differences
+      A1  x  shortage of 2..7 between ann's 40 at 08:00 and bob's 33 at 09:00
+    Shelves to recount
+      A1  x (shortage)
+      B2  zinc (never counted)
+    Times ignored, as they contradict what was seen
+      ann, bob
+      count ann A1 x 40 08:00 had seen receive ann B2 zinc 1 19:00
+    Network
+      ticks 6, packets sent 16, repeated 0, lost 0
+      crashes 0, unsaved records dropped and fetched again 0
+      scanners replaced 1
+
+    """
+}
