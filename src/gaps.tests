@@ -1,5 +1,5 @@
 import ./record { Boxes }
-import ./samples { Room, busy_rooms, random_rooms }
+import ./samples { Room, busy_rooms, long_room, random_rooms }
 
 // Scanner 0 makes these counts in turn.
 fn counted(counts: [Boxes]) -> Room {
@@ -61,4 +61,29 @@ test "the survey agrees with the whole history, and no larger gap is missed" (
       }
     }
   }
+}
+
+// Compares every pair of counts over the whole history, with no survey.
+fn find_slowly(side: Side, history: History) -> List<Gap> {
+  var trails = List<Trail>()
+  for end, count in history.events {
+    if not count.is_count() { continue }
+    earlier = trails.filter(trail => history.events[trail.end].precedes(count))
+    var choices = [Trail { end }] + earlier.map(trail => Trail { ..trail, end })
+    for trail in reverse earlier {
+      boxes = boxes_off(side, balance.excess_span(trail.end, end, history))
+      gaps = trail.gaps + [Gap { from: trail.end, to: end, boxes }]
+      choices.push(Trail { end, gaps, boxes: trail.boxes + boxes.low })
+    }
+
+    trails.push(choices.max_by(trail => trail.boxes) else panic("no gap at all is a choice"))
+  }
+
+  trails.max_by(trail => trail.boxes)?.gaps else []
+}
+
+test "skipping pairs of counts changes no gap of a long history" (seed: u32) {
+  set_time_limit(120s)
+  history = History.of(long_room(seed).events())
+  for side in Side.all { expect find(side, history) == find_slowly(side, history) }
 }

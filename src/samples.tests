@@ -113,3 +113,27 @@ pub fn busy_rooms(seed: u32, count: Size) -> List<Room> {
 
   rooms
 }
+
+// A room with too many records to try every ordering, whose times say little or nothing. Scanners
+// seldom hear from each other, so that a movement is around many counts.
+pub fn long_room(seed: u32) -> Room {
+  var rng = random.new(seed), room = Room.with_spares([1]), stock = 500
+  slack = [3, 10, 99][rng.below(3)]
+  tell_chances = room.journals.map(_ => [0.0, 0.2, 0.8][rng.below(3)])
+  for minute in 100..140 {
+    serial = rng.below(room.journals.size)
+    if rng.chance(tell_chances[serial]) { room.tell(rng.below(room.journals.size), serial) }
+    kind = [Kind.count, :count, :receive, :withdraw][rng.below(4)]
+    moved = rng.between(1, 5)
+    stock += match kind {
+      :count => if rng.chance(0.4) { rng.between(-10, 10) } else { 0 }
+      :receive => moved
+      :withdraw => -moved
+    }
+
+    boxes = Boxes(if kind is :count { stock } else { moved })
+    room.enter(serial, kind, boxes, (minute - slack, minute), is_late: rng.chance(0.05))
+  }
+
+  room
+}
