@@ -2,6 +2,7 @@
 part proofs/differences
 
 import ./balance
+import ./doubts { Doubts }
 import ./explanation
 import ./gaps { Gap, Side }
 import ./history { History }
@@ -144,14 +145,15 @@ fn gaps_in(events: [Event]) -> List<Difference> {
   }
 
   stretch = History.of(events)
-  found = gaps_on(:shortage, stretch) + gaps_on(:surplus, stretch)
+  var doubts = Doubts.of(events)
+  found = gaps_on(:shortage, stretch, edit doubts) + gaps_on(:surplus, stretch, edit doubts)
   found.sorted_by(gap => gap.end).map(gap => gap.difference)
 }
 
 // `end` is the position of the gap's second count.
 data Placed { end: Size, difference: Difference }
 
-fn gaps_on(side: Side, stretch: History) -> List<Placed> {
+fn gaps_on(side: Side, stretch: History, edit doubts: Doubts) -> List<Placed> {
   claim every gap in result { gap.difference.finding is :gap(own, _) and own == side }
   claim every ordering: List<Record> {
     if agrees_with(ordering, stretch.events) {
@@ -160,7 +162,7 @@ fn gaps_on(side: Side, stretch: History) -> List<Placed> {
   }
 
   events = stretch.events
-  found = gaps.find(side, stretch)
+  found = gaps.find(side, stretch, edit doubts)
   placed = found.map(gap => {
     counts: List<Event> = [events[gap.from], events[gap.to]]
     Placed { end: gap.to, difference: Difference { finding: :gap(side, gap.boxes), counts } }

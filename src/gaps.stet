@@ -1,5 +1,6 @@
 // Finds pairs of counts between which stock went missing, or turned up, in every allowed ordering.
 import ./balance
+import ./doubts { Doubts }
 import ./history { History, is_allowed }
 import ./order { Event }
 import ./selection { Span }
@@ -49,8 +50,8 @@ spec fn is_sound(trail: Trail, side: Side, events: [Event]) -> Bool {
 }
 
 // Any two counts may be compared, and not only neighbors, since one withdrawal could otherwise
-// excuse a drop at each of several counts.
-pub fn find(side: Side, history: History) -> List<Gap> {
+// excuse a drop at each of several counts. `doubts` are those of the history's events.
+pub fn find(side: Side, history: History, edit doubts: Doubts) -> List<Gap> {
   claim every gap in result { is_certain(gap, side, history.events) }
   claim are_apart(result, history.events)
 
@@ -58,7 +59,7 @@ pub fn find(side: Side, history: History) -> List<Gap> {
   var trails = List<Trail>()
   for at, event in history.events {
     if event.is_count() {
-      trails.push(best_trail(at, trails, edit survey, side, history))
+      trails.push(best_trail(at, trails, edit survey, edit doubts, side, history))
     }
   }
 
@@ -71,6 +72,7 @@ fn best_trail(
   end: Size,
   trails: [Trail],
   edit survey: Survey,
+  edit doubts: Doubts,
   side: Side,
   history: History,
 ) -> Trail {
@@ -86,7 +88,7 @@ fn best_trail(
     }
   }
 
-  start = survey.best_start(end, best.boxes, trails, events) else return best
+  start = survey.best_start(end, best.boxes, trails, events, edit doubts) else return best
   gap = gap_between(trails[start].end, end, side, history) else panic("the survey found this gap")
   Trail { end, gaps: trails[start].gaps + [gap], boxes: trails[start].boxes + gap.boxes.low }
 }
@@ -114,21 +116,12 @@ fn boxes_off(side: Side, excess: Span) -> Span {
 data Survey {
   side: Side,
   levels: List<Int>,
-  unordered: List<List<Size>>,  // for each count, the movements that may be on either side of it
-  level_spans: Map<Size, Span> = Map(),  // those that have been needed so far
+  level_spans: List<Span?>,  // those that have been needed so far
 }
 
 fn Survey.of(side: Side, events: [Event]) -> Survey {
-  var unordered = List.filled(events.size, List<Size>())
-  for position, count in events {
-    if not count.is_count() { continue }
-    for at, event in events {
-      if event.is_count() or event.precedes(count) or count.precedes(event) { continue }
-      unordered[position].push(at)
-    }
-  }
-
-  Survey { side, levels: listed_levels(side, events), unordered }
+  level_spans = List<Span?>.filled(events.size, none)
+  Survey { side, levels: listed_levels(side, events), level_spans }
 }
 
 // The trail that shows the most boxes once a gap up to `end` is added, if that's more than
@@ -139,6 +132,7 @@ fn Survey.best_start(
   to_beat: Int,
   trails: [Trail],
   events: [Event],
+  edit doubts: Doubts,
 ) -> Size? {
   claim if result is some(at) {
     at < trails.size and events[trails[at].end].precedes(events[end])
@@ -149,8 +143,8 @@ fn Survey.best_start(
     // The listed order is allowed, so no more can be certain than it shows.
     could_be_better = trail.boxes + @levels[end] - @levels[trail.end] > most
     if not could_be_better or not events[trail.end].precedes(events[end]) { continue }
-    if trail.boxes + @possible_gap(trail.end, end, events) <= most { continue }
-    boxes = trail.boxes + @least_gap(trail.end, end, events)
+    if trail.boxes + @possible_gap(trail.end, end, events, edit doubts) <= most { continue }
+    boxes = trail.boxes + @least_gap(trail.end, end, edit doubts)
     if boxes > most {
       start = at
       most = boxes
@@ -160,52 +154,41 @@ fn Survey.best_start(
   start
 }
 
-// Whether some movement may be around both counts.
-fn Survey.may_share(self, from: Size, to: Size) -> Bool {
-  @unordered[from].last() is some(last) and @unordered[to].first() is some(next) and next <= last
-}
-
 // Some allowed ordering has no larger a gap than this. It has the second count at its lowest, and
 // the first at its highest, but for the movements that are around both.
-fn Survey.possible_gap(edit self, from: Size, to: Size, events: [Event]) -> Int {
-  gap = @level_span(to, events).low - @level_span(from, events).high
-  if not @may_share(from, to) { return gap }
+fn Survey.possible_gap(
+  edit self,
+  from: Size,
+  to: Size,
+  events: [Event],
+  edit doubts: Doubts,
+) -> Int {
+  gap = @free_gap(from, to, edit doubts)
+  if not doubts.may_share(from, to) { return gap }
   sign = if @side is :shortage { 1 } else { -1 }
-  gap + @unordered[from].sum(at => {
+  gap + doubts.around(from).sum(at => {
     if events[at].precedes(events[to]) { 0 } else { max(sign * events[at].change(), 0) }
   })
 }
 
+// The gap with the second count at its lowest, and the first at its highest. No ordering has less.
+fn Survey.free_gap(edit self, from: Size, to: Size, edit doubts: Doubts) -> Int {
+  @level_span(to, edit doubts).low - @level_span(from, edit doubts).high
+}
+
 // Only the movements around the two counts can make a gap smaller than it is in the listed order.
-fn Survey.least_gap(edit self, from: Size, to: Size, events: [Event]) -> Int {
+fn Survey.least_gap(edit self, from: Size, to: Size, edit doubts: Doubts) -> Int {
   // If no movement is around both, one count can be at its highest while the other is at its
   // lowest.
-  if not @may_share(from, to) {
-    return @level_span(to, events).low - @level_span(from, events).high
-  }
-
-  var nearby = (@unordered[from] + @unordered[to] + [from, to]).sorted()
-  nearby.dedup()
-  part = History.of(nearby.map(at => events[at]))
-  first = nearby.partition_point(at => at < from)
-  second = nearby.partition_point(at => at < to)
-  part_levels = listed_levels(@side, part.events)
-  excused = part_levels[second]
-    - part_levels[first]
-    - boxes_off(@side, balance.excess_span(first, second, part)).low
-  @levels[to] - @levels[from] - excused
+  if not doubts.may_share(from, to) { return @free_gap(from, to, edit doubts) }
+  @levels[to] - @levels[from] + boxes_off(@side, doubts.excess_leeway(from, to)).low
 }
 
 // A count's lowest and highest level. A movement that isn't applied on top of it came before it.
-fn Survey.level_span(edit self, count: Size, events: [Event]) -> Span {
-  if @unordered[count].is_empty() { return Span { low: @levels[count], high: @levels[count] } }
-  if @level_spans.get(count) is some(known) { return known }
+fn Survey.level_span(edit self, count: Size, edit doubts: Doubts) -> Span {
+  if @level_spans[count] is some(known) { return known }
 
-  part = History.of((@unordered[count] + [count]).sorted().map(at => events[at]))
-  stock = balance.quantity(part) else panic("the part has a count")
-  listed_after = @unordered[count].filter(at => at > count).sum(at => events[at].change())
-  listed = events[count].boxes + listed_after
-  leeway = boxes_off(@side, Span { low: stock.low - listed, high: stock.high - listed })
+  leeway = boxes_off(@side, doubts.stock_leeway(count))
   span = Span { low: @levels[count] + leeway.low, high: @levels[count] + leeway.high }
   @level_spans[count] = span
   span

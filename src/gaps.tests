@@ -10,7 +10,8 @@ fn counted(counts: [Boxes]) -> Room {
 
 fn described(side: Side, room: Room) -> List<Text> {
   events = room.events()
-  find(side, History.of(events)).map(gap => {
+  var doubts = Doubts.of(events)
+  find(side, History.of(events), edit doubts).map(gap => {
     "{events[gap.from].boxes} to {events[gap.to].boxes}: {gap.boxes.low}..{gap.boxes.high}"
   })
 }
@@ -49,14 +50,14 @@ test "the survey agrees with the whole history, and no larger gap is missed" (
 ) {
   for room in random_rooms(seed, 20) + busy_rooms(seed, 5) {
     history = History.of(room.events())
-    var survey = Survey.of(side, history.events)
-    reported = find(side, history).sum(gap => gap.boxes.low)
+    var survey = Survey.of(side, history.events), doubts = Doubts.of(history.events)
+    reported = find(side, history, edit doubts).sum(gap => gap.boxes.low)
     for from, first in history.events {
       for to, second in history.events {
         if not (first.is_count() and second.is_count() and first.precedes(second)) { continue }
         least = boxes_off(side, balance.excess_span(from, to, history)).low
-        expect survey.least_gap(from, to, history.events) == least
-        expect survey.possible_gap(from, to, history.events) >= least
+        expect survey.least_gap(from, to, edit doubts) == least
+        expect survey.possible_gap(from, to, history.events, edit doubts) >= least
         expect reported >= least
       }
     }
@@ -85,5 +86,8 @@ fn find_slowly(side: Side, history: History) -> List<Gap> {
 test "skipping pairs of counts changes no gap of a long history" (seed: u32) {
   set_time_limit(120s)
   history = History.of(long_room(seed).events())
-  for side in Side.all { expect find(side, history) == find_slowly(side, history) }
+  var doubts = Doubts.of(history.events)
+  for side in Side.all {
+    expect find(side, history, edit doubts) == find_slowly(side, history)
+  }
 }
