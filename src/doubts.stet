@@ -34,7 +34,7 @@ pub fn Doubts.of(events: [Event]) -> Doubts {
   Doubts { events, groups: groups.keys(), group_of }
 }
 
-pub fn Doubts.around(self, count: Size) -> [Size] { @groups[@group_of[count]] }
+fn Doubts.around(self, count: Size) -> [Size] { @groups[@group_of[count]] }
 
 // Whether some movement may be around both counts.
 pub fn Doubts.may_share(self, from: Size, to: Size) -> Bool {

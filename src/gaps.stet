@@ -55,7 +55,7 @@ pub fn find(side: Side, history: History, edit doubts: Doubts) -> List<Gap> {
   claim every gap in result { is_certain(gap, side, history.events) }
   claim are_apart(result, history.events)
 
-  var survey = Survey.of(side, history.events)
+  var survey = Survey.of(side, history)
   var trails = List<Trail>()
   for at, event in history.events {
     if event.is_count() {
@@ -117,15 +117,26 @@ data Survey {
   side: Side,
   levels: List<Int>,
   level_spans: List<Span?>,  // those that have been needed so far
+  chain_of: List<Size>,      // the history's chain that each event is in
+
+  // For each chain, the most that each count can clash with those that are still to come in it.
+  clash_limits: Map<Size, List<Int?>> = Map(),
 }
 
-fn Survey.of(side: Side, events: [Event]) -> Survey {
+fn Survey.of(side: Side, history: History) -> Survey {
+  events = history.events
+  var chain_of = List.filled(events.size, Size(0))
+  for chain, positions in history.chains {
+    for at in positions { chain_of[at] = chain }
+  }
+
   level_spans = List<Span?>.filled(events.size, none)
-  Survey { side, levels: listed_levels(side, events), level_spans }
+  Survey { side, levels: listed_levels(side, events), level_spans, chain_of }
 }
 
 // The trail that shows the most boxes once a gap up to `end` is added, if that's more than
-// `to_beat`. In a tie it's the latest, whose gap says most about when the boxes went.
+// `to_beat`. In a tie it's the latest, whose gap says most about when the boxes went. Each call's
+// `end` has to be listed after the last one's.
 fn Survey.best_start(
   edit self,
   end: Size,
@@ -138,37 +149,58 @@ fn Survey.best_start(
     at < trails.size and events[trails[at].end].precedes(events[end])
   }
 
-  var start: Size? = none, most = to_beat
+  var starts = List<Size>(), assured = to_beat
   for at, trail in reverse trails {
-    // The listed order is allowed, so no more can be certain than it shows.
-    could_be_better = trail.boxes + @levels[end] - @levels[trail.end] > most
+    could_be_better = trail.boxes + @listed_gap(trail.end, end) > assured
     if not could_be_better or not events[trail.end].precedes(events[end]) { continue }
-    if trail.boxes + @possible_gap(trail.end, end, events, edit doubts) <= most { continue }
-    boxes = trail.boxes + @least_gap(trail.end, end, edit doubts)
-    if boxes > most {
-      start = at
-      most = boxes
-    }
+    if trail.boxes + @possible_gap(trail.end, end, edit doubts) <= assured { continue }
+    starts.push(at)
+    assured = max(assured, trail.boxes + @free_gap(trail.end, end, edit doubts))
   }
 
-  start
+  // Comparing is costly, so the most promising start goes first. It's the best if it stays ahead.
+  var compared = Set<Size>()
+  loop {
+    hopes = starts.map(at => trails[at].boxes + @possible_gap(trails[at].end, end, edit doubts))
+    best = try hopes.find_max_by(boxes => boxes)
+    if hopes[best] <= to_beat { return none }
+    if compared.has(best) { return starts[best] }
+    @compare(trails[starts[best]].end, end, events, edit doubts)
+    compared.add(best)
+  }
 }
 
-// Some allowed ordering has no larger a gap than this. It has the second count at its lowest, and
-// the first at its highest, but for the movements that are around both.
-fn Survey.possible_gap(
-  edit self,
-  from: Size,
-  to: Size,
-  events: [Event],
-  edit doubts: Doubts,
-) -> Int {
-  gap = @free_gap(from, to, edit doubts)
-  if not doubts.may_share(from, to) { return gap }
-  sign = if @side is :shortage { 1 } else { -1 }
-  gap + doubts.around(from).sum(at => {
-    if events[at].precedes(events[to]) { 0 } else { max(sign * events[at].change(), 0) }
-  })
+// Makes the possible gap of two counts exact, and lowers that of the pairs that enclose them.
+//
+// Their clash is how far their least gap is above the free one, which may need a movement to be
+// both before the first count and after the second. It never grows as they move apart, since an
+// earlier count can be at its highest with no more movements before it, and a later one at its
+// lowest with no more after it.
+fn Survey.compare(edit self, from: Size, to: Size, events: [Event], edit doubts: Doubts) {
+  if not doubts.may_share(from, to) { return }
+
+  clash = @least_gap(from, to, edit doubts) - @free_gap(from, to, edit doubts)
+  edit limits = @clash_limits.get_or_insert(@chain_of[to], [])
+  limits.grow_to(from + 1, none)
+  for at, event in events[..=from] {
+    if at == from or event.precedes(events[from]) { limits[at] = min(limits[at] else clash, clash) }
+  }
+}
+
+// The listed order is allowed, so no more can be certain than it shows.
+fn Survey.listed_gap(self, from: Size, to: Size) -> Int { @levels[to] - @levels[from] }
+
+// Some allowed ordering has no larger a gap than this.
+fn Survey.possible_gap(edit self, from: Size, to: Size, edit doubts: Doubts) -> Int {
+  free = @free_gap(from, to, edit doubts)
+  if not doubts.may_share(from, to) { return free }
+  limit = @clash_limit(from, to) else return @listed_gap(from, to)
+  min(free + limit, @listed_gap(from, to))
+}
+
+fn Survey.clash_limit(self, from: Size, to: Size) -> Int? {
+  limits = try @clash_limits.get(@chain_of[to])
+  try limits.get(from)
 }
 
 // The gap with the second count at its lowest, and the first at its highest. No ordering has less.
@@ -181,7 +213,7 @@ fn Survey.least_gap(edit self, from: Size, to: Size, edit doubts: Doubts) -> Int
   // If no movement is around both, one count can be at its highest while the other is at its
   // lowest.
   if not doubts.may_share(from, to) { return @free_gap(from, to, edit doubts) }
-  @levels[to] - @levels[from] + boxes_off(@side, doubts.excess_leeway(from, to)).low
+  @listed_gap(from, to) + boxes_off(@side, doubts.excess_leeway(from, to)).low
 }
 
 // A count's lowest and highest level. A movement that isn't applied on top of it came before it.

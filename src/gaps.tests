@@ -50,14 +50,14 @@ test "the survey agrees with the whole history, and no larger gap is missed" (
 ) {
   for room in random_rooms(seed, 20) + busy_rooms(seed, 5) {
     history = History.of(room.events())
-    var survey = Survey.of(side, history.events), doubts = Doubts.of(history.events)
+    var survey = Survey.of(side, history), doubts = Doubts.of(history.events)
     reported = find(side, history, edit doubts).sum(gap => gap.boxes.low)
     for from, first in history.events {
       for to, second in history.events {
         if not (first.is_count() and second.is_count() and first.precedes(second)) { continue }
         least = boxes_off(side, balance.excess_span(from, to, history)).low
         expect survey.least_gap(from, to, edit doubts) == least
-        expect survey.possible_gap(from, to, history.events, edit doubts) >= least
+        expect survey.possible_gap(from, to, edit doubts) >= least
         expect reported >= least
       }
     }
