@@ -36,6 +36,12 @@ pub fn Doubts.of(events: [Event]) -> Doubts {
 
 fn Doubts.around(self, count: Size) -> [Size] { @groups[@group_of[count]] }
 
+fn Doubts.around_either(self, from: Size, to: Size) -> List<Size> {
+  var movements = (@around(from) + @around(to)).sorted()
+  movements.dedup()
+  movements
+}
+
 // Whether some movement may be around both counts.
 pub fn Doubts.may_share(self, from: Size, to: Size) -> Bool {
   @around(from).last() is some(last) and @around(to).first() is some(next) and next <= last
@@ -49,25 +55,40 @@ pub fn Doubts.stock_leeway(edit self, count: Size) -> Span {
   events = @events
   net = @after.get_or_insert_by(@group_of[count], () => net_after(count, movements, events))
   listed = movements.sum(at => if at > count { events[at].change() } else { 0 })
-  Span { low: net.low - listed, high: net.high - listed }
+  net.plus(-listed)
 }
 
 // The same for the excess between two counts, the first of which precedes the second.
 pub fn Doubts.excess_leeway(edit self, from: Size, to: Size) -> Span {
-  var movements = (@around(from) + @around(to)).sorted()
-  movements.dedup()
-
+  movements = @around_either(from, to)
   events = @events
   groups = (@group_of[from], @group_of[to])
   net = @between.get_or_insert_by(groups, () => net_between(from, to, movements, events))
   listed = movements.sum(at => if from < at < to { events[at].change() } else { 0 })
-  Span { low: listed - net.high, high: listed - net.low }
+  net.negated().plus(listed)
+}
+
+// The part of that leeway which comes from moving the counts, with the movements left as listed.
+pub fn Doubts.sliding_leeway(self, from: Size, to: Size) -> Span {
+  // What the movements so far may add between the counts, if the last of them comes ahead of where
+  // the counts are put, inside or past it. One whose side of a count is known stays on that side.
+  var ahead = 0, inside = Span { low: 0, high: 0 }, past = Span { low: 0, high: 0 }, listed = 0
+  for at in @around_either(from, to) {
+    movement = @events[at]
+    if from < at < to { listed += movement.change() }
+    if @events[from].precedes(movement) { ahead += movement.change() }
+    if movement.precedes(@events[to]) { past = past.plus(movement.change()) }
+    inside = inside.plus(movement.change()).widened(Span { low: ahead, high: ahead })
+    past = past.widened(inside)
+  }
+
+  past.negated().plus(listed)
 }
 
 fn net_after(count: Size, movements: [Size], events: [Event]) -> Span {
   part = History.of((movements + [count]).sorted().map(at => events[at]))
   stock = balance.quantity(part) else panic("the part has a count")
-  Span { low: stock.low - events[count].boxes, high: stock.high - events[count].boxes }
+  stock.plus(-Int(events[count].boxes))
 }
 
 fn net_between(from: Size, to: Size, movements: [Size], events: [Event]) -> Span {
@@ -76,5 +97,5 @@ fn net_between(from: Size, to: Size, movements: [Size], events: [Event]) -> Span
   second = nearby.partition_point(at => at < to)
   excess = balance.excess_span(first, second, History.of(nearby.map(at => events[at])))
   counted = Int(events[to].boxes) - Int(events[from].boxes)
-  Span { low: counted - excess.high, high: counted - excess.low }
+  excess.negated().plus(counted)
 }

@@ -119,7 +119,7 @@ data Survey {
   level_spans: List<Span?>,  // those that have been needed so far
   chain_of: List<Size>,      // the history's chain that each event is in
 
-  // For each chain, the most that each count can clash with those that are still to come in it.
+  // For each chain, the most that each count can clash with those still to come. See `compare`.
   clash_limits: Map<Size, List<Int?>> = Map(),
 }
 
@@ -165,21 +165,32 @@ fn Survey.best_start(
     best = try hopes.find_max_by(boxes => boxes)
     if hopes[best] <= to_beat { return none }
     if compared.has(best) { return starts[best] }
-    @compare(trails[starts[best]].end, end, events, edit doubts)
+    trail = trails[starts[best]]
+    @compare(trail.end, end, to_beat - trail.boxes, events, edit doubts)
     compared.add(best)
   }
 }
 
-// Makes the possible gap of two counts exact, and lowers that of the pairs that enclose them.
+// Lowers the possible gap of two counts until it's exact, or no more than `to_beat`. That lowers it
+// for the pairs that enclose them too.
 //
 // Their clash is how far their least gap is above the free one, which may need a movement to be
 // both before the first count and after the second. It never grows as they move apart, since an
 // earlier count can be at its highest with no more movements before it, and a later one at its
 // lowest with no more after it.
-fn Survey.compare(edit self, from: Size, to: Size, events: [Event], edit doubts: Doubts) {
+fn Survey.compare(
+  edit self,
+  from: Size,
+  to: Size,
+  to_beat: Int,
+  events: [Event],
+  edit doubts: Doubts,
+) {
   if not doubts.may_share(from, to) { return }
 
-  clash = @least_gap(from, to, edit doubts) - @free_gap(from, to, edit doubts)
+  quick = @quick_gap(from, to, doubts)
+  gap = if quick <= to_beat { quick } else { @least_gap(from, to, edit doubts) }
+  clash = gap - @free_gap(from, to, edit doubts)
   edit limits = @clash_limits.get_or_insert(@chain_of[to], [])
   limits.grow_to(from + 1, none)
   for at, event in events[..=from] {
@@ -206,6 +217,11 @@ fn Survey.clash_limit(self, from: Size, to: Size) -> Int? {
 // The gap with the second count at its lowest, and the first at its highest. No ordering has less.
 fn Survey.free_gap(edit self, from: Size, to: Size, edit doubts: Doubts) -> Int {
   @level_span(to, edit doubts).low - @level_span(from, edit doubts).high
+}
+
+// Some allowed ordering has this gap. It's often close to the least, and takes no maximum flow.
+fn Survey.quick_gap(self, from: Size, to: Size, doubts: Doubts) -> Int {
+  @listed_gap(from, to) + boxes_off(@side, doubts.sliding_leeway(from, to)).low
 }
 
 // Only the movements around the two counts can make a gap smaller than it is in the listed order.

@@ -58,6 +58,7 @@ test "the survey agrees with the whole history, and no larger gap is missed" (
         least = boxes_off(side, balance.excess_span(from, to, history)).low
         expect survey.least_gap(from, to, edit doubts) == least
         expect survey.possible_gap(from, to, edit doubts) >= least
+        expect survey.quick_gap(from, to, doubts) >= least
         expect reported >= least
       }
     }

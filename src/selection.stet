@@ -15,6 +15,14 @@ pub fn Span.text(self) -> Text {
   if @low == @high { "{@low}" } else { "{@low}..{@high}" }
 }
 
+pub fn Span.plus(self, amount: Int) -> Span { Span { low: @low + amount, high: @high + amount } }
+pub fn Span.negated(self) -> Span { Span { low: -@high, high: -@low } }
+
+// The narrowest span that covers both.
+pub fn Span.widened(self, other: Span) -> Span {
+  Span { low: min(@low, other.low), high: max(@high, other.high) }
+}
+
 pub spec fn keeps_choices(picked: [Bool], items: [Item]) -> Bool {
   every at, item in items {
     item.choice is :open or picked.get(at) == (item.choice is :yes)
