@@ -1,5 +1,5 @@
 // A slow model, written from the spec, that tries every ordering. It calls none of the program.
-import ./record { Place, Record, Scanner, Stamp }
+import ./record { Boxes, Place, Record, Scanner, Stamp, Window }
 
 // Every order in which the records could have happened, with just one place's records kept.
 pub fn orderings(records: [Record], place: Place) -> List<List<Record>> {
@@ -143,4 +143,18 @@ pub fn awaited(
   }
 
   found
+}
+
+// Whether some count follows all of these in every ordering, and isn't one of them entered again.
+pub fn is_recounted(counts: [Stamp], orderings: [List<Record>]) -> Bool {
+  made = orderings[0].filter(record => counts.has(record.stamp)).map(values_of)
+  orderings[0].any(record => {
+    record.entry.kind is :count and not made.has(values_of(record)) and orderings.all(ordering => {
+      counts.all(count => position(ordering, count) < position(ordering, record.stamp))
+    })
+  })
+}
+
+fn values_of(count: Record) -> (Scanner, Boxes, Window) {
+  (count.stamp.scanner, count.entry.boxes, count.entry.window)
 }

@@ -75,6 +75,18 @@ spec fn Lot.is_certain(self) -> Bool {
   @quantity is some(span) and span.high <= span.low and span.low >= 0
 }
 
+// Whether each difference has the lot marked for a recount, unless somebody has really looked
+// again.
+spec fn Lot.drops_no_recount(self, events: [Event]) -> Bool {
+  @recount is not none or every difference in @differences {
+    any event in events {
+      event.is_count() and every count in difference.counts {
+        count.precedes(event) and not rules.is_repeat(event.record(@place), count.record(@place))
+      }
+    }
+  }
+}
+
 // Whether each shortage or surplus that awaits nobody is true of these records.
 spec fn Report.is_final(
   self,
@@ -223,6 +235,7 @@ fn Lot.of(place: Place, events: [Event]) -> Lot {
   claim result.place == place and balance.covers(result.quantity, events)
   claim result.net_movement == events.sum(event => event.change())
   claim result.recount is not none or result.is_certain()
+  claim result.drops_no_recount(events)
   claim if result.quantity is some(range) { balance.is_within_limits(range, events) }
   claim every ordering: List<Record> {
     if order.agrees_with(ordering, events) {

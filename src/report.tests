@@ -1,3 +1,4 @@
+import random
 import ./model
 import ./samples { Room, busy_rooms, elsewhere, here, random_rooms }
 
@@ -319,4 +320,36 @@ test "counts at once by a scanner and its spare are named in the same order ever
   room.enter(3, :count, 38, (5, 5))
   text = Report.of(room.merged(each(0..4))).text(names)
   expect text.contains("both ann's 40 at 00:05 and ann's 38")
+}
+
+// A few counts, each of which is often the last one again, or differs from it in just one way.
+fn room_with_repeats(edit rng: random.Rng) -> Room {
+  var room = Room.with_spares([0]), serial = 0, boxes = 5, minute = 0, slack = 0
+  if rng.chance(0.5) { room.enter(2, :withdraw, 2, (0, rng.below(2))) }
+  for _ in 0..rng.between(3, 5) {
+    if rng.chance(0.3) { serial = rng.below(4) }
+    if rng.chance(0.5) { boxes = rng.between(3, 6) }
+    if rng.chance(0.3) { minute += 1 }
+    if rng.chance(0.2) { slack = 1 - slack }
+    if rng.chance(0.7) { room.journals[serial] = room.merged(serial) }
+    room.enter(serial, :count, u32(boxes), (minute, minute + slack), is_late: rng.chance(0.2))
+  }
+
+  room
+}
+
+test "every kind of difference asks for a recount just until a new count follows it" (seed: u32) {
+  var rng = random.new(seed)
+  for _ in 0..20 {
+    journal = room_with_repeats(edit rng).merged()
+    orderings = model.orderings(journal.records, here)
+    lot = Report.of(journal).lots[0]
+    open = lot.differences.filter(difference => {
+      not model.is_recounted(difference.counts.map(count => count.stamp), orderings)
+    })
+
+    expect lot.recount == most_pressing_first.first_where(reason => {
+      doubt_about(lot.quantity) == reason or open.map(reason_for).has(reason)
+    })
+  }
 }

@@ -108,6 +108,13 @@ pub spec fn stands(record: Record, held: [Record]) -> Bool {
   record.voids is none and not is_voided(record, held)
 }
 
+// Whether one count could be just the other, entered again.
+pub spec fn is_repeat(count: Record, other: Record) -> Bool {
+  count.stamp.scanner == other.stamp.scanner
+    and count.entry.boxes == other.entry.boxes
+    and count.entry.window == other.entry.window
+}
+
 // Whether the two lists differ just in how their records are numbered.
 pub spec fn are_alike(records: [Record], others: [Record]) -> Bool {
   records.size == others.size and every a, record in records {
