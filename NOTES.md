@@ -1,6 +1,11 @@
 # Notes
 
 ## Open questions
+- Should a repeated count be left out when the order is worked out? It's still a record, so it can get
+  around rule 13 without being a recount. If it's entered without `late` after a record with a later
+  time, it gets times ignored, and an ordering may then explain the difference, where rule 3 outranks
+  rule 13. More rarely, it shows that another count followed the difference, or is the baseline that
+  lets a run of counts fit. Leaving it out would change the report's other sections.
 - What should `replace` do when the old scanner has the last copy of a record? The ticket would lose
   it, and rule 5 forbids that. So a script that ends up losing a record is refused. To let a script
   show that loss, rule 5 needs an exception.
@@ -28,6 +33,8 @@
     still precedes each ordinary record that had seen it.
 12. After a `sync`, a spare that's running and online holds the same records as each other scanner
     that is.
+13. Entering a count again, with the same scanner, boxes and time, never clears that count's
+    difference from the shelves to recount.
 
 ## Other rules
 - An ordering may take the stock below zero, even one that explains a shortage away. A count of 3
@@ -61,8 +68,6 @@
 - A lot is worth recounting for the first of these that applies, and shelves are listed in the same
   order: a shortage, stock that may be below zero, counts that don't add up, a surplus, counts not
   fully checked, a quantity that's a range, or no count at all.
-- A difference stays in the report until it's explained or corrected, but stops asking for a recount
-  once another count is known to follow it.
 - A crashed scanner can't record, report or crash again until it's restarted or replaced. A restart
   doesn't bring an offline scanner online.
 - A spare can record at once. Its record has seen just what the spare held, so it isn't known to

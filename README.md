@@ -59,6 +59,12 @@ invisible characters: U+00A0, U+00AD, U+2000 to U+200D, U+202F, U+205F, U+2060, 
 script may still begin with a byte order mark. **Other names that look alike are still different
 names,** such as a Latin `A1` and a Cyrillic `А1`, or `é` as one character and as `e` with an accent.
 
+## Recounting
+A difference stays in the report until it's explained or corrected, but stops asking for a recount
+once another count is known to follow it. A count with the same scanner name, boxes and time as one of
+the difference's own isn't a recount, late or not, since it may be a double entry. **So a real recount
+that finds the same number needs another time or another scanner.**
+
 ## Correcting a mistake
 Enter a forgotten record with `late`. **To correct a mistaken one, void it, and enter it again, late.**
 Here ann typed 4 for 40:
@@ -178,6 +184,9 @@ not be an allowed ordering.**
 - No two shortages of a lot overlap in any allowed ordering, so no missing box is in both. Nor do
   two surpluses.
 - A lot is marked for a recount if its quantity is unknown, is a range or may be below zero.
+- It's also marked if it has a difference, unless a count that repeats none of that difference's counts
+  follows them all. This proof starts from the order as it's been worked out for the lot. Which reason
+  is given, and that a real recount clears the mark, are only tested.
 - If every clock could be right, no time is ignored. The times that are left always allow some
   ordering, so wrong clocks never make a shortage certain just because no ordering is allowed.
 

@@ -245,24 +245,42 @@ fn Lot.of(place: Place, events: [Event]) -> Lot {
 
   quantity = balance.quantity(History.of(events))
   found = differences.find(events)
-  var reasons = found.filter(difference => not was_recounted(difference, events)).map(reason_for)
-  if doubt_about(quantity) is some(reason) { reasons.push(reason) }
+  recount = Reason.all.first_where(reason => {
+    doubt_about(quantity) == reason or has_open_difference(reason, found, events)
+  })
+
   Lot {
     place,
     quantity,
     net_movement: events.sum(event => event.change()),
     differences: found,
-    recount: Reason.all.first_where(reason => reasons.has(reason)),
+    recount,
   }
 }
 
-// A later count either confirms the stock, or has a difference of its own.
+// Finding that there's no recount takes a pass over the events, so this stops at the newest such.
+fn has_open_difference(reason: Reason, found: [Difference], events: [Event]) -> Bool {
+  open = found.find_last_where(difference => {
+    reason_for(difference) == reason and not was_recounted(difference, events)
+  })
+
+  open is not none
+}
+
+// A later count either confirms the stock, or has a difference of its own. But a repeat may be just
+// a double entry.
 fn was_recounted(difference: Difference, events: [Event]) -> Bool {
   recount = events.find_last_where(event => {
-    event.is_count() and difference.counts.all(count => count.precedes(event))
+    event.is_count()
+      and difference.counts.all(count => { count.precedes(event) and not is_repeat(event, count) })
   })
 
   recount is not none
+}
+
+fn is_repeat(count: Event, other: Event) -> Bool {
+  (count.stamp.scanner, count.boxes, count.window)
+    == (other.stamp.scanner, other.boxes, other.window)
 }
 
 fn reason_for(difference: Difference) -> Reason {

@@ -33,7 +33,7 @@ test "a difference stays in the report after a recount, but asks for no more" {
   room.enter(0, :count, 40)
   room.enter(0, :count, u32(boxes))
   expect recount(room) == reason
-  room.enter(0, :count, u32(boxes))
+  room.enter(0, :count, u32(boxes), (100, 100))
   expect recount(room) is none
   expect Report.of(room.merged()).lots[0].differences.size == 1
 }
