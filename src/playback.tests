@@ -1010,3 +1010,35 @@ test "a repeat is told by its values, and another scanner or time makes it a rec
 
     """
 }
+
+test "a record that's still on its way when the script ends isn't lost" {
+  input = """
+    scanners ann bob
+    withdraw bob A1 x 5 09:00
+    tick 4
+    replace bob
+    """
+
+  expect play(script.parse(input), Faults { loss: 20, repeats: 10, max_delay: 3 }, 6).text == """
+    == Every scanner holds 1 record ==
+    Stock
+      A1  x  unknown (net movement -5)
+    Unexplained differences
+      none
+    Shelves to recount
+      A1  x (never counted)
+    Network
+      ticks 9, packets sent 24, repeated 5, lost 8
+      crashes 0, unsaved records dropped and fetched again 0
+      scanners replaced 1
+
+    """
+}
+
+test "a record that was never sent is lost, though a request for it is on its way" {
+  input = "scanners ann bob\nwithdraw bob A1 x 5 09:00\ntick 1\nreplace bob"
+  expect play(script.parse(input), Faults { max_delay: 1 }, 1) fails Invalid {
+    line_number: 4,
+    message: "replacing bob loses a record that no other scanner has saved",
+  }
+}
