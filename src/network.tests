@@ -136,3 +136,23 @@ test "a spare that records at once hides none of the old scanner's records" (
   network.sync()
   for who in 0..3 { expect network.boxes_on(who) == [0, 1, 2] }
 }
+
+test "healing ends on the first tick when nothing is lost and all are in sync" (
+  faults: Faults,
+  ticks: u8,
+  seed: Int,
+) {
+  var network = Network(3, faults, seed, [1])
+  network.enter(1, receipt(7))
+  for _ in 0..ticks { network.tick() }
+  network.replace(1)
+
+  var patient = copy network
+  network.heal()
+  while patient.totals.ticks < network.totals.ticks {
+    expect not (patient.is_in_sync() and patient.boxes_on(0) == [7])
+    patient.tick()
+  }
+
+  expect patient.is_in_sync() and patient.totals == network.totals
+}

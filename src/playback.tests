@@ -1,3 +1,4 @@
+import random
 import ./journal { Journal }
 import ./network { Percent }
 import ./record { Kind, Serial }
@@ -1040,5 +1041,28 @@ test "a record that was never sent is lost, though a request for it is on its wa
   expect play(script.parse(input), Faults { max_delay: 1 }, 1) fails Invalid {
     line_number: 4,
     message: "replacing bob loses a record that no other scanner has saved",
+  }
+}
+
+// The reports without the network's numbers, or else why the script was refused.
+fn verdict_on(lines: [Text], faults: Faults, seed: Int) -> Text {
+  text = played(lines, faults, seed) catch e { return "line {e.line_number}: {e.message}" }
+  text.cut_text("Network\n").0
+}
+
+test "waiting at the end of a script changes neither its report nor its refusal" (seed: Int) {
+  var rng = random.new(seed)
+  wait = names.map(name => "restart {name}\nonline {name}") + ["tick 50"]
+  for _ in 0..20 {
+    var lines = List<Text>()
+    for boxes in 0..rng.between(1, 3) {
+      broken = names[rng.below(3)]
+      lines.push("receive {broken} A1 x {boxes} 09:00\ntick {rng.below(15)}\nreplace {broken}")
+      if rng.chance(0.3) { lines.push("offline {names[rng.below(3)]}") }
+    }
+
+    if rng.chance(0.3) { lines.push("crash {names[rng.below(3)]}") }
+    faults = Faults { loss: rng.below(40), repeats: rng.below(40), max_delay: u8(rng.below(10)) }
+    expect verdict_on(lines, faults, seed) == verdict_on(lines + wait, faults, seed)
   }
 }
