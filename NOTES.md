@@ -6,9 +6,6 @@
   time, it gets times ignored, and an ordering may then explain the difference, where rule 3 outranks
   rule 13. More rarely, it shows that another count followed the difference, or is the baseline that
   lets a run of counts fit. Leaving it out would change the report's other sections.
-- What should `replace` do when the old scanner has the last copy of a record? The ticket would lose
-  it, and rule 5 forbids that. So a script that ends up losing a record is refused. To let a script
-  show that loss, rule 5 needs an exception.
 - Should a report await a replaced scanner whose records are still on their way? By the ticket, a
   spare is simply bob, so it never awaits bob, and hearing from either bob is hearing from both. That
   can break rule 8, so such a row does await bob (README.md says when). The simulation knows which of
@@ -35,6 +32,7 @@
     that is.
 13. Entering a count again, with the same scanner, boxes and time, never clears that count's
     difference from the shelves to recount.
+14. A script is refused for a lost record only if waiting couldn't save it.
 
 ## Other rules
 - An ordering may take the stock below zero, even one that explains a shortage away. A count of 3

@@ -121,6 +121,10 @@ old scanner's disk goes with it, so each of its records has to survive on anothe
 
     stockroom: line 3: replacing bob loses a record that no other scanner has saved
 
+A record isn't lost if waiting at the script's end, with every scanner brought back, would save it, as
+when it's still in a packet. That wait counts under "Network", and ends once nothing is lost and all
+are in sync.
+
 A spare's records and the old scanner's can arrive in either order. So a row also awaits a scanner
 that has been replaced, **even in that scanner's own report,** while the report lacks a movement made
 under that name which could explain it. That's an ordinary one in the row's lot, voided since or not,
@@ -225,7 +229,8 @@ No proof says that the program finishes, or that it doesn't panic.
 - Against the same work done with no mistakes: that voiding them gives the same report, apart from
   its corrections.
 - Under random losses, repeats, delays and crashes: that every record reaches every scanner, that
-  reports agree with the true stock, and that with no thief every difference awaits somebody.
+  reports agree with the true stock, that with no thief every difference awaits somebody, and that
+  more waiting at a script's end changes neither its report nor its refusal.
 - With each listed invisible character at every position of a sample script: that it's refused and
   named, unless it's in a comment. With every other printable character: that a name may have it.
 - By examples: the other reasons and the order of shelves to recount, the limit on the search for a fit,

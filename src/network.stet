@@ -155,13 +155,16 @@ pub fn Network.sync(edit self) {
   while not @is_in_sync() { @tick() }
 }
 
-// Brings every node back, and syncs them.
+// Brings every node back, and syncs them. A record that's still missing then is lost for good.
 pub fn Network.heal(edit self) {
   for scanner in 0..@devices.size {
     @restart(scanner)
     @set_online(scanner, true)
   }
 
+  // A record's last copy may be in a packet, but only in one that's already on its way.
+  last_arrival = @totals.ticks + @faults.max_delay
+  while @totals.ticks < last_arrival and @last_loss() is not none { @tick() }
   @sync()
 }
 
