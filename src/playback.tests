@@ -1066,3 +1066,88 @@ test "waiting at the end of a script changes neither its report nor its refusal"
     expect verdict_on(lines, faults, seed) == verdict_on(lines + wait, faults, seed)
   }
 }
+
+test "a row doesn't await a replaced scanner for a void" {
+  input = """
+    scanners ann bob cy
+    count ann A1 x 40 08:00
+    withdraw ann A1 x 2 09:00
+    count ann A1 x 35 10:00
+    sync
+    offline ann
+    void bob withdraw ann A1 x 2 09:00
+    sync
+    offline cy
+    online ann
+    replace bob
+    sync
+    report bob
+    """
+
+  expect printed_by(input) == """
+    == bob holds 3 records ==
+    Stock
+      A1  x  35
+    Unexplained differences
+      A1  x  shortage of 3 between ann's 40 at 08:00 and ann's 35 at 10:00 (awaiting cy)
+    Shelves to recount
+      A1  x (shortage)
+
+    == Every scanner holds 4 records ==
+    Stock
+      A1  x  35
+    Unexplained differences
+      A1  x  shortage of 5 between ann's 40 at 08:00 and ann's 35 at 10:00
+    Shelves to recount
+      A1  x (shortage)
+    Corrections
+      withdraw ann A1 x 2 09:00 (voided by bob)
+    Network
+      ticks 11, packets sent 34, repeated 0, lost 6
+      crashes 0, unsaved records dropped and fetched again 0
+      scanners replaced 1
+
+    """
+}
+
+test "a row awaits a replaced scanner for a movement, even if that's been voided since" {
+  input = """
+    scanners ann bob cy
+    offline ann
+    count ann A1 x 40 08:00
+    withdraw bob A1 x 2 09:00
+    count ann A1 x 35 10:00
+    void bob withdraw bob A1 x 2 09:00
+    sync
+    offline cy
+    online ann
+    replace bob
+    sync
+    report bob
+    """
+
+  expect printed_by(input) == """
+    == bob holds 2 records ==
+    Stock
+      A1  x  35
+    Unexplained differences
+      A1  x  shortage of 5 between ann's 40 at 08:00 and ann's 35 at 10:00 (awaiting bob, cy)
+    Shelves to recount
+      A1  x (shortage)
+
+    == Every scanner holds 4 records ==
+    Stock
+      A1  x  35
+    Unexplained differences
+      A1  x  shortage of 5 between ann's 40 at 08:00 and ann's 35 at 10:00
+    Shelves to recount
+      A1  x (shortage)
+    Corrections
+      withdraw bob A1 x 2 09:00 (voided by bob)
+    Network
+      ticks 9, packets sent 26, repeated 0, lost 6
+      crashes 0, unsaved records dropped and fetched again 0
+      scanners replaced 1
+
+    """
+}
