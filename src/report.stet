@@ -320,6 +320,17 @@ fn Report.awaited(
     }
   }
 
+  // Only a movement of its own can have the reporter awaited, or a scanner that's been heard from.
+  claim every scanner in result {
+    scanner < @newest.size
+      and ((scanner != reporter and any count in difference.counts {
+        not is_heard_since(count, scanner, @newest[scanner])
+      })
+        or any one in lacked {
+          one.record.stamp.scanner == scanner and rules.is_ordinary_movement(one.record)
+        })
+  }
+
   var awaited = List<Scanner>()
   for scanner, newest in @newest {
     is_heard = difference.counts.all(count => is_heard_since(count, scanner, newest))

@@ -69,6 +69,11 @@ pub spec fn keeps_order(ordering: [Record], records: [Record], ignored: [Scanner
   }
 }
 
+// A void repeats the entry of the record that it cancels, but moves no boxes.
+pub spec fn is_ordinary_movement(record: Record) -> Bool {
+  record.voids is none and not record.entry.is_late and record.entry.kind is :receive | :withdraw
+}
+
 // Whether these are ordinary records that the reporter could be lacking. Apart from those that are
 // overdue, it holds all of its own, and a scanner's records arrive in order.
 pub spec fn could_lack(
