@@ -48,7 +48,7 @@ fn is_in_turn(record: Record, journal: Journal) -> Bool {
 // Whether it's an ordinary movement that isn't dated before all these counts, or after them all.
 pub fn Lacked.may_explain(self, counts: [Event], ignored: [Scanner]) -> Bool {
   entry = @record.entry
-  if entry.is_late or entry.kind is :count { return false }
+  if @record.voids is not none or entry.is_late or entry.kind is :count { return false }
   ignored.has(@record.stamp.scanner)
     or counts.any(count => ignored.has(count.stamp.scanner))
     or (counts.any(count => count.window.earliest <= entry.window.latest)

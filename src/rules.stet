@@ -84,7 +84,8 @@ pub spec fn could_lack(
   overdue: Overdue,
 ) -> Bool {
   every record in lacking {
-    not record.entry.is_late
+    record.voids is none
+      and not record.entry.is_late
       and record.stamp.scanner < scanners
       and (overdue.lists(record, held)
         or (record.stamp.scanner != reporter and is_in_turn(record, held)))
