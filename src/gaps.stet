@@ -149,14 +149,7 @@ fn Survey.best_start(
     at < trails.size and events[trails[at].end].precedes(events[end])
   }
 
-  var starts = List<Size>(), assured = to_beat
-  for at, trail in reverse trails {
-    could_be_better = trail.boxes + @listed_gap(trail.end, end) > assured
-    if not could_be_better or not events[trail.end].precedes(events[end]) { continue }
-    if trail.boxes + @possible_gap(trail.end, end, edit doubts) <= assured { continue }
-    starts.push(at)
-    assured = max(assured, trail.boxes + @free_gap(trail.end, end, edit doubts))
-  }
+  starts = @possible_starts(end, to_beat, trails, events, edit doubts)
 
   // Comparing is costly, so the most promising start goes first. It's the best if it stays ahead.
   var compared = Set<Size>()
@@ -169,6 +162,31 @@ fn Survey.best_start(
     @compare(trail.end, end, to_beat - trail.boxes, events, edit doubts)
     compared.add(best)
   }
+}
+
+// The trails that can't be ruled out without comparing any counts, latest first.
+fn Survey.possible_starts(
+  edit self,
+  end: Size,
+  to_beat: Int,
+  trails: [Trail],
+  events: [Event],
+  edit doubts: Doubts,
+) -> List<Size> {
+  claim every at in result {
+    at < trails.size and events[trails[at].end].precedes(events[end])
+  }
+
+  var starts = List<Size>(), assured = to_beat
+  for at, trail in reverse trails {
+    could_be_better = trail.boxes + @listed_gap(trail.end, end) > assured
+    if not could_be_better or not events[trail.end].precedes(events[end]) { continue }
+    if trail.boxes + @possible_gap(trail.end, end, edit doubts) <= assured { continue }
+    starts.push(at)
+    assured = max(assured, trail.boxes + @free_gap(trail.end, end, edit doubts))
+  }
+
+  starts
 }
 
 // Lowers the possible gap of two counts until it's exact, or no more than `to_beat`. That lowers it
