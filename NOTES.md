@@ -6,10 +6,9 @@
   time, it gets times ignored, and an ordering may then explain the difference, where rule 3 outranks
   rule 13. More rarely, it shows that another count followed the difference, or is the baseline that
   lets a run of counts fit. Leaving it out would change the report's other sections.
-- Should a report await a replaced scanner whose records are still on their way? By the ticket, a
-  spare is simply bob, so it never awaits bob, and hearing from either bob is hearing from both. That
-  can break rule 8, so such a row does await bob (README.md says when). The simulation knows which of
-  bob's records a report lacks. A real scanner would have to be told.
+- Should a void that a report holds ever add to whom a row awaits? A replaced scanner's lacked movement
+  is only ruled out if it had seen each record under that name that the report holds, and today that
+  includes voids and voided records. Leaving those out would drop a few marks, and still keep rule 8.
 
 ## Rules that must always hold
 1. A movement that's known to precede a count is never applied on top of it.

@@ -130,7 +130,10 @@ that has been replaced, **even in that scanner's own report,** while the report 
 under that name which could explain it. That's an ordinary one in the row's lot, voided since or not,
 that isn't dated before all the row's counts or after them all. But it isn't awaited if the scanner
 has been heard from since the counts, and the movement had seen each record under that name that the
-report holds.
+report holds, voids and voided ones too. A void that the report lacks isn't a movement.
+
+**This mark uses the simulation's knowledge of what a report lacks.** A real scanner couldn't work
+that out from its own records, and would have to be told.
 
 ## How it decides
 One record is known to precede another if the second is ordinary and had seen it, if its time ends
@@ -144,7 +147,7 @@ lot holds its last count plus the movements after it.
 | corrections | Which record a void cancels, which are left standing, and the list for an auditor |
 | clocks, order, history | What's known about the order |
 | balance, selection | Ranges over all orderings, by a maximum flow and not by trying them |
-| gaps, explanation, differences, overdue, report | Shortages, surpluses, counts that don't add up, whom they await, and recounts |
+| gaps, doubts, explanation, differences, overdue, report | Shortages, surpluses, counts that don't add up, whom they await, and recounts |
 | network, script, playback, workday, main | The simulation and the command |
 | rules, proofs/ | The terms that the claims on a report are stated in, and the longer lemmas |
 
@@ -153,6 +156,19 @@ tenth are voided at once and entered again. Doubt within one lot costs more, rou
 10,000 movements that all overlap a count take 2 seconds, and 3,000 counts that all overlap one
 movement take up to 12. If the movements in doubt are of billions of boxes, memory grows that way too,
 and 4,000 take 1 GB. So it does with scanners: 2,000 take 2 GB.
+
+**A mistyped time can make a very long day slow,** if a scanner also stays offline or a spare records
+before it has caught up. With its times ignored, that scanner's records overlap most of the day's.
+These were measured on days from `generate`, with one such time and a thief:
+
+| The day | Records | Seconds |
+|-|-:|-:|
+| One scanner stays offline | 4,000 | 0.5 |
+| | 20,000 | 10 |
+| | 40,000 | 65 |
+| One `replace`, nine tenths of the way through | 20,000 | 2 |
+| | 100,000 | 80 |
+| A `replace` after every 500 records | 10,000 | 6 |
 
 Each `replace` makes every record a little larger, and has a spare fetch them all. A million records
 with 10 replacements take 9 seconds and 1.5 GB, and 2,000 with one after each take 26 seconds.
@@ -166,7 +182,8 @@ These hold for the report on any records that a scanner can hold. They start fro
 themselves, and stop at the report's values, before those are laid out as text.
 - Every late or voided record is among the corrections, with just the scanners that voided it. That
   nothing else is, and that each is there once and in order, is only tested.
-- Voids and voided records that a scanner holds have no effect on the rest of its report.
+- Voids and voided records that a scanner holds have no effect on the rest of its report. This doesn't
+  cover the extra reason to await a replaced scanner.
 
 The next are about the records that are left. An allowed ordering obeys every time that the report
 doesn't say it ignored. **So if a time is wrong and nothing contradicts it, what really happened may
@@ -225,6 +242,8 @@ No proof says that the program finishes, or that it doesn't panic.
   when the shortages and surpluses can't account for what's wrong, that a lot is marked for a
   recount if its last count fits no ordering, the printed quantities, and just whom each printed row
   awaits.
+- Against comparing every pair of counts, in histories of 40 records: that skipping pairs for speed
+  changes no shortage or surplus.
 - Against a model with no network: which records each scanner reports on, as a script voids
   records, takes scanners offline, crashes, restarts and replaces them, and that it's refused just
   when that loses a record.
@@ -236,7 +255,7 @@ No proof says that the program finishes, or that it doesn't panic.
 - With each listed invisible character at every position of a sample script: that it's refused and
   named, unless it's in a comment. With every other printable character: that a name may have it.
 - By examples: the other reasons and the order of shelves to recount, the limit on the search for a fit,
-  reading scripts and options, and the rest of the printing.
+  how long a day with a mistyped time takes, reading scripts and options, and the rest of the printing.
 
 That all scanners end with the same report, and that no `replace` has lost a record, are checked on
 every run. The disks are simulated, and a save is taken to be all or nothing.
