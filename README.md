@@ -203,7 +203,8 @@ not be an allowed ordering.**
   other scanner's in order, or else is told which ones it lacks. After a `replace` the simulation tells
   it, and that's only tested. It isn't proved that a row awaits only those that it has to.
 - A row awaits its own scanner, or one that's been heard from since its counts, only if the report has
-  been told that it lacks an ordinary movement made under that name. A void is never enough.
+  been told that it lacks an ordinary movement made under that name. A void is never enough. Who has
+  been heard from is only tested.
 - No two shortages of a lot overlap in any allowed ordering, so no missing box is in both. Nor do
   two surpluses.
 - A lot is marked for a recount if its quantity is unknown, is a range or may be below zero.

@@ -72,6 +72,7 @@ pub fn chains_of(events: [Event], is_chosen: fn(Event) -> Bool) -> List<List<Siz
       chain.size > 0 and is_chain(chain, events) and every done in chain { done < at }
     }
 
+    // No chosen event has been left out so far.
     invariant every done in 0..at {
       if is_chosen(events[done]) {
         any chain in chains { chain.has(done) }

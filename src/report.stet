@@ -272,7 +272,7 @@ fn has_open_difference(reason: Reason, found: [Difference], events: [Event]) -> 
 fn was_recounted(difference: Difference, events: [Event]) -> Bool {
   recount = events.find_last_where(event => {
     event.is_count()
-      and difference.counts.all(count => { count.precedes(event) and not is_repeat(event, count) })
+      and difference.counts.all(count => count.precedes(event) and not is_repeat(event, count))
   })
 
   recount is not none
