@@ -1,15 +1,5 @@
 # Notes
 
-## Open questions
-- Should a repeated count be left out when the order is worked out? It's still a record, so it can get
-  around rule 13 without being a recount. If it's entered without `late` after a record with a later
-  time, it gets times ignored, and an ordering may then explain the difference, where rule 3 outranks
-  rule 13. More rarely, it shows that another count followed the difference, or is the baseline that
-  lets a run of counts fit. Leaving it out would change the report's other sections.
-- Should a void that a report holds ever add to whom a row awaits? A replaced scanner's lacked movement
-  is only ruled out if it had seen each record under that name that the report holds, and today that
-  includes voids and voided records. Leaving those out would drop a few marks, and still keep rule 8.
-
 ## Rules that must always hold
 1. A movement that's known to precede a count is never applied on top of it.
 2. When the order is unknown, the quantity is a range of whole numbers that covers every possibility.
@@ -29,8 +19,9 @@
     still precedes each ordinary record that had seen it.
 12. After a `sync`, a spare that's running and online holds the same records as each other scanner
     that is.
-13. Entering a count again, with the same scanner, boxes and time, never clears that count's
-    difference from the shelves to recount.
+13. A repeated count, with the same scanner, boxes and time, is never itself a recount, but it's a
+    record in every other way. So it can get times ignored, or change the differences and which counts
+    follow them, and a mark for a recount may then go.
 14. A script is refused for a lost record only if waiting couldn't save it.
 
 ## Other rules
