@@ -1,9 +1,7 @@
 import random
 import ./record { Boxes, Kind }
 import ./report { Report }
-import ./samples { Room, elsewhere, here }
-
-const names: List<Text> = ["ann", "bob", "cy"]
+import ./samples { Room, elsewhere, here, names }
 
 fn rows(journal: Journal) -> List<Text> { list(journal.records).map(row => row.text(names)) }
 

@@ -1,6 +1,6 @@
 import ./model
 import ./record { Stamp }
-import ./samples { Room, busy_rooms, here, random_rooms }
+import ./samples { Room, busy_rooms, here, random_rooms, undecidable_room }
 
 fn findings(room: Room) -> List<Finding> { find(room.events()).map(found => found.finding) }
 
@@ -38,15 +38,7 @@ test "two counts at once that disagree are a mismatch" {
 
 test "it says so when there are too many orderings to try" {
   set_time_limit(120s)
-  var room = Room {}
-  room.enter(0, :count, 999)
-  room.enter(0, :count, 998)
-  for _ in 0..100 {
-    room.enter(1, :withdraw, 2)
-    room.enter(2, :withdraw, 4)
-  }
-
-  expect findings(room) == [:undecided]
+  expect findings(undecidable_room()) == [:undecided]
 }
 
 test "nothing is reported just when some ordering explains every count" (seed: u32) {

@@ -1,19 +1,6 @@
 import random
 import ./network { Faults }
-import ./playback
-import ./script
-
-// The rows of differences that each report prints, the last one included.
-fn differences_in(input: Str, faults: Faults = Faults {}) -> List<List<Text>> {
-  text = playback.play(script.parse(input), faults, 1).text
-  text.split_text("\n\n").map(report => {
-    report.lines().filter(line => line.contains("'s ")).map(line => "{line}")
-  })
-}
-
-fn marks_in(input: Str) -> List<List<Text>> {
-  differences_in(input).map(rows => rows.map(row => "{row[row.find_or_end('(')..]}"))
-}
+import ./printed { differences_in, marks_in, played, reports_in }
 
 test "hearing from a spare doesn't rule out a movement by the old scanner" {
   (line, mark) = each(
@@ -47,7 +34,7 @@ test "hearing from a spare doesn't rule out a movement by the old scanner" {
     report bob
     """
 
-  expect marks_in(input)[..2] == [[mark], [mark]]
+  expect reports_in(played(input)).map(report => marks_in(report))[..2] == [[mark], [mark]]
 }
 
 test "hearing from the old scanner doesn't rule out a movement by a spare that hadn't caught up" {
@@ -63,7 +50,7 @@ test "hearing from the old scanner doesn't rule out a movement by a spare that h
     report ann
     """
 
-  marks = marks_in(input)
+  marks = reports_in(played(input)).map(report => marks_in(report))
   expect marks[0] == [mark] and marks[1].size == left
 }
 
@@ -82,7 +69,7 @@ test "a spare that's partway through fetching awaits the scanner that it replace
     report bob
     """
 
-  expect marks_in(input) == [["(awaiting bob)"], [], []]
+  expect reports_in(played(input)).map(report => marks_in(report)) == [["(awaiting bob)"], [], []]
 }
 
 // A day with no thief, on which scanners only meet in pairs, and one is often replaced as they
@@ -115,12 +102,7 @@ test "with no thief, every difference awaits somebody, however scanners are repl
   set_time_limit(120s)
   var rng = random.new(seed)
   for _ in 0..5 {
-    for rows in differences_in(honest_day(edit rng), Faults {
-      loss: 20,
-      repeats: 20,
-      max_delay: 2,
-    }) {
-      for row in rows { expect row.contains("(awaiting ") }
-    }
+    text = played(honest_day(edit rng), Faults { loss: 20, repeats: 20, max_delay: 2 })
+    for row in differences_in(text) { expect row.contains("(awaiting ") }
   }
 }

@@ -1,32 +1,27 @@
 import random
 import ./journal { Journal }
 import ./network { Percent }
+import ./printed { played, script_of, without_totals }
 import ./record { Kind, Serial }
-import ./samples { Room }
+import ./samples { Room, names }
 import ./script { Action }
 
-const names: List<Text> = ["ann", "bob", "cy"]
-
-fn played(lines: [Text], faults: Faults = Faults {}, seed: Int = 1) -> Text {
-  play(script.parse("scanners ann bob cy\n{lines.join("\n")}"), faults, seed).text
-}
-
 test "a scanner reports just the records that it holds" {
-  text = played(["count ann A1 x 40 09:00", "report bob", "report ann"])
+  text = played(script_of(["count ann A1 x 40 09:00", "report bob", "report ann"]))
   expect text.starts_with("== bob holds 0 records ==\nStock\n  none\n")
   expect text.contains("== ann holds 1 record ==\nStock\n  A1  x  40\n")
 }
 
 test "a restart leaves a scanner offline or online, as it was" {
   (state, quantity) = each(("offline", "35..40"), ("online", "35"))
-  text = played([
+  text = played(script_of([
     "{state} bob",
     "crash bob",
     "restart bob",
     "count ann A1 x 40 09:00",
     "sync",
     "withdraw bob A1 x 5 09:00",
-  ])
+  ]))
 
   expect text.contains("Stock\n  A1  x  {quantity}\n")
 }
@@ -132,7 +127,7 @@ test "each scanner reports what it made, and what a sync could bring it" (
   rehearsal.add(:sync)
   for who in 0..3 { rehearsal.add(:act(who, :report)) }
 
-  (reports, _) = played(rehearsal.lines, Faults { loss, repeats }, seed).cut_text("Network\n")
+  reports = without_totals(played(script_of(rehearsal.lines), Faults { loss, repeats }, seed))
   expect reports == rehearsal.printed + titled_report(none, rehearsal.room.merged())
 }
 
@@ -158,14 +153,12 @@ test "a spare reports what it made or fetched, and a script is refused just if a
   made = rehearsal.room.merged()
   left = rehearsal.serials.flat_map(serial => rehearsal.room.journals[serial].records)
   if made.records.all(record => left.has(record)) {
-    (reports, _) = played(rehearsal.lines, Faults { loss }, seed).cut_text("Network\n")
+    reports = without_totals(played(script_of(rehearsal.lines), Faults { loss }, seed))
     expect reports == rehearsal.printed + titled_report(none, made)
   } else {
-    expect played(rehearsal.lines, Faults { loss }, seed) fails Invalid { .. }
+    expect played(script_of(rehearsal.lines), Faults { loss }, seed) fails Invalid { .. }
   }
 }
-
-fn printed_by(input: Str) -> Text { play(script.parse(input), Faults {}, 1).text }
 
 test "a shortage awaits the offline scanner that holds its withdrawal" {
   input = """
@@ -177,7 +170,7 @@ test "a shortage awaits the offline scanner that holds its withdrawal" {
     report ann
     """
 
-  expect printed_by(input) == """
+  expect played(input) == """
     == ann holds 2 records ==
     Stock
       A1  x  35
@@ -213,7 +206,7 @@ test "an idle scanner is awaited even after a sync, in the order of the scanners
     report bob
     """
 
-  expect printed_by(input) == """
+  expect played(input) == """
     == ann holds 2 records ==
     Stock
       A1  x  35
@@ -266,7 +259,7 @@ test "each row awaits its own scanners, and a record in the count's minute doesn
     report ann
     """
 
-  expect printed_by(input) == """
+  expect played(input) == """
     == ann holds 5 records ==
     Stock
       A1  x  37
@@ -305,7 +298,7 @@ test "a scanner that made one of a row's counts is awaited until it follows the 
     report ann
     """
 
-  expect printed_by(input) == """
+  expect played(input) == """
     == cy holds 2 records ==
     Stock
       A1  x  38..40
@@ -347,7 +340,7 @@ test "ignored times don't show that a scanner has been heard from" {
     report ann
     """
 
-  expect printed_by(input) == """
+  expect played(input) == """
     == ann holds 4 records ==
     Stock
       A1  x  35
@@ -390,7 +383,7 @@ test "late records are ordered by their times, and are listed as corrections" {
     late count ann C3 z 9 7:00
     """
 
-  expect printed_by(input) == """
+  expect played(input) == """
     == Every scanner holds 7 records ==
     Stock
       A1  x  35
@@ -421,7 +414,7 @@ test "a late record precedes an ordinary one that had seen it, but not a late on
     late count ann B2 y 50 09:20
     """
 
-  expect printed_by(input) == """
+  expect played(input) == """
     == Every scanner holds 4 records ==
     Stock
       A1  x  50
@@ -450,7 +443,7 @@ test "a late record that's dated after an ordinary one that had seen it is a wro
     count ann B2 y 9 10:00
     """
 
-  expect printed_by(input) == """
+  expect played(input) == """
     == Every scanner holds 4 records ==
     Stock
       A1  x  35..40
@@ -482,7 +475,7 @@ test "a mistyped count is voided by value and entered again, and a mistyped lot 
     void ann late withdraw ann A1 xx 5 07:30
     """
 
-  expect printed_by(input) == """
+  expect played(input) == """
     == Every scanner holds 6 records ==
     Stock
       A1  x  37
@@ -514,7 +507,7 @@ test "two scanners that void the same record cancel just the one, and a void sur
     void ann withdraw ann A1 x 5 09:00
     """
 
-  expect printed_by(input) == """
+  expect played(input) == """
     == ann holds 3 records ==
     Stock
       A1  x  30
@@ -553,7 +546,7 @@ test "voiding a mistyped time gets the clocks trusted again" {
     late withdraw bob A1 x 5 09:00
     """
 
-  expect printed_by(input) == """
+  expect played(input) == """
     == bob holds 4 records ==
     Stock
       A1  x  33..35
@@ -596,7 +589,7 @@ test "neither a void nor its record shows that a scanner was heard from" {
     report ann
     """
 
-  expect printed_by(input) == """
+  expect played(input) == """
     == ann holds 5 records ==
     Stock
       A1  x  34
@@ -632,11 +625,11 @@ test "each void cancels the newest match that isn't voided, until there's none" 
     withdrawal,
     "void ann {withdrawal}",
   ]
-  expect played(lines).contains("Stock\n  A1  x  40\n")
+  expect played(script_of(lines)).contains("Stock\n  A1  x  40\n")
   lines.push("void ann {withdrawal}")
-  expect played(lines).count("  {withdrawal} (voided by ann)\n") == 2
+  expect played(script_of(lines)).count("  {withdrawal} (voided by ann)\n") == 2
   lines.push("void ann {withdrawal}")
-  expect played(lines) fails Invalid { line_number: 7, .. }
+  expect played(script_of(lines)) fails Invalid { line_number: 7, .. }
 }
 
 test "a void has to match every part of a record" {
@@ -651,10 +644,11 @@ test "a void has to match every part of a record" {
     "count ann A1 x 4 08:05",
   )
 
-  expect played(["count ann A1 x 4 08:00..08:05", "# oops", "void ann {other}"]) fails Invalid {
-    line_number: 4,
-    message: "ann holds no such record to void",
-  }
+  expect played(script_of([
+    "count ann A1 x 4 08:00..08:05",
+    "# oops",
+    "void ann {other}",
+  ])) fails Invalid { line_number: 4, message: "ann holds no such record to void" }
 }
 
 test "a spare fetches the records, and carries on under the same name" {
@@ -669,7 +663,7 @@ test "a spare fetches the records, and carries on under the same name" {
     report bob
     """
 
-  expect printed_by(input) == """
+  expect played(input) == """
     == bob holds 3 records ==
     Stock
       A1  x  33
@@ -703,7 +697,7 @@ test "a spare starts with no records" {
     report bob
     """
 
-  expect printed_by(input) == """
+  expect played(input) == """
     == bob holds 1 record ==
     Stock
       A1  x  40
@@ -744,7 +738,7 @@ test "a spare hasn't seen what the old scanner had" {
     count bob A1 x 40 09:00
     """
 
-  expect printed_by(input) == """
+  expect played(input) == """
     == Every scanner holds 2 records ==
     Stock
       A1  x  35..40
@@ -773,7 +767,7 @@ test "a spare is running and online, and can correct the old scanner's record" {
     late count bob A1 x 40 08:00
     """
 
-  expect printed_by(input) == """
+  expect played(input) == """
     == Every scanner holds 3 records ==
     Stock
       A1  x  40
@@ -808,7 +802,7 @@ test "a spare can itself be replaced" {
     report bob
     """
 
-  expect printed_by(input) == """
+  expect played(input) == """
     == bob holds 2 records ==
     Stock
       A1  x  35
@@ -848,7 +842,7 @@ test "a script is refused at the line that threw away a record's last copy" {
     ("tick 1\nreplace bob\ncrash ann", loss_at(4, "bob")),
   )
 
-  _ = played(["count bob A1 x 40 08:00", rest]) catch e {
+  _ = played(script_of(["count bob A1 x 40 08:00", rest])) catch e {
     expect e == loss
     return
   }
@@ -858,26 +852,36 @@ test "a script is refused at the line that threw away a record's last copy" {
 
 test "one other copy of a record is enough, even if it's unsaved or out of reach" {
   before = each("tick 1", "sync\noffline ann\ncrash cy", "sync\nreplace ann")
-  text = played(["count bob A1 x 40 08:00", before, "replace bob", "withdraw bob A1 x 5 09:00"])
+  text = played(script_of([
+    "count bob A1 x 40 08:00",
+    before,
+    "replace bob",
+    "withdraw bob A1 x 5 09:00",
+  ]))
   expect text.starts_with("== Every scanner holds 2 records ==\nStock\n  A1  x  35\n")
 }
 
 test "a spare's record follows the old scanner's once it has seen it" {
   (wait, quantity) = each(("tick 0", "35..40"), ("sync", "40"))
-  text =
-    played(["withdraw bob A1 x 5 09:00", "sync", "replace bob", wait, "count bob A1 x 40 09:00"])
+  text = played(script_of([
+    "withdraw bob A1 x 5 09:00",
+    "sync",
+    "replace bob",
+    wait,
+    "count bob A1 x 40 09:00",
+  ]))
   expect text.contains("Stock\n  A1  x  {quantity}\n")
 }
 
 test "the old scanner's wrong time gets its spare's times ignored too" {
-  text = played([
+  text = played(script_of([
     "receive bob B2 y 1 12:00",
     "receive bob B2 y 1 11:00",
     "count ann A1 x 40 08:00",
     "sync",
     "replace bob",
     "withdraw bob A1 x 5 13:00",
-  ])
+  ]))
 
   expect text.contains("  A1  x  35..40\n") and text.contains("what was seen\n  bob\n")
 }
@@ -893,7 +897,7 @@ test "a shortage is found while an offline scanner has its times ignored" {
     count ann A1 x 30 10:00
     """
 
-  expect printed_by(input) == """
+  expect played(input) == """
     == Every scanner holds 5 records ==
     Stock
       A1  x     25..30
@@ -925,7 +929,7 @@ test "a shortage is found while a spare that has seen nothing has its times igno
     withdraw bob A1 x 5 10:00
     """
 
-  expect printed_by(input) == """
+  expect played(input) == """
     == Every scanner holds 4 records ==
     Stock
       A1  x     28..33
@@ -954,7 +958,7 @@ test "a count that's entered twice isn't its own recount" {
     count ann A1 x 10 09:00
     """
 
-  expect printed_by(input) == """
+  expect played(input) == """
     == Every scanner holds 3 records ==
     Stock
       A1  x  10
@@ -988,7 +992,7 @@ test "a repeat is told by its values, and another scanner or time makes it a rec
     count ann C3 x 10 09:01
     """
 
-  expect printed_by(input) == """
+  expect played(input) == """
     == Every scanner holds 13 records ==
     Stock
       A1  x  42
@@ -1020,7 +1024,7 @@ test "a record that's still on its way when the script ends isn't lost" {
     replace bob
     """
 
-  expect play(script.parse(input), Faults { loss: 20, repeats: 10, max_delay: 3 }, 6).text == """
+  expect played(input, Faults { loss: 20, repeats: 10, max_delay: 3 }, 6) == """
     == Every scanner holds 1 record ==
     Stock
       A1  x  unknown (net movement -5)
@@ -1038,7 +1042,7 @@ test "a record that's still on its way when the script ends isn't lost" {
 
 test "a record that was never sent is lost, though a request for it is on its way" {
   input = "scanners ann bob\nwithdraw bob A1 x 5 09:00\ntick 1\nreplace bob"
-  expect play(script.parse(input), Faults { max_delay: 1 }, 1) fails Invalid {
+  expect played(input, Faults { max_delay: 1 }, 1) fails Invalid {
     line_number: 4,
     message: "replacing bob loses a record that no other scanner has saved",
   }
@@ -1046,8 +1050,11 @@ test "a record that was never sent is lost, though a request for it is on its wa
 
 // The reports without the network's numbers, or else why the script was refused.
 fn verdict_on(lines: [Text], faults: Faults, seed: Int) -> Text {
-  text = played(lines, faults, seed) catch e { return "line {e.line_number}: {e.message}" }
-  text.cut_text("Network\n").0
+  text = played(script_of(lines), faults, seed) catch e {
+    return "line {e.line_number}: {e.message}"
+  }
+
+  without_totals(text)
 }
 
 test "waiting at the end of a script changes neither its report nor its refusal" (seed: Int) {
@@ -1084,7 +1091,7 @@ test "a row doesn't await a replaced scanner for a void" {
     report bob
     """
 
-  expect printed_by(input) == """
+  expect played(input) == """
     == bob holds 3 records ==
     Stock
       A1  x  35
@@ -1126,7 +1133,7 @@ test "a row awaits a replaced scanner for a movement, even if that's been voided
     report bob
     """
 
-  expect printed_by(input) == """
+  expect played(input) == """
     == bob holds 2 records ==
     Stock
       A1  x  35

@@ -1,8 +1,7 @@
 import random
 import ./model
-import ./samples { Room, busy_rooms, elsewhere, here, random_rooms }
-
-const names: List<Text> = ["ann", "bob", "cy"]
+import ./printed { marks_in, rows_under }
+import ./samples { Room, busy_rooms, elsewhere, here, names, random_rooms, undecidable_room }
 
 fn recount(room: Room) -> Reason? { Report.of(room.merged()).lots[0].recount }
 
@@ -76,15 +75,7 @@ test "the order in which records arrive makes no difference" (seed: u32) {
 
 test "counts that couldn't be fully checked are named, and are worth recounting" {
   set_time_limit(120s)
-  var room = Room {}
-  room.enter(0, :count, 999)
-  room.enter(0, :count, 998)
-  for _ in 0..100 {
-    room.enter(1, :withdraw, 2)
-    room.enter(2, :withdraw, 4)
-  }
-
-  text = Report.of(room.merged()).text(names)
+  text = Report.of(undecidable_room().merged()).text(names)
   expect text.contains("too many orderings to tell if one fits both ann's 999 at 00:00..01:39 and")
   expect text.contains("amox (counts not fully checked)")
 }
@@ -166,17 +157,6 @@ test "prints a surplus and a shortage of one lot in the order that they happened
     """
 }
 
-// The lines below a title, with one space between their words.
-fn printed_under(title: Str, text: Str) -> List<Text> {
-  var rows = List<Text>()
-  for line in (text.cut_text("{title}\n").1 else "").lines() {
-    if not line.starts_with("  ") { break }
-    rows.push(line.words().list().join(" "))
-  }
-
-  rows
-}
-
 fn stock_row(place: Place, records: [Record]) -> Text? {
   own = records.map(record => record.entry).filter(entry => entry.place == place)
   if own.is_empty() { return none }
@@ -205,9 +185,9 @@ test "the printed stock and suspect clocks are those of trying every ordering" (
   for room in random_rooms(seed, 5) {
     journal = room.merged()
     text = Report.of(journal).text(names)
-    expect printed_under("Stock", text)
+    expect rows_under("Stock", text)
       == [here, elsewhere].filter_map(place => stock_row(place, journal.records))
-    expect printed_under(times_ignored, text) == ignored_rows(journal.records)
+    expect rows_under(times_ignored, text) == ignored_rows(journal.records)
   }
 }
 
@@ -221,7 +201,7 @@ test "of contradictions that are as bad, the first in record order is shown" {
   room.tell(1, 0)
   room.enter(0, :receive, 5, (5, 10))
   room.enter(0, :receive, 6, (0, 10))
-  expect printed_under(times_ignored, Report.of(room.merged(each(0..3))).text(names))
+  expect rows_under(times_ignored, Report.of(room.merged(each(0..3))).text(names))
     == ["ann, bob, cy", "receive ann A1 amox 5 00:05..00:10 had seen receive bob A1 amox 2 00:50"]
 }
 
@@ -269,19 +249,14 @@ test "a lot needs no recount only if its stock is certain, and its last count ca
   }
 }
 
-fn printed_marks(journal: Journal, reporter: Scanner?) -> List<Text> {
-  rows = printed_under("Unexplained differences", Report.of(journal).text(names, reporter))
-  rows.filter(row => row != "none").map(row => "{row[row.find_or_end('(')..]}")
-}
-
 test "each row awaits the scanners that trying every ordering says it does" (seed: u32) {
   set_time_limit(120s)
   for room in random_rooms(seed, 2) + busy_rooms(seed, 2) {
     for reporter in 0..3 {
       for journal in [room.journals[reporter], room.merged(reporter)] {
         found = Report.of(journal).lots.flat_map(lot => lot.differences)
-        expect printed_marks(journal, none).all(mark => mark == "")
-        expect printed_marks(journal, reporter) == found.map(difference => {
+        expect marks_in(Report.of(journal).text(names)).all(mark => mark == "")
+        expect marks_in(Report.of(journal).text(names, reporter)) == found.map(difference => {
           counts = difference.counts.map(count => count.stamp)
           awaited =
             model.awaited(counts, reporter, 3, journal.records).map(scanner => names[scanner])
@@ -299,7 +274,7 @@ test "a scanner has to be heard from since the counts that a row doesn't name, t
   room.enter(1, :count, 38, (5, 50))
   room.enter(0, :count, 40, (20, 20))
   room.enter(2, :receive, 1, (heard_at, heard_at), elsewhere)
-  expect printed_marks(room.merged(1), 1) == [mark]
+  expect marks_in(Report.of(room.merged(1)).text(names, 1)) == [mark]
 }
 
 test "a late record shows that its scanner was heard from only by its time" {
@@ -311,7 +286,7 @@ test "a late record shows that its scanner was heard from only by its time" {
   room.tell(0, 1)
   room.enter(1, :receive, 1, (moved_at, moved_at), elsewhere, is_late: true)
   room.enter(1, :receive, 1, (5, 5), elsewhere, is_late: true)
-  expect printed_marks(room.merged(), 0) == [mark]
+  expect marks_in(Report.of(room.merged()).text(names, 0)) == [mark]
 }
 
 test "counts at once by a scanner and its spare are named in the same order everywhere" {

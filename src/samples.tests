@@ -4,6 +4,8 @@ import ./journal { Journal }
 import ./order { Event, Timeline }
 import ./record { Boxes, Entry, Kind, Place, Record, Scanner, Serial, Window }
 
+pub const names: List<Text> = ["ann", "bob", "cy"]
+
 pub const here = Place { shelf: "A1", lot: "amox" }
 pub const elsewhere = Place { shelf: "B2", lot: "amox" }
 
@@ -51,6 +53,19 @@ pub fn Room.merged(self, serial: Serial = 0) -> Journal {
 }
 
 pub fn Room.events(self) -> List<Event> { Timeline.of(@merged()).events.get(here) else [] }
+
+// One box is missing, among movements of even sizes that have too many orderings to try.
+pub fn undecidable_room() -> Room {
+  var room = Room {}
+  room.enter(0, :count, 999)
+  room.enter(0, :count, 998)
+  for _ in 0..100 {
+    room.enter(1, :withdraw, 2)
+    room.enter(2, :withdraw, 4)
+  }
+
+  room
+}
 
 // This many rooms whose clocks are honest, and as many again where some times are wrong. Then
 // the same with late records. Each kind has one more room, with spares.

@@ -1,5 +1,6 @@
 import ./network { Faults }
 import ./playback
+import ./printed { differences_in, played }
 import ./samples { elsewhere, here }
 
 type Few = Int where 1 <= it <= 5
@@ -40,19 +41,19 @@ test "the report never goes against what really happened" (
   }
 }
 
-// The differences that are printed if each scanner reports after each of its records.
-fn differences_on_an_honest_day(shape: Shape, seed: Int) -> List<Text> {
-  Script { names, steps } = generate(Shape { ..shape, theft: 0 }, seed).script
+// A generated day with no thief, on which each scanner reports after each of its records.
+fn honest_workday(shape: Shape, seed: Int) -> Text {
+  day = generate(Shape { ..shape, theft: 0 }, seed).script
   var with_reports = List<Step>()
-  for step in steps {
+  for step in day.steps {
     with_reports.push(step)
     if step is :enter(scanner, _) { with_reports.push(:act(scanner, :report)) }
   }
 
-  faults = Faults { loss: 40, repeats: 20, max_delay: 5 }
-  text = playback.play(Script { names, steps: with_reports }, faults, seed).text
-  text.lines().filter(line => line.contains("'s ")).map(line => "{line}")
+  Script { ..day, steps: with_reports }.text()
 }
+
+const bad_network = Faults { loss: 40, repeats: 20, max_delay: 5 }
 
 test "with no thief, every difference that a scanner reports awaits somebody" (
   seed: Int,
@@ -61,11 +62,13 @@ test "with no thief, every difference that a scanner reports awaits somebody" (
 ) {
   set_time_limit(120s)
   shape = Shape { scanners: Positive(scanners), shelves: 1, records: 30, slack: u16(slack - 1) }
-  for row in differences_on_an_honest_day(shape, seed) { expect row.contains("(awaiting ") }
+  text = played(honest_workday(shape, seed), bad_network, seed)
+  for row in differences_in(text) { expect row.contains("(awaiting ") }
 }
 
 test "scanners do report differences on an honest day, while they lack records" {
-  expect not differences_on_an_honest_day(Shape { shelves: 1, records: 30 }, 1).is_empty()
+  text = played(honest_workday(Shape { shelves: 1, records: 30 }, 1), bad_network)
+  expect not differences_in(text).is_empty()
 }
 
 test "a busy thief is noticed in every lot" {
