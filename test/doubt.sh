@@ -2,11 +2,18 @@
 # Long runs of counts whose turns are all in doubt. Each takes $PROGRAM a second or two.
 set -eu
 
-# Three scanners share their records now and then. `slack` is in hours, `stolen` boxes vanish
-# halfway, and if `is_mistyped`, one wrong time gets all their times ignored. If `has_late`, about
-# one record in a hundred is marked late.
-play() {
-  awk -v slack="$1" -v stolen="$2" -v is_mistyped="$3" -v has_late="${4:-0}" 'BEGIN {
+play() { timeout 30 "$PROGRAM" run script > out; }
+expect_no_difference() { grep -A1 -xF 'Unexplained differences' out | grep -qxF '  none'; }
+
+# Three scanners share their records now and then. Each of these settings is 0 unless it's given:
+#   slack_hours=N   each record's bounds are this far apart
+#   stolen=N        this many boxes vanish halfway
+#   is_mistyped=1   one wrong time gets all their times ignored
+#   has_late=1      about one record in a hundred is marked late
+play_long_day() (
+  export slack_hours=0 stolen=0 is_mistyped=0 has_late=0 "$@"
+  awk -v slack=$slack_hours -v stolen=$stolen -v is_mistyped=$is_mistyped -v has_late=$has_late '
+  BEGIN {
     print "scanners s0 s1 s2"
     if (is_mistyped) print "receive s0 B2 zinc 1 99999:00"
     stock = 500
@@ -21,23 +28,22 @@ play() {
       if (n % 50 == 0) print "sync"
     }
   }' > script
-  timeout 30 "$PROGRAM" run script > out
-  if [ "$3" = 1 ]; then grep -qxF '  s0, s1, s2' out; fi
-}
+  play
+  if [ $is_mistyped = 1 ]; then grep -qxF '  s0, s1, s2' out; fi
+)
 
 # Whether the doubt comes from a wrong clock or from wide bounds, the report comes in good time. It
 # has no difference without a theft, and just the one with it.
-for doubt in '0 1' '5 0' '30 0'; do
-  set -- $doubt
-  play "$1" 0 "$2"
-  grep -A1 -xF 'Unexplained differences' out | grep -qxF '  none'
-  play "$1" 400 "$2"
+for doubt in is_mistyped=1 slack_hours=5 slack_hours=30; do
+  play_long_day $doubt
+  expect_no_difference
+  play_long_day $doubt stolen=400
   [ "$(grep -cE 'shortage of|surplus of|ordering' out)" = 1 ]
   grep -qF 'shortage of' out
 done
 
 # With the times ignored, each late record overlaps every count before it. A theft is still found.
-play 0 450 1 1
+play_long_day is_mistyped=1 has_late=1 stolen=450
 [ "$(grep -c 'shortage of' out)" = 1 ]
 
 # Counts that agree as they're listed needn't be compared, however many movements they overlap.
@@ -49,8 +55,8 @@ awk 'BEGIN {
     print kind, "bob A1 amox", n % 9, "01:01"
   }
 }' > script
-timeout 30 "$PROGRAM" run script > out
-grep -A1 -xF 'Unexplained differences' out | grep -qxF '  none'
+play
+expect_no_difference
 
 # A pile of slips is entered late, each with the same bounds, and half were taken before a count.
 awk 'BEGIN {
@@ -59,9 +65,9 @@ awk 'BEGIN {
   print "count ann A1 amox 2500 10:00"
   for (n = 0; n < 5000; n++) print "late withdraw ann A1 amox 1 09:00..11:00"
 }' > script
-timeout 30 "$PROGRAM" run script > out
+play
 grep -qxF '  A1  amox  -2500..2500' out
-grep -A1 -xF 'Unexplained differences' out | grep -qxF '  none'
+expect_no_difference
 [ "$(grep -c '^  late withdraw' out)" = 5000 ]
 
 # With a wrong time, each late withdrawal may precede any count that was entered before it. The
@@ -76,7 +82,7 @@ awk 'BEGIN {
   print "report ann"
   print "void ann receive ann B2 zinc 1 99999:00"
 }' > script
-timeout 30 "$PROGRAM" run script > out
+play
 grep -qxF '  count ann A1 amox 500 01:30 had seen receive ann B2 zinc 1 99999:00' out
 [ "$(grep -c 'Times ignored' out)" = 1 ]
 [ "$(grep -A1 -xF 'Unexplained differences' out | grep -cxF '  none')" = 2 ]
