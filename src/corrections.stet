@@ -147,7 +147,7 @@ pub fn without_voided(journal: Journal) -> Journal {
   claim is_left_of(result, journal)
 
   voided = voiders_by_id(journal.records)
-  var left = Journal(journal.fleet.scanners, journal.fleet.spares)
+  var left = Journal(journal.fleet)
 
   // How many of a device's first n records are left, for each n so far.
   var kept = List.filled(journal.positions.size, List.filled(1, Size(0)))

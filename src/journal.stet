@@ -1,6 +1,7 @@
 // The records that one scanner holds. A record is only added after all that its maker had seen, so
 // one number for each device says exactly what a journal holds.
-import ./record { Entry, Fleet, Id, Record, Scanner, Serial, Stamp }
+import ./fleet { Fleet }
+import ./record { Entry, Id, Record, Serial, Stamp }
 import ./rules { follows, saw }
 
 pub type Journal {
@@ -54,11 +55,10 @@ spec fn made_by(serial: Int, records: [Record]) -> Int {
   records.count(record => record.stamp.serial == serial)
 }
 
-pub fn Journal.new(scanners: Size, spares: [Scanner] = []) -> Journal {
-  claim result.records.is_empty() and result.fleet == Fleet { scanners, spares }
+pub fn Journal.new(fleet: Fleet) -> Journal {
+  claim result.records.is_empty() and result.fleet == fleet
 
-  positions = List.filled(scanners + spares.size, List<Size>())
-  Journal { fleet: Fleet { scanners, spares }, records: [], positions }
+  Journal { fleet, records: [], positions: List.filled(fleet.size(), List<Size>()) }
 }
 
 // How many of each device's records are here.
@@ -89,7 +89,7 @@ pub fn Journal.merge(edit self, record: Record) {
 }
 
 // Adds a new record, which has seen everything that's here.
-pub fn Journal.enter(edit self, serial: Scanner, entry: Entry, voids: Id? = none) {
+pub fn Journal.enter(edit self, serial: Serial, entry: Entry, voids: Id? = none) {
   spec next = Stamp { scanner: old @fleet.scanner_of(serial), serial, seen: old @held() }
   claim @records == old @records + [Record { stamp: next, entry, voids }]
   claim every earlier in old @records { saw(@records[@records.size - 1].stamp, earlier.stamp) }

@@ -1,8 +1,11 @@
+import ./fleet { Fleet }
 import ./samples { receipt }
+
+const pair = Fleet { scanners: 2 }
 
 // Scanner 1 makes a record between two of scanner 0's, and each has seen those before it.
 fn three_records() -> Journal {
-  var journal = Journal(2)
+  var journal = Journal(pair)
   journal.enter(0, receipt(1))
   journal.enter(1, receipt(2))
   journal.enter(0, receipt(3))
@@ -17,7 +20,7 @@ test "a record that arrives twice is kept once" {
 
 test "a record is refused until all that it had seen has arrived" {
   records = three_records().records
-  var journal = Journal(2)
+  var journal = Journal(pair)
   for record in reverse records { journal.merge(record) }
   expect journal.held() == [1, 0]
   journal.merge(records[2])
@@ -45,7 +48,7 @@ expect three_records().last_seen_by(0) == []
 expect three_records().last_seen_by(2) == [0, 1]
 
 test "a run of late records is listed just for a scanner's first record to have seen it" {
-  var journal = Journal(2)
+  var journal = Journal(pair)
   for is_late in [true, false, true, true] { journal.enter(0, Entry { ..receipt(1), is_late }) }
   for _ in 0..2 { journal.enter(1, receipt(2)) }
   expect journal.last_seen_by(4) == [1, 2, 3]

@@ -1,6 +1,7 @@
 // Runs the nodes on a simulated network, which loses, repeats, delays and reorders their packets.
 // Its ticks have nothing to do with the minutes in records.
 import random
+import ./fleet { Fleet }
 import ./node { Node, Packet }
 import ./record { Entry, Id, Record, Scanner, Serial }
 
@@ -31,11 +32,14 @@ pub type Network {
   pub readonly totals: Totals = Totals {},
   in_flight: Map<Int, List<Packet>> = Map(),  // by the tick when they arrive
   retired: List<Retired> = [],
+  fleet: Fleet,
   faults: Faults,
   rng: random.Rng,
 }
+  claim @devices.size == @fleet.scanners and @totals.replaced == @retired.size
+
   // The next spare's serial isn't in use.
-  claim every device in @devices { device.node.serial < @devices.size + @totals.replaced }
+  claim every device in @devices { device.node.serial < @fleet.scanners + @retired.size }
 
   // Whatever the network does, each device still has all that it had saved, until it's replaced.
   claim every method {
@@ -55,10 +59,9 @@ spec fn are_same_devices(before: [Device], after: [Device]) -> Bool {
     and every scanner, device in before { after[scanner].node.serial == device.node.serial }
 }
 
-// `spares` are the scanners that will be replaced, in turn.
-pub fn Network.new(scanners: Size, faults: Faults, seed: Int, spares: [Scanner] = []) -> Network {
-  devices = List.filled_by(scanners, scanner => Device { node: Node(scanner, scanners, spares) })
-  Network { devices, faults, rng: random.new(seed) }
+pub fn Network.new(fleet: Fleet, faults: Faults, seed: Int) -> Network {
+  devices = List.filled_by(fleet.scanners, serial => Device { node: Node(serial, fleet) })
+  Network { devices, fleet, faults, rng: random.new(seed) }
 }
 
 pub fn Network.enter(edit self, scanner: Scanner, entry: Entry, voids: Id? = none) {
@@ -83,16 +86,19 @@ pub fn Network.crash(edit self, scanner: Scanner) {
 
 pub fn Network.restart(edit self, scanner: Scanner) { @devices[scanner].is_running = true }
 
+fn Network.next_spare(self) -> Serial { @fleet.spare_after(@retired.size) }
+
 // Puts the next spare in the scanner's place.
 pub fn Network.replace(edit self, scanner: Scanner) {
-  require @devices[scanner].node.journal.fleet.spares[@totals.replaced] == scanner
+  require @fleet.scanner_of(@next_spare()) == scanner
   claim @devices[scanner].is_running and @devices[scanner].is_online
   claim @devices[scanner].node.journal.records.is_empty()
-  claim @devices[scanner].node.serial == @devices.size + old @totals.replaced
+  claim @devices[scanner].node.serial == @fleet.scanners + old @retired.size
   claim every other, device in old @devices { other == scanner or @devices[other] == device }
   claim @totals == Totals { ..old @totals, replaced: @totals.replaced }
   claim @totals.replaced == old @totals.replaced + 1
 
+  spare = Node(@next_spare(), @fleet)
   broken = @devices[scanner].node
   @retired.push(Retired {
     serial: broken.serial,
@@ -100,8 +106,7 @@ pub fn Network.replace(edit self, scanner: Scanner) {
     held: broken.journal.held(),
   })
 
-  node = Node(@devices.size + @totals.replaced, @devices.size, broken.journal.fleet.spares)
-  @devices[scanner] = Device { node }
+  @devices[scanner] = Device { node: spare }
   @totals.replaced += 1
 }
 
@@ -121,7 +126,7 @@ pub fn Network.overdue_at(self, reporter: Scanner) -> List<Record> {
   for retired in @retired { overdue.extend(retired.made[held[retired.serial]..]) }
   for device in @devices {
     serial = device.node.serial
-    if serial >= @devices.size { overdue.append(device.node.made_after(held[serial])) }
+    if @fleet.is_spare(serial) { overdue.append(device.node.made_after(held[serial])) }
   }
 
   overdue

@@ -1,3 +1,4 @@
+import ./fleet { Fleet }
 import ./order { Timeline }
 import ./record { Boxes }
 import ./samples { receipt }
@@ -25,7 +26,7 @@ test "whatever fails, every node ends with each record once, in the same timelin
   faults: Faults,
   seed: Int,
 ) {
-  var network = Network(3, faults, seed), entered = List<Boxes>()
+  var network = Network(Fleet { scanners: 3 }, faults, seed), entered = List<Boxes>()
   for action in [Action.enter(0), :enter(1), :enter(2), :tick] + actions {
     network.act(action, edit entered)
   }
@@ -38,7 +39,7 @@ test "whatever fails, every node ends with each record once, in the same timelin
 }
 
 test "an offline node hears nothing, and its earlier records travel by way of others" {
-  var network = Network(3, Faults { loss: 50, repeats: 50 }, 1)
+  var network = Network(Fleet { scanners: 3 }, Faults { loss: 50, repeats: 50 }, 1)
   network.set_online(2, false)
   network.enter(0, receipt(1))
   network.sync()
@@ -52,7 +53,7 @@ test "an offline node hears nothing, and its earlier records travel by way of ot
 
 test "a crash loses only what arrived in the last tick" {
   ticks = each(1, 2)
-  var network = Network(2, Faults {}, 1)
+  var network = Network(Fleet { scanners: 2 }, Faults {}, 1)
   network.enter(0, receipt(1))
   for _ in 0..ticks { network.tick() }
   network.crash(1)
@@ -61,21 +62,21 @@ test "a crash loses only what arrived in the last tick" {
 }
 
 test "packets are lost and repeated about as often as asked" {
-  var network = Network(2, Faults { loss: 30, repeats: 10 }, 1)
+  var network = Network(Fleet { scanners: 2 }, Faults { loss: 30, repeats: 10 }, 1)
   for _ in 0..5_000 { network.tick() }
   expect network.totals.sent == 10_000
   expect 900 < network.totals.repeated < 1_100 and 3_100 < network.totals.lost < 3_500
 }
 
 test "a node that's offline or has crashed sends nothing" {
-  var network = Network(2, Faults {}, 1)
+  var network = Network(Fleet { scanners: 2 }, Faults {}, 1)
   if each(true, false) { network.set_online(0, false) } else { network.crash(0) }
   network.tick()
   expect network.totals.sent == 1 and network.totals.lost == 1
 }
 
 test "a packet is late by anything up to the longest delay" {
-  var network = Network(2, Faults { max_delay: 3 }, 1)
+  var network = Network(Fleet { scanners: 2 }, Faults { max_delay: 3 }, 1)
   for _ in 0..100 {
     network.send(Packet { from: 0, to: 1, message: :request([0, 0]) })
   }
@@ -98,7 +99,7 @@ test "after a sync, a spare holds what the others do, and no record is lost unno
 ) {
   spares: List<Scanner> =
     changes.filter_map(change => if change is :replace(who) { Scanner(who) } else { none })
-  var network = Network(3, faults, seed, spares), entered = List<Boxes>()
+  var network = Network(Fleet { scanners: 3, spares }, faults, seed), entered = List<Boxes>()
   for change in changes {
     match change {
       :replace(who) => {
@@ -125,7 +126,8 @@ test "a spare that records at once hides none of the old scanner's records" (
   faults: Faults,
   seed: Int,
 ) {
-  var network = Network(3, faults, seed, [1, 1]), entered = List<Boxes>()
+  var network = Network(Fleet { scanners: 3, spares: [1, 1] }, faults, seed)
+  var entered = List<Boxes>()
   network.act(:enter(1), edit entered)
   for _ in 0..2 {
     network.sync()
@@ -142,7 +144,7 @@ test "healing ends on the first tick when nothing is lost and all are in sync" (
   ticks: u8,
   seed: Int,
 ) {
-  var network = Network(3, faults, seed, [1])
+  var network = Network(Fleet { scanners: 3, spares: [1] }, faults, seed)
   network.enter(1, receipt(7))
   for _ in 0..ticks { network.tick() }
   network.replace(1)

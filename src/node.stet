@@ -2,6 +2,7 @@
 //
 // It keeps asking its peers in turn for what it lacks. Nothing is acknowledged and nothing is
 // remembered about a peer, so the next request makes up for any lost message or crash.
+import ./fleet { Fleet }
 import ./journal { Journal }
 import ./record { Entry, Id, Record, Scanner, Serial }
 import ./rules { saw }
@@ -29,10 +30,9 @@ pub spec fn Node.has_saved_all_of(self, earlier: Node) -> Bool {
     and every at in 0..earlier.saved { @journal.records.get(at) == earlier.journal.records.get(at) }
 }
 
-pub fn Node.new(serial: Serial, scanners: Size, spares: [Scanner] = []) -> Node {
-  journal = Journal(scanners, spares)
-  scanner = journal.fleet.scanner_of(serial)
-  Node { scanner, serial, journal, last_asked: scanner }
+pub fn Node.new(serial: Serial, fleet: Fleet) -> Node {
+  scanner = fleet.scanner_of(serial)
+  Node { scanner, serial, journal: Journal(fleet), last_asked: scanner }
 }
 
 // A new record is saved before any peer can hear of it. Otherwise a crash could lose it, and its

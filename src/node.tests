@@ -1,4 +1,7 @@
+import ./fleet { Fleet }
 import ./samples { receipt }
+
+const pair = Fleet { scanners: 2 }
 
 // Delivers one request, and its reply.
 fn pull(edit asker: Node, edit peer: Node) {
@@ -7,7 +10,7 @@ fn pull(edit asker: Node, edit peer: Node) {
 }
 
 test "a crash keeps a node's own records, and what it loses is fetched again" {
-  var ann = Node(0, 2), bob = Node(1, 2)
+  var ann = Node(0, pair), bob = Node(1, pair)
   ann.enter(receipt(1))
   bob.enter(receipt(2))
   pull(edit ann, edit bob)
@@ -19,7 +22,7 @@ test "a crash keeps a node's own records, and what it loses is fetched again" {
 }
 
 test "what a record had seen is saved with it" {
-  var ann = Node(0, 2), bob = Node(1, 2)
+  var ann = Node(0, pair), bob = Node(1, pair)
   bob.enter(receipt(2))
   pull(edit ann, edit bob)
   ann.enter(receipt(1))
@@ -28,7 +31,7 @@ test "what a record had seen is saved with it" {
 }
 
 test "a long backlog comes a message at a time" {
-  var ann = Node(0, 2), bob = Node(1, 2)
+  var ann = Node(0, pair), bob = Node(1, pair)
   for _ in 0..150 { bob.enter(receipt(1)) }
   pull(edit ann, edit bob)
   expect ann.journal.held() == [0, 100]
@@ -37,7 +40,7 @@ test "a long backlog comes a message at a time" {
 }
 
 test "a node asks each of its peers in turn" {
-  var node = Node(1, 3), alone = Node(0, 1)
+  var node = Node(1, Fleet { scanners: 3 }), alone = Node(0, Fleet { scanners: 1 })
   for peer in [2, 0, 2] { expect node.ask_next_peer()?.to == peer }
   expect alone.ask_next_peer() is none
 }

@@ -1,5 +1,6 @@
 // Plays a script on the simulated network.
 import ./corrections
+import ./fleet { Fleet }
 import ./network { Faults, Network, Totals }
 import ./overdue { Overdue }
 import ./record { Scanner }
@@ -13,7 +14,7 @@ pub data Outcome { report: Report, text: Text }
 pub fn play(script: Script, faults: Faults, seed: Int) -> Outcome {
   replacements = script.replacements()
   spares = replacements.map(replacement => replacement.scanner)
-  var network = Network(script.names.size, faults, seed, spares), text = ""
+  var network = Network(Fleet { scanners: script.names.size, spares }, faults, seed), text = ""
   for step in script.steps {
     match step {
       :enter(scanner, entry) => network.enter(scanner, entry)

@@ -9,14 +9,6 @@ pub type Scanner = Size
 // old one made, so each device numbers its own.
 pub type Serial = Size
 
-// Every device. Each scanner's first has that scanner's position as its serial. Then come the
-// spares, in the order that they're used, each given by the scanner whose place it takes.
-pub data Fleet { scanners: Size, spares: List<Scanner> }
-
-pub fn Fleet.scanner_of(self, serial: Serial) -> Scanner {
-  if serial < @scanners { serial } else { @spares[serial - @scanners] }
-}
-
 // Minutes since midnight on the first day.
 pub type Minute = Int where it >= 0
 

@@ -1,5 +1,6 @@
 // Builds journals for tests, with no network.
 import random
+import ./fleet { Fleet }
 import ./journal { Journal }
 import ./order { Event, Timeline }
 import ./record { Boxes, Entry, Kind, Place, Record, Scanner, Serial, Window }
@@ -14,11 +15,12 @@ pub fn receipt(boxes: Boxes) -> Entry {
 }
 
 // Three scanners, which only hear of each other's records when a test says so.
-pub data Room { journals: List<Journal> = List.filled(3, Journal(3)) }
+pub data Room { journals: List<Journal> = List.filled(3, Journal(Fleet { scanners: 3 })) }
 
 // The same three, and then a spare for each of these scanners.
 pub fn Room.with_spares(spares: [Scanner]) -> Room {
-  Room { journals: List.filled(3 + spares.size, Journal(3, spares)) }
+  fleet = Fleet { scanners: 3, spares }
+  Room { journals: List.filled(fleet.size(), Journal(fleet)) }
 }
 
 pub fn Room.enter(
