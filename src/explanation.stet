@@ -10,7 +10,8 @@ data Progress { done: List<Size>, stock: Int? }
 // This is as hard as subset sum, so it gives up when it has tried `max_steps` partial orderings.
 // A count whose position is in `excused` may find anything, and is still a new baseline.
 pub fn search(events: [Event], max_steps: Int, excused: Set<Size> = Set()) -> Outcome {
-  chains = chains_to_try(events)
+  // Each chain need only be tried in the order that it's listed.
+  chains = history.chains_by(events, _ => true, may_as_well_precede)
   counts = history.chains_of(events, event => event.is_count())
   is_forced = List.filled_by(events.size, at => {
     not events[at].is_count() and history.is_settled(at, counts, events)
@@ -36,19 +37,6 @@ pub fn search(events: [Event], max_steps: Int, excused: Set<Size> = Set()) -> Ou
   }
 
   :impossible
-}
-
-// Lists of positions, each of which need only be tried in the order that it's listed.
-fn chains_to_try(events: [Event]) -> List<List<Size>> {
-  var chains = List<List<Size>>()
-  for at, event in events {
-    match chains.find_where(chain => may_as_well_precede(events[chain[chain.size - 1]], event)) {
-      some(own) => chains[own].push(at)
-      none => chains.push([at])
-    }
-  }
-
-  chains
 }
 
 // `first` is listed before `second`. Two late movements of the same size could swap turns with no

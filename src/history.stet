@@ -46,14 +46,19 @@ pub fn History.of(events: [Event]) -> History {
 
 // Whether these are positions of one scanner's events, each known to precede the next.
 spec fn is_chain(chain: [Size], events: [Event]) -> Bool {
+  is_chain_by(chain, events, precedes_on_scanner)
+}
+
+// Whether these are rising positions of events, each of which leads to the next.
+spec fn is_chain_by(chain: [Size], events: [Event], leads_to: fn(Event, Event) -> Bool) -> Bool {
   (every at in chain { at < events.size }) and every b, later in chain {
-    (b == 0 or continues(events[later], events[chain[b - 1]]))
+    (b == 0 or leads_to(events[chain[b - 1]], events[later]))
       and every a in 0..b { chain[a] < later }
   }
 }
 
-fn continues(event: Event, earlier: Event) -> Bool {
-  event.stamp.scanner == earlier.stamp.scanner and earlier.precedes(event)
+fn precedes_on_scanner(first: Event, second: Event) -> Bool {
+  first.stamp.scanner == second.stamp.scanner and first.precedes(second)
 }
 
 // The positions of the chosen events, in a list for each scanner that has any. A scanner gets
@@ -66,10 +71,27 @@ pub fn chains_of(events: [Event], is_chosen: fn(Event) -> Bool) -> List<List<Siz
     }
   }
 
+  chains_by(events, is_chosen, precedes_on_scanner)
+}
+
+// Adds each chosen event's position to the first chain whose last event leads to it, or to a new
+// one.
+pub fn chains_by(
+  events: [Event],
+  is_chosen: fn(Event) -> Bool,
+  leads_to: fn(Event, Event) -> Bool,
+) -> List<List<Size>> {
+  claim every chain in result { is_chain_by(chain, events, leads_to) }
+  claim every at, event in events {
+    if is_chosen(event) {
+      any chain in result { chain.has(at) }
+    }
+  }
+
   var chains = List<List<Size>>()
   for at, event in events {
     invariant every chain in chains {
-      chain.size > 0 and is_chain(chain, events) and every done in chain { done < at }
+      chain.size > 0 and is_chain_by(chain, events, leads_to) and every done in chain { done < at }
     }
 
     // No chosen event has been left out so far.
@@ -80,7 +102,7 @@ pub fn chains_of(events: [Event], is_chosen: fn(Event) -> Bool) -> List<List<Siz
     }
 
     if not is_chosen(event) { continue }
-    match chains.find_where(chain => continues(event, events[chain[chain.size - 1]])) {
+    match chains.find_where(chain => leads_to(events[chain[chain.size - 1]], event)) {
       some(own) => chains[own].push(at)
       none => chains.push([at])
     }
