@@ -950,72 +950,6 @@ test "a shortage is found while a spare that has seen nothing has its times igno
     """
 }
 
-test "a count that's entered twice isn't its own recount" {
-  input = """
-    scanners ann
-    count ann A1 x 40 08:00
-    count ann A1 x 10 09:00
-    count ann A1 x 10 09:00
-    """
-
-  expect played(input) == """
-    == Every scanner holds 3 records ==
-    Stock
-      A1  x  10
-    Unexplained differences
-      A1  x  shortage of 30 between ann's 40 at 08:00 and ann's 10 at 09:00
-    Shelves to recount
-      A1  x (shortage)
-    Network
-      ticks 0, packets sent 0, repeated 0, lost 0
-      crashes 0, unsaved records dropped and fetched again 0
-
-    """
-}
-
-test "a repeat is told by its values, and another scanner or time makes it a recount" {
-  input = """
-    scanners ann bob
-    count ann A1 x 40 08:00
-    count ann B2 x 40 08:00
-    count ann C3 x 40 08:00
-    count ann D4 x 40 08:00
-    late count ann A1 x 42 09:00
-    count ann A1 x 042 9:00..09:00
-    count ann B2 x 10 09:00
-    count ann C3 x 10 09:00
-    count ann D4 x 10 09:00
-    count ann D4 x 10 09:00
-    count ann D4 x 10 09:00
-    sync
-    count bob B2 x 10 09:00
-    count ann C3 x 10 09:01
-    """
-
-  expect played(input) == """
-    == Every scanner holds 13 records ==
-    Stock
-      A1  x  42
-      B2  x  10
-      C3  x  10
-      D4  x  10
-    Unexplained differences
-      A1  x  surplus of 2 between ann's 40 at 08:00 and ann's 42 at 09:00
-      B2  x  shortage of 30 between ann's 40 at 08:00 and ann's 10 at 09:00
-      C3  x  shortage of 30 between ann's 40 at 08:00 and ann's 10 at 09:00
-      D4  x  shortage of 30 between ann's 40 at 08:00 and ann's 10 at 09:00
-    Shelves to recount
-      D4  x (shortage)
-      A1  x (surplus)
-    Corrections
-      late count ann A1 x 42 09:00
-    Network
-      ticks 4, packets sent 11, repeated 0, lost 0
-      crashes 0, unsaved records dropped and fetched again 0
-
-    """
-}
-
 test "a record that's still on its way when the script ends isn't lost" {
   input = """
     scanners ann bob

@@ -11,19 +11,9 @@ import ./journal { Journal }
 import ./order { Event, Timeline }
 import ./overdue { Lacked, Overdue }
 import ./record { Place, Record, Scanner }
+import ./recounts { Reason }
 import ./rules
 import ./selection { Span }
-
-// Why a lot is worth recounting, most pressing first.
-pub table Reason | text: Str {
-  shortage       | "shortage"
-  below_zero     | "may be below zero"
-  mismatch       | "counts don't add up"
-  surplus        | "surplus"
-  undecided      | "counts not fully checked"
-  uncertain      | "order unknown"
-  never_counted  | "never counted"
-}
 
 pub data Lot {
   place: Place,
@@ -245,56 +235,13 @@ fn Lot.of(place: Place, events: [Event]) -> Lot {
 
   quantity = balance.quantity(History.of(events))
   found = differences.find(events)
-  recount = Reason.all.first_where(reason => {
-    doubt_about(quantity) == reason or has_open_difference(reason, found, events)
-  })
-
   Lot {
     place,
     quantity,
     net_movement: events.sum(event => event.change()),
     differences: found,
-    recount,
+    recount: recounts.most_pressing(quantity, found, events),
   }
-}
-
-// Finding that there's no recount takes a pass over the events, so this stops at the newest such.
-fn has_open_difference(reason: Reason, found: [Difference], events: [Event]) -> Bool {
-  open = found.find_last_where(difference => {
-    reason_for(difference) == reason and not was_recounted(difference, events)
-  })
-
-  open is not none
-}
-
-// A later count either confirms the stock, or has a difference of its own. But a repeat may be just
-// a double entry.
-fn was_recounted(difference: Difference, events: [Event]) -> Bool {
-  recount = events.find_last_where(event => {
-    event.is_count()
-      and difference.counts.all(count => count.precedes(event) and not is_repeat(event, count))
-  })
-
-  recount is not none
-}
-
-fn is_repeat(count: Event, other: Event) -> Bool {
-  (count.stamp.scanner, count.boxes, count.window)
-    == (other.stamp.scanner, other.boxes, other.window)
-}
-
-fn reason_for(difference: Difference) -> Reason {
-  match difference.finding {
-    :gap(:shortage, _) => :shortage
-    :gap(:surplus, _) => :surplus
-    :mismatch => :mismatch
-    :undecided => :undecided
-  }
-}
-
-fn doubt_about(quantity: Span?) -> Reason? {
-  span = quantity else return :never_counted
-  if span.low < 0 { :below_zero } else if span.low < span.high { :uncertain } else { none }
 }
 
 // The scanners that may hold a record which the reporter lacks, and which explains the difference.
