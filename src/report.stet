@@ -1,13 +1,13 @@
 // What one scanner's records say: quantities, unexplained differences and shelves to recount.
 part proofs/report
 
-import unicode
 import ./balance
 import ./clocks { Contradiction }
 import ./corrections { Correction }
 import ./differences { Difference }
 import ./history { History, ranks_in }
 import ./journal { Journal }
+import ./layout
 import ./order { Event, Timeline }
 import ./overdue { Lacked, Overdue }
 import ./record { Place, Record, Scanner }
@@ -305,35 +305,33 @@ pub fn Report.text(
   reporter: Scanner? = none,
   overdue: Overdue = Overdue {},
 ) -> Text {
-  var sections: List<Text> = [
-    section("Stock", @lots.map(lot => lot.row(lot.quantity_text()))),
-    section("Unexplained differences", @lots.flat_map(lot => lot.differences.map(found => {
+  sections: List<Text> = [
+    layout.columns("Stock", @lots.map(lot => lot.row(lot.quantity_text()))),
+    layout.columns("Unexplained differences", @lots.flat_map(lot => lot.differences.map(found => {
       lot.row(
         describe(found, names) + @awaiting_mark(found, names, reporter, overdue.at(lot.place))
       )
     }))),
-    section("Shelves to recount", @recount_rows()),
+    layout.columns("Shelves to recount", @recount_rows()),
+    corrections_section(@corrections, names),
+    ignored_times_section(self, names),
   ]
-
-  if not @corrections.is_empty() {
-    sections.push("Corrections\n" + @corrections.map(row => "  {row.text(names)}\n").join(""))
-  }
-
-  if not @suspect_clocks.is_empty() {
-    suspects = @suspect_clocks.map(scanner => names[scanner]).join(", ")
-    sections.push("Times ignored, as they contradict what was seen\n  {suspects}\n")
-  }
-
-  if @worst_contradiction is some(worst) {
-    sections.push("  {worst.record.line(names)} had seen {worst.seen.line(names)}\n")
-  }
 
   sections.join("")
 }
 
-pub fn section(title: Str, rows: [List<Text>]) -> Text {
-  if rows.is_empty() { return "{title}\n  none\n" }
-  "{title}\n" + unicode.format_table(rows, []).lines().map(line => "  {line}\n").join("")
+fn corrections_section(rows: [Correction], names: [Text]) -> Text {
+  if rows.is_empty() { return "" }
+  layout.section("Corrections", rows.map(row => row.text(names)))
+}
+
+fn ignored_times_section(report: Report, names: [Text]) -> Text {
+  if report.suspect_clocks.is_empty() { return "" }
+  worst = report.worst_contradiction else panic("times are only ignored for a contradiction")
+  layout.section("Times ignored, as they contradict what was seen", [
+    report.suspect_clocks.map(scanner => names[scanner]).join(", "),
+    "{worst.record.line(names)} had seen {worst.seen.line(names)}",
+  ])
 }
 
 fn Lot.row(self, detail: Str) -> List<Text> { [@place.shelf, @place.lot, detail] }

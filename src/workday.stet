@@ -1,8 +1,8 @@
 // Makes up a script for a stockroom whose true stock is known, to compare a report with.
 import cli
 import random
+import ./layout
 import ./record { Boxes, Entry, Kind, Minute, Place, Scanner, Window }
-import ./report
 import ./script { Script, Step }
 
 pub type Positive = u16 where it >= 1
@@ -110,7 +110,7 @@ fn Truth.work(edit self, edit rng: random.Rng) -> (Kind, Boxes) {
 }
 
 pub fn Workday.truth_text(self) -> Text {
-  report.section("What is really on the shelves", @truths.map(truth => truth.row()))
+  layout.columns("What is really on the shelves", @truths.map(truth => truth.row()))
 }
 
 fn Truth.row(self) -> List<Text> {
