@@ -7,7 +7,7 @@ import ./explanation
 import ./gaps { Gap, Side }
 import ./history { History }
 import ./order { Event, agrees_with }
-import ./record { Record }
+import ./record { Record, Scanner }
 import ./rules { rank }
 import ./selection { Span }
 
@@ -21,6 +21,7 @@ pub data Difference {
   finding: Finding,
   counts: List<Event>,
   allows_for_gaps: Bool = false,  // whether there are gaps among them, which aren't its cause
+  awaited: List<Scanner> = [],    // in a scanner's own report, who could still explain it
 } where counts.size >= 2
 
 pub spec fn Difference.start(self, ordering: [Record]) -> Int { rank(@counts[0].stamp, ordering) }

@@ -1,8 +1,8 @@
 // Plays a script on the simulated network.
+import ./awaiting { Reporter }
 import ./corrections
 import ./fleet { Fleet }
 import ./network { Faults, Network, Totals }
-import ./overdue { Overdue }
 import ./record { Scanner }
 import ./report { Report }
 import ./script { Invalid, Replacement, Script, Void }
@@ -32,8 +32,7 @@ pub fn play(script: Script, faults: Faults, seed: Int) -> Outcome {
       :act(scanner, :restart) => network.restart(scanner)
       :act(scanner, :report) => {
         text.add("== {script.names[scanner]} holds {records_held(network, scanner)} ==\n")
-        overdue = Overdue.of(network.overdue_at(scanner), network.devices[scanner].node.journal)
-        text.add("{report_of(network, scanner).text(script.names, scanner, overdue)}\n")
+        text.add("{own_report(network, scanner).text(script.names)}\n")
       }
       :replace(replacement) => network.replace(replacement.scanner)
       :tick(ticks) => for _ in 0..ticks { network.tick() }
@@ -63,6 +62,11 @@ pub fn play(script: Script, faults: Faults, seed: Int) -> Outcome {
 
 fn report_of(network: Network, scanner: Scanner) -> Report {
   Report.of(network.devices[scanner].node.journal)
+}
+
+fn own_report(network: Network, scanner: Scanner) -> Report {
+  journal = network.devices[scanner].node.journal
+  Report.of(journal).made_by(Reporter(scanner, journal, network.overdue_at(scanner)))
 }
 
 fn records_held(network: Network, scanner: Scanner) -> Text {

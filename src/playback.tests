@@ -2,7 +2,7 @@ import random
 import ./journal { Journal }
 import ./network { Percent }
 import ./printed { played, script_of, without_totals }
-import ./record { Kind, Serial }
+import ./record { Kind, Record, Serial }
 import ./samples { Room, names }
 import ./script { Action }
 
@@ -79,7 +79,7 @@ fn Rehearsal.report(edit self, who: Who) {
     @replaced.has(record.stamp.scanner) and not journal.records.has(record)
   })
 
-  @printed.add("{titled_report(who, journal, Overdue.of(lacking, journal))}\n")
+  @printed.add("{titled_report(who, journal, lacking)}\n")
 }
 
 fn Rehearsal.replace(edit self, who: Who) {
@@ -104,10 +104,12 @@ fn Rehearsal.void(edit self, who: Who, choice: Int) {
   @room.void(@serials[who], matching[matching.size - 1])
 }
 
-fn titled_report(reporter: Scanner?, journal: Journal, overdue: Overdue = Overdue {}) -> Text {
+fn titled_report(reporter: Scanner?, journal: Journal, overdue: [Record] = []) -> Text {
   holder = reporter.map(who => names[who]) else "Every scanner"
   held = journal.records.size.with_noun("record", "records")
-  "== {holder} holds {held} ==\n{Report.of(journal).text(names, reporter, overdue)}"
+  var report = Report.of(journal)
+  if reporter is some(who) { report = report.made_by(Reporter(who, journal, overdue)) }
+  "== {holder} holds {held} ==\n{report.text(names)}"
 }
 
 // There are no delays here, since a late packet may bring records from a scanner that's gone

@@ -1,6 +1,7 @@
 // What one scanner's records say: quantities, unexplained differences and shelves to recount.
 part proofs/report
 
+import ./awaiting { Reporter }
 import ./balance
 import ./clocks { Contradiction }
 import ./corrections { Correction }
@@ -9,7 +10,6 @@ import ./history { History, ranks_in }
 import ./journal { Journal }
 import ./layout
 import ./order { Event, Timeline }
-import ./overdue { Lacked, Overdue }
 import ./record { Place, Record, Scanner }
 import ./recounts { Reason }
 import ./rules
@@ -78,16 +78,10 @@ spec fn Lot.drops_no_recount(self, events: [Event]) -> Bool {
 }
 
 // Whether each shortage or surplus that awaits nobody is true of these records.
-spec fn Report.is_final(
-  self,
-  reporter: Scanner,
-  overdue: Overdue,
-  ordering: [Record],
-  records: [Record],
-) -> Bool {
+spec fn Report.is_final(self, reporter: Reporter, ordering: [Record], records: [Record]) -> Bool {
   every lot in @lots {
     every difference in lot.differences {
-      if @awaited(difference, reporter, overdue.at(lot.place)).is_empty() {
+      if reporter.awaited(difference.counts, lot.place, @newest, @suspect_clocks).is_empty() {
         is_true(difference, lot.place, ordering, records)
       }
     }
@@ -159,20 +153,18 @@ fn Report.of_standing(journal: Journal) -> Report {
 
   // If all clocks are right, no records that the reporter could be lacking can explain away a
   // shortage or a surplus that awaits nobody.
-  claim every reporter: Scanner {
-    every overdue: Overdue {
-      every lacking: List<Record> {
-        every ordering: List<Record> {
-          if rules.could_lack(reporter, lacking, journal.records, journal.fleet.scanners, overdue)
-              and rules.is_allowed(ordering, journal.records + lacking, []) {
-            result.is_final(reporter, overdue, ordering, journal.records + lacking)
-          }
+  claim every reporter: Reporter {
+    every lacking: List<Record> {
+      every ordering: List<Record> {
+        if rules.could_lack(reporter, lacking, journal.records, journal.fleet.scanners)
+            and rules.is_allowed(ordering, journal.records + lacking, []) {
+          result.is_final(reporter, ordering, journal.records + lacking)
         }
       }
     }
   } by {
     keeps_order_of_part(ordering, journal.records, lacking, result.suspect_clocks)
-    awaiting_nobody_is_final(result, reporter, overdue, ordering, journal.records, lacking)
+    awaiting_nobody_is_final(result, reporter, ordering, journal.records, lacking)
   }
 
   timeline = Timeline.of(journal)
@@ -244,74 +236,30 @@ fn Lot.of(place: Place, events: [Event]) -> Lot {
   }
 }
 
-// The scanners that may hold a record which the reporter lacks, and which explains the difference.
-// `lacked` are the overdue records of its lot.
-fn Report.awaited(
-  self,
-  difference: Difference,
-  reporter: Scanner,
-  lacked: [Lacked],
-) -> List<Scanner> {
-  claim every scanner, newest in @newest {
-    result.has(scanner)
-      or scanner == reporter
-      or every count in difference.counts { is_heard_since(count, scanner, newest) }
-  }
-
-  claim every one in lacked {
-    maker = one.record.stamp.scanner
-    if maker < @newest.size and one.may_explain(difference.counts, @suspect_clocks) {
-      result.has(maker)
-        or (one.is_in_turn
-          and every count in difference.counts { is_heard_since(count, maker, @newest[maker]) })
+// The same report as one scanner's own, which may lack records, so that each difference says whom
+// it awaits.
+pub fn Report.made_by(take self, reporter: Reporter) -> Report {
+  claim every lot in result.lots {
+    every difference in lot.differences {
+      difference.awaited
+        == reporter.awaited(difference.counts, lot.place, result.newest, result.suspect_clocks)
     }
   }
 
-  // Only a movement of its own can have the reporter awaited, or a scanner that's been heard from.
-  claim every scanner in result {
-    scanner < @newest.size
-      and ((scanner != reporter and any count in difference.counts {
-        not is_heard_since(count, scanner, @newest[scanner])
-      })
-        or any one in lacked {
-          one.record.stamp.scanner == scanner and rules.is_ordinary_movement(one.record)
-        })
+  for edit lot in @lots {
+    for edit difference in lot.differences {
+      difference.awaited = reporter.awaited(difference.counts, lot.place, @newest, @suspect_clocks)
+    }
   }
 
-  var awaited = List<Scanner>()
-  for scanner, newest in @newest {
-    is_heard = difference.counts.all(count => is_heard_since(count, scanner, newest))
-    is_overdue = lacked.any(one => {
-      one.record.stamp.scanner == scanner
-        and not (is_heard and one.is_in_turn)
-        and one.may_explain(difference.counts, @suspect_clocks)
-    })
-
-    if is_overdue or (scanner != reporter and not is_heard) { awaited.push(scanner) }
-  }
-
-  awaited
+  self
 }
 
-fn is_heard_since(count: Event, scanner: Scanner, newest: [Event]) -> Bool {
-  count.stamp.scanner == scanner or newest.any(event => count.precedes(event))
-}
-
-// `names` are the scanners' names. With no `reporter`, the report is one of every record, and so
-// awaits nobody.
-pub fn Report.text(
-  self,
-  names: [Text],
-  reporter: Scanner? = none,
-  overdue: Overdue = Overdue {},
-) -> Text {
+// `names` are the scanners' names.
+pub fn Report.text(self, names: [Text]) -> Text {
   sections: List<Text> = [
     layout.columns("Stock", @lots.map(lot => lot.row(lot.quantity_text()))),
-    layout.columns("Unexplained differences", @lots.flat_map(lot => lot.differences.map(found => {
-      lot.row(
-        describe(found, names) + @awaiting_mark(found, names, reporter, overdue.at(lot.place))
-      )
-    }))),
+    layout.columns("Unexplained differences", @lots.flat_map(lot => difference_rows(lot, names))),
     layout.columns("Shelves to recount", @recount_rows()),
     corrections_section(@corrections, names),
     ignored_times_section(self, names),
@@ -329,7 +277,7 @@ fn ignored_times_section(report: Report, names: [Text]) -> Text {
   if report.suspect_clocks.is_empty() { return "" }
   worst = report.worst_contradiction else panic("times are only ignored for a contradiction")
   layout.section("Times ignored, as they contradict what was seen", [
-    report.suspect_clocks.map(scanner => names[scanner]).join(", "),
+    name_list(report.suspect_clocks, names),
     "{worst.record.line(names)} had seen {worst.seen.line(names)}",
   ])
 }
@@ -338,6 +286,20 @@ fn Lot.row(self, detail: Str) -> List<Text> { [@place.shelf, @place.lot, detail]
 
 fn Lot.quantity_text(self) -> Text {
   if @quantity is some(span) { span.text() } else { "unknown (net movement {@net_movement})" }
+}
+
+fn difference_rows(lot: Lot, names: [Text]) -> List<List<Text>> {
+  lot.differences.map(
+    found => lot.row(describe(found, names) + awaiting_mark(found.awaited, names))
+  )
+}
+
+fn awaiting_mark(awaited: [Scanner], names: [Text]) -> Text {
+  if awaited.is_empty() { "" } else { " (awaiting {name_list(awaited, names)})" }
+}
+
+fn name_list(scanners: [Scanner], names: [Text]) -> Text {
+  scanners.map(scanner => names[scanner]).join(", ")
 }
 
 fn describe(difference: Difference, names: [Text]) -> Text {
@@ -356,18 +318,6 @@ fn describe(difference: Difference, names: [Text]) -> Text {
     :mismatch => "no ordering fits {all}{allowance}"
     :undecided => "too many orderings to tell if one fits {all}{allowance}"
   }
-}
-
-fn Report.awaiting_mark(
-  self,
-  difference: Difference,
-  names: [Text],
-  reporter: Scanner?,
-  lacked: [Lacked],
-) -> Text {
-  own = reporter else return ""
-  awaited = @awaited(difference, own, lacked).map(scanner => names[scanner])
-  if awaited.is_empty() { "" } else { " (awaiting {awaited.join(", ")})" }
 }
 
 fn describe_count(count: Event, names: [Text]) -> Text {

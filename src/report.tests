@@ -115,6 +115,10 @@ test "of contradictions that are as bad, the first in record order is shown" {
     == ["ann, bob, cy", "receive ann A1 amox 5 00:05..00:10 had seen receive bob A1 amox 2 00:50"]
 }
 
+fn own_report(scanner: Scanner, journal: Journal) -> Text {
+  Report.of(journal).made_by(Reporter { scanner }).text(names)
+}
+
 test "each row awaits the scanners that trying every ordering says it does" (seed: u32) {
   set_time_limit(120s)
   for room in random_rooms(seed, 2) + busy_rooms(seed, 2) {
@@ -122,7 +126,7 @@ test "each row awaits the scanners that trying every ordering says it does" (see
       for journal in [room.journals[reporter], room.merged(reporter)] {
         found = Report.of(journal).lots.flat_map(lot => lot.differences)
         expect marks_in(Report.of(journal).text(names)).all(mark => mark == "")
-        expect marks_in(Report.of(journal).text(names, reporter)) == found.map(difference => {
+        expect marks_in(own_report(reporter, journal)) == found.map(difference => {
           counts = difference.counts.map(count => count.stamp)
           awaited =
             model.awaited(counts, reporter, 3, journal.records).map(scanner => names[scanner])
@@ -140,7 +144,7 @@ test "a scanner has to be heard from since the counts that a row doesn't name, t
   room.enter(1, :count, 38, (5, 50))
   room.enter(0, :count, 40, (20, 20))
   room.enter(2, :receive, 1, (heard_at, heard_at), elsewhere)
-  expect marks_in(Report.of(room.merged(1)).text(names, 1)) == [mark]
+  expect marks_in(own_report(1, room.merged(1))) == [mark]
 }
 
 test "a late record shows that its scanner was heard from only by its time" {
@@ -152,7 +156,7 @@ test "a late record shows that its scanner was heard from only by its time" {
   room.tell(0, 1)
   room.enter(1, :receive, 1, (moved_at, moved_at), elsewhere, is_late: true)
   room.enter(1, :receive, 1, (5, 5), elsewhere, is_late: true)
-  expect marks_in(Report.of(room.merged()).text(names, 0)) == [mark]
+  expect marks_in(own_report(0, room.merged())) == [mark]
 }
 
 test "counts at once by a scanner and its spare are named in the same order everywhere" {

@@ -1,6 +1,6 @@
 // The terms that SPEC.md's rules are stated in, for the claims on a report. They speak only of
 // records, and call none of the code that they judge.
-import ./overdue { Overdue }
+import ./awaiting { Reporter }
 import ./record { Place, Record, Scanner, Stamp }
 import ./selection { Span }
 
@@ -77,18 +77,17 @@ pub spec fn is_ordinary_movement(record: Record) -> Bool {
 // Whether these are ordinary records that the reporter could be lacking. Apart from those that are
 // overdue, it holds all of its own, and a scanner's records arrive in order.
 pub spec fn could_lack(
-  reporter: Scanner,
+  reporter: Reporter,
   lacking: [Record],
   held: [Record],
   scanners: Size,
-  overdue: Overdue,
 ) -> Bool {
   every record in lacking {
     record.voids is none
       and not record.entry.is_late
       and record.stamp.scanner < scanners
-      and (overdue.lists(record, held)
-        or (record.stamp.scanner != reporter and is_in_turn(record, held)))
+      and (reporter.was_told_of(record, held)
+        or (record.stamp.scanner != reporter.scanner and is_in_turn(record, held)))
   }
 }
 

@@ -198,25 +198,24 @@ proof fn unawaited_is_outside(
   gap: Difference,
   place: Place,
   report: Report,
-  reporter: Scanner,
-  overdue: Overdue,
+  reporter: Reporter,
   ordering: [Record],
   held: [Record],
   lacking: [Record],
 ) {
-  require lacking.has(record),
-    rules.could_lack(reporter, lacking, held, report.newest.size, overdue)
+  require lacking.has(record), rules.could_lack(reporter, lacking, held, report.newest.size)
   require rules.keeps_order(ordering, held + lacking, [])
   require gap.finding is :gap(_, _), is_true(gap, place, ordering, held)
   require order.are_by_scanner(report.newest, held),
     order.agrees_across(ordering, gap.counts, report.newest)
-  require report.awaited(gap, reporter, overdue.at(place)).is_empty()
+  require reporter.awaited(gap.counts, place, report.newest, report.suspect_clocks).is_empty()
   claim is_outside(record, gap, place, ordering)
 
   (first, second) = (gap.counts[0], gap.counts[1])
   prove held.has(first.record(place)) and held.has(second.record(place))
   maker = record.stamp.scanner
-  if rules.is_in_turn(record, held) and is_heard_since(second, maker, report.newest[maker]) {
+  if rules.is_in_turn(record, held)
+      and awaiting.is_heard_since(second, maker, report.newest[maker]) {
     comes_later(record, second, report.newest, ordering, held, lacking)
   } else if record.entry.place == place and record.entry.kind is not :count {
     prove rules.is_dated_before(record, first.record(place), [])
@@ -226,33 +225,31 @@ proof fn unawaited_is_outside(
 
 proof fn awaiting_nobody_is_final(
   report: Report,
-  reporter: Scanner,
-  overdue: Overdue,
+  reporter: Reporter,
   ordering: [Record],
   held: [Record],
   lacking: [Record],
 ) {
-  require rules.could_lack(reporter, lacking, held, report.newest.size, overdue)
+  require rules.could_lack(reporter, lacking, held, report.newest.size)
   require rules.keeps_order(ordering, held + lacking, [])
   require order.are_by_scanner(report.newest, held)
   require every lot in report.lots {
     lot.holds_in(ordering, held) and lot.agrees_across(ordering, report.newest)
   }
 
-  claim report.is_final(reporter, overdue, ordering, held + lacking)
+  claim report.is_final(reporter, ordering, held + lacking)
 
   prove every lot in report.lots {
     every gap in lot.differences {
       if gap.finding is :gap(_, _)
-          and report.awaited(gap, reporter, overdue.at(lot.place)).is_empty() {
+          and reporter.awaited(gap.counts, lot.place, report.newest, report.suspect_clocks)
+            .is_empty() {
         is_true(gap, lot.place, ordering, held + lacking)
       }
     }
   } by {
     prove every record in lacking { is_outside(record, gap, lot.place, ordering) } by {
-      unawaited_is_outside(
-        record, gap, lot.place, report, reporter, overdue, ordering, held, lacking,
-      )
+      unawaited_is_outside(record, gap, lot.place, report, reporter, ordering, held, lacking)
     }
 
     stays_true(gap, lot.place, ordering, held, lacking)
