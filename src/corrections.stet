@@ -109,11 +109,6 @@ pub fn list(records: [Record]) -> List<Correction> {
   found
 }
 
-pub fn Correction.text(self, names: [Text]) -> Text {
-  if @voiders.is_empty() { return @record.line(names) }
-  "{@record.line(names)} (voided by {@voiders.map(scanner => names[scanner]).join(", ")})"
-}
-
 // A scanner is listed once, even if a spare voided the same record as the one that it replaced.
 fn voiders_by_id(records: [Record]) -> Map<Id, List<Scanner>> {
   claim every void in records {

@@ -1,9 +1,10 @@
 import random
+import ./printed { report_on, rows_under }
 import ./record { Boxes, Kind }
 import ./report { Report }
 import ./samples { Room, elsewhere, here, names }
 
-fn rows(journal: Journal) -> List<Text> { list(journal.records).map(row => row.text(names)) }
+fn rows(journal: Journal) -> List<Text> { rows_under("Corrections", report_on(journal)) }
 
 test "each late or voided record is listed once, in record order, however they arrived" {
   var room = Room {}
@@ -30,7 +31,7 @@ test "a voided record doesn't change which of two counts at once is named first"
   room.void(0, room.journals[0].records[0])
   room.enter(0, :count, 40, (5, 5))
   room.enter(1, :count, 38, (5, 5))
-  expect Report.of(room.merged()).text(names).contains("both ann's 40 at 00:05 and bob's 38")
+  expect report_on(room.merged()).contains("both ann's 40 at 00:05 and bob's 38")
 }
 
 // The same work twice: with some mistakes that are voided sooner or later, and with none.

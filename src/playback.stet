@@ -3,6 +3,7 @@ import ./awaiting { Reporter }
 import ./corrections
 import ./fleet { Fleet }
 import ./network { Faults, Network, Totals }
+import ./printing
 import ./record { Scanner }
 import ./report { Report }
 import ./script { Invalid, Replacement, Script, Void }
@@ -32,7 +33,7 @@ pub fn play(script: Script, faults: Faults, seed: Int) -> Outcome {
       :act(scanner, :restart) => network.restart(scanner)
       :act(scanner, :report) => {
         text.add("== {script.names[scanner]} holds {records_held(network, scanner)} ==\n")
-        text.add("{own_report(network, scanner).text(script.names)}\n")
+        text.add("{printing.text(own_report(network, scanner), script.names)}\n")
       }
       :replace(replacement) => network.replace(replacement.scanner)
       :tick(ticks) => for _ in 0..ticks { network.tick() }
@@ -55,7 +56,7 @@ pub fn play(script: Script, faults: Faults, seed: Int) -> Outcome {
   }
 
   text.add("== Every scanner holds {records_held(network, 0)} ==\n")
-  text.add(report.text(script.names))
+  text.add(printing.text(report, script.names))
   text.add(describe(network.totals))
   Outcome { report, text }
 }

@@ -109,7 +109,7 @@ fn titled_report(reporter: Scanner?, journal: Journal, overdue: [Record] = []) -
   held = journal.records.size.with_noun("record", "records")
   var report = Report.of(journal)
   if reporter is some(who) { report = report.made_by(Reporter(who, journal, overdue)) }
-  "== {holder} holds {held} ==\n{report.text(names)}"
+  "== {holder} holds {held} ==\n{printing.text(report, names)}"
 }
 
 // There are no delays here, since a late packet may bring records from a scanner that's gone

@@ -1,6 +1,7 @@
 import random
 import ./model
-import ./printed { played }
+import ./printed { played, report_on }
+import ./printing
 import ./record { Place }
 import ./report { Lot, Report }
 import ./samples { Room, busy_rooms, here, names, random_rooms, undecidable_room }
@@ -28,7 +29,7 @@ test "shelves are listed by their reasons, and not by their names" {
   })
 
   report = Report { lots, suspect_clocks: [], newest: [] }
-  expect report.text(names).cut_text("Shelves to recount\n").1 == """
+  expect printing.text(report, names).cut_text("Shelves to recount\n").1 == """
       shortage       x (shortage)
       below_zero     x (may be below zero)
       mismatch       x (counts don't add up)
@@ -70,7 +71,7 @@ test "a range asks for a recount, more pressingly if its low end is below zero" 
 
 test "counts that couldn't be fully checked are named, and are worth recounting" {
   set_time_limit(120s)
-  text = Report.of(undecidable_room().merged()).text(names)
+  text = report_on(undecidable_room().merged())
   expect text.contains("too many orderings to tell if one fits both ann's 999 at 00:00..01:39 and")
   expect text.contains("amox (counts not fully checked)")
 }
@@ -124,8 +125,7 @@ test "an earlier shortage doesn't hide later counts that don't add up" {
   expect Report.of(room.merged()).lots[0].differences.map(found => found.finding)
     == [:gap(:shortage, Span { low: 9, high: 10 }), :mismatch]
   expect recount(room) == :mismatch
-  expect Report.of(room.merged())
-    .text(names)
+  expect report_on(room.merged())
     .contains("4 counts from ann's 40 at 00:00 to ann's 25 at 00:30, allowing for the differences")
 }
 

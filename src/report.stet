@@ -8,7 +8,6 @@ import ./corrections { Correction }
 import ./differences { Difference }
 import ./history { History, ranks_in }
 import ./journal { Journal }
-import ./layout
 import ./order { Event, Timeline }
 import ./record { Place, Record, Scanner }
 import ./recounts { Reason }
@@ -254,87 +253,3 @@ pub fn Report.made_by(take self, reporter: Reporter) -> Report {
 
   self
 }
-
-// `names` are the scanners' names.
-pub fn Report.text(self, names: [Text]) -> Text {
-  sections: List<Text> = [
-    layout.columns("Stock", @lots.map(lot => lot.row(lot.quantity_text()))),
-    layout.columns("Unexplained differences", @lots.flat_map(lot => difference_rows(lot, names))),
-    layout.columns("Shelves to recount", @recount_rows()),
-    corrections_section(@corrections, names),
-    ignored_times_section(self, names),
-  ]
-
-  sections.join("")
-}
-
-fn corrections_section(rows: [Correction], names: [Text]) -> Text {
-  if rows.is_empty() { return "" }
-  layout.section("Corrections", rows.map(row => row.text(names)))
-}
-
-fn ignored_times_section(report: Report, names: [Text]) -> Text {
-  if report.suspect_clocks.is_empty() { return "" }
-  worst = report.worst_contradiction else panic("times are only ignored for a contradiction")
-  layout.section("Times ignored, as they contradict what was seen", [
-    name_list(report.suspect_clocks, names),
-    "{worst.record.line(names)} had seen {worst.seen.line(names)}",
-  ])
-}
-
-fn Lot.row(self, detail: Str) -> List<Text> { [@place.shelf, @place.lot, detail] }
-
-fn Lot.quantity_text(self) -> Text {
-  if @quantity is some(span) { span.text() } else { "unknown (net movement {@net_movement})" }
-}
-
-fn difference_rows(lot: Lot, names: [Text]) -> List<List<Text>> {
-  lot.differences.map(
-    found => lot.row(describe(found, names) + awaiting_mark(found.awaited, names))
-  )
-}
-
-fn awaiting_mark(awaited: [Scanner], names: [Text]) -> Text {
-  if awaited.is_empty() { "" } else { " (awaiting {name_list(awaited, names)})" }
-}
-
-fn name_list(scanners: [Scanner], names: [Text]) -> Text {
-  scanners.map(scanner => names[scanner]).join(", ")
-}
-
-fn describe(difference: Difference, names: [Text]) -> Text {
-  counts = difference.counts
-  first = describe_count(counts[0], names)
-  last = describe_count(counts[counts.size - 1], names)
-  all = if counts.size == 2 {
-    "both {first} and {last}"
-  } else {
-    "all {counts.size} counts from {first} to {last}"
-  }
-
-  allowance = if difference.allows_for_gaps { ", allowing for the differences above" } else { "" }
-  match difference.finding {
-    :gap(side, boxes) => "{side.name} of {boxes.text()} between {first} and {last}"
-    :mismatch => "no ordering fits {all}{allowance}"
-    :undecided => "too many orderings to tell if one fits {all}{allowance}"
-  }
-}
-
-fn describe_count(count: Event, names: [Text]) -> Text {
-  "{names[count.stamp.scanner]}'s {count.boxes} at {count.window.text()}"
-}
-
-// A row for each shelf, in the order of their most pressing reasons.
-fn Report.recount_rows(self) -> List<List<Text>> {
-  var shelves = Map<Text, List<Text>>()
-  for reason in Reason.all {
-    for lot in @lots {
-      if lot.recount != reason { continue }
-      shelves.get_or_insert(lot.place.shelf, []).push("{lot.place.lot} ({reason.text})")
-    }
-  }
-
-  shelves.map((shelf, lots) => shelf_row(shelf, lots))
-}
-
-fn shelf_row(shelf: Str, lots: [Text]) -> List<Text> { [shelf, lots.join(", ")] }
