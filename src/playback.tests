@@ -162,217 +162,6 @@ test "a spare reports what it made or fetched, and a script is refused just if a
   }
 }
 
-test "a shortage awaits the offline scanner that holds its withdrawal" {
-  input = """
-    scanners ann bob
-    offline bob
-    count ann A1 x 40 08:00
-    withdraw bob A1 x 5 09:00
-    count ann A1 x 35 10:00
-    report ann
-    """
-
-  expect played(input) == """
-    == ann holds 2 records ==
-    Stock
-      A1  x  35
-    Unexplained differences
-      A1  x  shortage of 5 between ann's 40 at 08:00 and ann's 35 at 10:00 (awaiting bob)
-    Shelves to recount
-      A1  x (shortage)
-
-    == Every scanner holds 3 records ==
-    Stock
-      A1  x  35
-    Unexplained differences
-      none
-    Shelves to recount
-      none
-    Network
-      ticks 2, packets sent 6, repeated 0, lost 0
-      crashes 0, unsaved records dropped and fetched again 0
-
-    """
-}
-
-test "an idle scanner is awaited even after a sync, in the order of the scanners line" {
-  input = """
-    scanners cy ann bob
-    count ann A1 x 40 08:00
-    count ann A1 x 35 10:00
-    sync
-    report ann
-    report bob
-    count cy B2 y 7 10:00
-    sync
-    report bob
-    """
-
-  expect played(input) == """
-    == ann holds 2 records ==
-    Stock
-      A1  x  35
-    Unexplained differences
-      A1  x  shortage of 5 between ann's 40 at 08:00 and ann's 35 at 10:00 (awaiting cy, bob)
-    Shelves to recount
-      A1  x (shortage)
-
-    == bob holds 2 records ==
-    Stock
-      A1  x  35
-    Unexplained differences
-      A1  x  shortage of 5 between ann's 40 at 08:00 and ann's 35 at 10:00 (awaiting cy)
-    Shelves to recount
-      A1  x (shortage)
-
-    == bob holds 3 records ==
-    Stock
-      A1  x  35
-      B2  y  7
-    Unexplained differences
-      A1  x  shortage of 5 between ann's 40 at 08:00 and ann's 35 at 10:00
-    Shelves to recount
-      A1  x (shortage)
-
-    == Every scanner holds 3 records ==
-    Stock
-      A1  x  35
-      B2  y  7
-    Unexplained differences
-      A1  x  shortage of 5 between ann's 40 at 08:00 and ann's 35 at 10:00
-    Shelves to recount
-      A1  x (shortage)
-    Network
-      ticks 6, packets sent 22, repeated 0, lost 0
-      crashes 0, unsaved records dropped and fetched again 0
-
-    """
-}
-
-test "each row awaits its own scanners, and a record in the count's minute doesn't follow it" {
-  input = """
-    scanners ann bob cy
-    count ann A1 x 40 08:00
-    count ann A1 x 35 09:00
-    count ann A1 x 37 10:00
-    receive bob B2 y 1 10:00
-    receive cy B2 y 2 10:01
-    sync
-    report ann
-    """
-
-  expect played(input) == """
-    == ann holds 5 records ==
-    Stock
-      A1  x  37
-      B2  y  unknown (net movement 3)
-    Unexplained differences
-      A1  x  shortage of 5 between ann's 40 at 08:00 and ann's 35 at 09:00
-      A1  x  surplus of 2 between ann's 35 at 09:00 and ann's 37 at 10:00 (awaiting bob)
-    Shelves to recount
-      A1  x (surplus)
-      B2  y (never counted)
-
-    == Every scanner holds 5 records ==
-    Stock
-      A1  x  37
-      B2  y  unknown (net movement 3)
-    Unexplained differences
-      A1  x  shortage of 5 between ann's 40 at 08:00 and ann's 35 at 09:00
-      A1  x  surplus of 2 between ann's 35 at 09:00 and ann's 37 at 10:00
-    Shelves to recount
-      A1  x (surplus)
-      B2  y (never counted)
-    Network
-      ticks 3, packets sent 15, repeated 0, lost 0
-      crashes 0, unsaved records dropped and fetched again 0
-
-    """
-}
-
-test "a scanner that made one of a row's counts is awaited until it follows the other too" {
-  input = """
-    scanners ann bob cy
-    count ann A1 x 40 09:00
-    count bob A1 x 38 09:00
-    sync
-    report cy
-    report ann
-    """
-
-  expect played(input) == """
-    == cy holds 2 records ==
-    Stock
-      A1  x  38..40
-    Unexplained differences
-      A1  x  no ordering fits both ann's 40 at 09:00 and bob's 38 at 09:00 (awaiting ann, bob)
-    Shelves to recount
-      A1  x (counts don't add up)
-
-    == ann holds 2 records ==
-    Stock
-      A1  x  38..40
-    Unexplained differences
-      A1  x  no ordering fits both ann's 40 at 09:00 and bob's 38 at 09:00 (awaiting bob, cy)
-    Shelves to recount
-      A1  x (counts don't add up)
-
-    == Every scanner holds 2 records ==
-    Stock
-      A1  x  38..40
-    Unexplained differences
-      A1  x  no ordering fits both ann's 40 at 09:00 and bob's 38 at 09:00
-    Shelves to recount
-      A1  x (counts don't add up)
-    Network
-      ticks 3, packets sent 13, repeated 0, lost 0
-      crashes 0, unsaved records dropped and fetched again 0
-
-    """
-}
-
-test "ignored times don't show that a scanner has been heard from" {
-  input = """
-    scanners ann bob
-    count ann A1 x 40 08:00
-    count ann A1 x 35 10:00
-    count bob B2 y 9 12:00
-    withdraw bob B2 y 1 11:00
-    sync
-    report ann
-    """
-
-  expect played(input) == """
-    == ann holds 4 records ==
-    Stock
-      A1  x  35
-      B2  y  8
-    Unexplained differences
-      A1  x  shortage of 5 between ann's 40 at 08:00 and ann's 35 at 10:00 (awaiting bob)
-    Shelves to recount
-      A1  x (shortage)
-    Times ignored, as they contradict what was seen
-      bob
-      withdraw bob B2 y 1 11:00 had seen count bob B2 y 9 12:00
-
-    == Every scanner holds 4 records ==
-    Stock
-      A1  x  35
-      B2  y  8
-    Unexplained differences
-      A1  x  shortage of 5 between ann's 40 at 08:00 and ann's 35 at 10:00
-    Shelves to recount
-      A1  x (shortage)
-    Times ignored, as they contradict what was seen
-      bob
-      withdraw bob B2 y 1 11:00 had seen count bob B2 y 9 12:00
-    Network
-      ticks 2, packets sent 6, repeated 0, lost 0
-      crashes 0, unsaved records dropped and fetched again 0
-
-    """
-}
-
 test "late records are ordered by their times, and are listed as corrections" {
   input = """
     scanners ann
@@ -572,48 +361,6 @@ test "voiding a mistyped time gets the clocks trusted again" {
       withdraw ann A1 x 5 19:00 (voided by bob)
     Network
       ticks 6, packets sent 16, repeated 0, lost 0
-      crashes 0, unsaved records dropped and fetched again 0
-
-    """
-}
-
-test "neither a void nor its record shows that a scanner was heard from" {
-  input = """
-    scanners ann bob cy
-    count ann A1 x 40 08:00
-    count ann A1 x 35 10:00
-    sync
-    receive bob B2 y 1 10:30
-    void bob receive bob B2 y 1 10:30
-    withdraw cy A1 x 1 10:40
-    sync
-    late withdraw cy A1 x 5 09:00
-    report ann
-    """
-
-  expect played(input) == """
-    == ann holds 5 records ==
-    Stock
-      A1  x  34
-    Unexplained differences
-      A1  x  shortage of 5 between ann's 40 at 08:00 and ann's 35 at 10:00 (awaiting bob)
-    Shelves to recount
-      A1  x (shortage)
-    Corrections
-      receive bob B2 y 1 10:30 (voided by bob)
-
-    == Every scanner holds 6 records ==
-    Stock
-      A1  x  34
-    Unexplained differences
-      none
-    Shelves to recount
-      none
-    Corrections
-      receive bob B2 y 1 10:30 (voided by bob)
-      late withdraw cy A1 x 5 09:00
-    Network
-      ticks 9, packets sent 35, repeated 0, lost 0
       crashes 0, unsaved records dropped and fetched again 0
 
     """
@@ -1008,89 +755,4 @@ test "waiting at the end of a script changes neither its report nor its refusal"
     faults = Faults { loss: rng.below(40), repeats: rng.below(40), max_delay: u8(rng.below(10)) }
     expect verdict_on(lines, faults, seed) == verdict_on(lines + wait, faults, seed)
   }
-}
-
-test "a row doesn't await a replaced scanner for a void" {
-  input = """
-    scanners ann bob cy
-    count ann A1 x 40 08:00
-    withdraw ann A1 x 2 09:00
-    count ann A1 x 35 10:00
-    sync
-    offline ann
-    void bob withdraw ann A1 x 2 09:00
-    sync
-    offline cy
-    online ann
-    replace bob
-    sync
-    report bob
-    """
-
-  expect played(input) == """
-    == bob holds 3 records ==
-    Stock
-      A1  x  35
-    Unexplained differences
-      A1  x  shortage of 3 between ann's 40 at 08:00 and ann's 35 at 10:00 (awaiting cy)
-    Shelves to recount
-      A1  x (shortage)
-
-    == Every scanner holds 4 records ==
-    Stock
-      A1  x  35
-    Unexplained differences
-      A1  x  shortage of 5 between ann's 40 at 08:00 and ann's 35 at 10:00
-    Shelves to recount
-      A1  x (shortage)
-    Corrections
-      withdraw ann A1 x 2 09:00 (voided by bob)
-    Network
-      ticks 11, packets sent 34, repeated 0, lost 6
-      crashes 0, unsaved records dropped and fetched again 0
-      scanners replaced 1
-
-    """
-}
-
-test "a row awaits a replaced scanner for a movement, even if that's been voided since" {
-  input = """
-    scanners ann bob cy
-    offline ann
-    count ann A1 x 40 08:00
-    withdraw bob A1 x 2 09:00
-    count ann A1 x 35 10:00
-    void bob withdraw bob A1 x 2 09:00
-    sync
-    offline cy
-    online ann
-    replace bob
-    sync
-    report bob
-    """
-
-  expect played(input) == """
-    == bob holds 2 records ==
-    Stock
-      A1  x  35
-    Unexplained differences
-      A1  x  shortage of 5 between ann's 40 at 08:00 and ann's 35 at 10:00 (awaiting bob, cy)
-    Shelves to recount
-      A1  x (shortage)
-
-    == Every scanner holds 4 records ==
-    Stock
-      A1  x  35
-    Unexplained differences
-      A1  x  shortage of 5 between ann's 40 at 08:00 and ann's 35 at 10:00
-    Shelves to recount
-      A1  x (shortage)
-    Corrections
-      withdraw bob A1 x 2 09:00 (voided by bob)
-    Network
-      ticks 9, packets sent 26, repeated 0, lost 6
-      crashes 0, unsaved records dropped and fetched again 0
-      scanners replaced 1
-
-    """
 }

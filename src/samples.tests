@@ -5,6 +5,8 @@ import ./journal { Journal }
 import ./order { Event, Timeline }
 import ./record { Boxes, Entry, Kind, Place, Record, Scanner, Serial, Window }
 
+pub type Few = Int where 1 <= it <= 5
+
 pub const names: List<Text> = ["ann", "bob", "cy"]
 
 pub const here = Place { shelf: "A1", lot: "amox" }

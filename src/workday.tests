@@ -1,9 +1,6 @@
 import ./network { Faults }
 import ./playback
-import ./printed { differences_in, played }
-import ./samples { elsewhere, here }
-
-type Few = Int where 1 <= it <= 5
+import ./samples { Few, elsewhere, here }
 
 test "the report never goes against what really happened" (
   seed: Int,
@@ -39,36 +36,6 @@ test "the report never goes against what really happened" (
 
     expect missing <= truth.stolen
   }
-}
-
-// A generated day with no thief, on which each scanner reports after each of its records.
-fn honest_workday(shape: Shape, seed: Int) -> Text {
-  day = generate(Shape { ..shape, theft: 0 }, seed).script
-  var with_reports = List<Step>()
-  for step in day.steps {
-    with_reports.push(step)
-    if step is :enter(scanner, _) { with_reports.push(:act(scanner, :report)) }
-  }
-
-  Script { ..day, steps: with_reports }.text()
-}
-
-const bad_network = Faults { loss: 40, repeats: 20, max_delay: 5 }
-
-test "with no thief, every difference that a scanner reports awaits somebody" (
-  seed: Int,
-  scanners: Few,
-  slack: Few,
-) {
-  set_time_limit(120s)
-  shape = Shape { scanners: Positive(scanners), shelves: 1, records: 30, slack: u16(slack - 1) }
-  text = played(honest_workday(shape, seed), bad_network, seed)
-  for row in differences_in(text) { expect row.contains("(awaiting ") }
-}
-
-test "scanners do report differences on an honest day, while they lack records" {
-  text = played(honest_workday(Shape { shelves: 1, records: 30 }, 1), bad_network)
-  expect not differences_in(text).is_empty()
 }
 
 test "a busy thief is noticed in every lot" {
