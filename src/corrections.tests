@@ -1,8 +1,188 @@
 import random
-import ./printed { report_on, rows_under }
+import ./printed { played, report_on, rows_under, script_of }
 import ./record { Boxes, Kind }
 import ./report { Report }
 import ./samples { Room, elsewhere, here, names }
+import ./script { Invalid }
+
+test "late records are ordered by their times, and are listed as corrections" {
+  input = """
+    scanners ann
+    count ann A1 x 40 08:00
+    count ann A1 x 35 10:00
+    late withdraw ann A1 x 5 09:00
+    count ann B2 y 20 10:30
+    late withdraw ann B2 y 4 10:15..10:45
+    count ann C3 z 7 11:00
+    late count ann C3 z 9 7:00
+    """
+
+  expect played(input) == """
+    == Every scanner holds 7 records ==
+    Stock
+      A1  x  35
+      B2  y  16..20
+      C3  z  7
+    Unexplained differences
+      C3  z  shortage of 2 between ann's 9 at 07:00 and ann's 7 at 11:00
+    Shelves to recount
+      C3  z (shortage)
+      B2  y (order unknown)
+    Corrections
+      late withdraw ann A1 x 5 09:00
+      late withdraw ann B2 y 4 10:15..10:45
+      late count ann C3 z 9 07:00
+    Network
+      ticks 0, packets sent 0, repeated 0, lost 0
+      crashes 0, unsaved records dropped and fetched again 0
+
+    """
+}
+
+test "a late record precedes an ordinary one that had seen it, but not a late one" {
+  input = """
+    scanners ann
+    late receive ann A1 x 10 09:00..09:30
+    count ann A1 x 50 09:20
+    late receive ann B2 y 10 09:00..09:30
+    late count ann B2 y 50 09:20
+    """
+
+  expect played(input) == """
+    == Every scanner holds 4 records ==
+    Stock
+      A1  x  50
+      B2  y  50..60
+    Unexplained differences
+      none
+    Shelves to recount
+      B2  y (order unknown)
+    Corrections
+      late receive ann A1 x 10 09:00..09:30
+      late receive ann B2 y 10 09:00..09:30
+      late count ann B2 y 50 09:20
+    Network
+      ticks 0, packets sent 0, repeated 0, lost 0
+      crashes 0, unsaved records dropped and fetched again 0
+
+    """
+}
+
+test "a mistyped count is voided by value and entered again, and a mistyped lot leaves" {
+  input = """
+    scanners ann
+    count ann A1 x 4 08:00
+    late withdraw ann A1 xx 5 07:30
+    count ann A1 x 37 10:00
+    void ann count ann A1 x 04 8:00..08:00
+    late count ann A1 x 40 08:00
+    void ann late withdraw ann A1 xx 5 07:30
+    """
+
+  expect played(input) == """
+    == Every scanner holds 6 records ==
+    Stock
+      A1  x  37
+    Unexplained differences
+      A1  x  shortage of 3 between ann's 40 at 08:00 and ann's 37 at 10:00
+    Shelves to recount
+      A1  x (shortage)
+    Corrections
+      count ann A1 x 4 08:00 (voided by ann)
+      late withdraw ann A1 xx 5 07:30 (voided by ann)
+      late count ann A1 x 40 08:00
+    Network
+      ticks 0, packets sent 0, repeated 0, lost 0
+      crashes 0, unsaved records dropped and fetched again 0
+
+    """
+}
+
+test "two scanners that void the same record cancel just the one, and a void survives a crash" {
+  input = """
+    scanners ann bob
+    count ann A1 x 40 08:00
+    withdraw ann A1 x 5 09:00
+    withdraw ann A1 x 5 09:00
+    sync
+    void bob withdraw ann A1 x 5 09:00
+    crash bob
+    report ann
+    void ann withdraw ann A1 x 5 09:00
+    """
+
+  expect played(input) == """
+    == ann holds 3 records ==
+    Stock
+      A1  x  30
+    Unexplained differences
+      none
+    Shelves to recount
+      none
+
+    == Every scanner holds 5 records ==
+    Stock
+      A1  x  35
+    Unexplained differences
+      none
+    Shelves to recount
+      none
+    Corrections
+      withdraw ann A1 x 5 09:00 (voided by ann, bob)
+    Network
+      ticks 4, packets sent 11, repeated 0, lost 0
+      crashes 1, unsaved records dropped and fetched again 0
+
+    """
+}
+
+test "each void cancels the newest match that isn't voided, until there's none" {
+  withdrawal = "withdraw ann A1 x 5 09:00"
+  var lines: List<Text> = [
+    withdrawal,
+    "count ann A1 x 40 09:00",
+    withdrawal,
+    "void ann {withdrawal}",
+  ]
+  expect played(script_of(lines)).contains("Stock\n  A1  x  40\n")
+  lines.push("void ann {withdrawal}")
+  expect played(script_of(lines)).count("  {withdrawal} (voided by ann)\n") == 2
+  lines.push("void ann {withdrawal}")
+  expect played(script_of(lines)) fails Invalid { line_number: 7, .. }
+}
+
+test "a void has to match every part of a record" {
+  other = each(
+    "late count ann A1 x 4 08:00..08:05",
+    "receive ann A1 x 4 08:00..08:05",
+    "count bob A1 x 4 08:00..08:05",
+    "count ann B2 x 4 08:00..08:05",
+    "count ann A1 y 4 08:00..08:05",
+    "count ann A1 x 5 08:00..08:05",
+    "count ann A1 x 4 08:00",
+    "count ann A1 x 4 08:05",
+  )
+
+  expect played(script_of([
+    "count ann A1 x 4 08:00..08:05",
+    "# oops",
+    "void ann {other}",
+  ])) fails Invalid { line_number: 4, message: "ann holds no such record to void" }
+}
+
+test "a void cancels a spare's record ahead of the old scanner's, however they arrived" {
+  var room = Room.with_spares([1, 1])
+  for serial in [1, 3, 4] { room.enter(serial, :withdraw, 5) }
+  var journal = room.merged(each(0..5))
+  entry = journal.records[0].entry
+  for serial in [4, 3, 1] {
+    id = to_void(1, entry, journal)
+    expect id?.serial == serial
+    journal.enter(0, entry, id)
+  }
+
+  expect to_void(1, entry, journal) is none
+}
 
 fn rows(journal: Journal) -> List<Text> { rows_under("Corrections", report_on(journal)) }
 
@@ -70,20 +250,6 @@ test "apart from its corrections, a report is as if no voided record had been ma
   expect without_voided(messy.merged()) == clean.merged()
   expect Report { ..Report.of(messy.merged(rng.below(3))), corrections: [] }
     == Report { ..Report.of(clean.merged()), corrections: [] }
-}
-
-test "a void cancels a spare's record ahead of the old scanner's, however they arrived" {
-  var room = Room.with_spares([1, 1])
-  for serial in [1, 3, 4] { room.enter(serial, :withdraw, 5) }
-  var journal = room.merged(each(0..5))
-  entry = journal.records[0].entry
-  for serial in [4, 3, 1] {
-    id = to_void(1, entry, journal)
-    expect id?.serial == serial
-    journal.enter(0, entry, id)
-  }
-
-  expect to_void(1, entry, journal) is none
 }
 
 test "a spare's corrections follow the old scanner's, and the two are one voider" {

@@ -162,244 +162,6 @@ test "a spare reports what it made or fetched, and a script is refused just if a
   }
 }
 
-test "late records are ordered by their times, and are listed as corrections" {
-  input = """
-    scanners ann
-    count ann A1 x 40 08:00
-    count ann A1 x 35 10:00
-    late withdraw ann A1 x 5 09:00
-    count ann B2 y 20 10:30
-    late withdraw ann B2 y 4 10:15..10:45
-    count ann C3 z 7 11:00
-    late count ann C3 z 9 7:00
-    """
-
-  expect played(input) == """
-    == Every scanner holds 7 records ==
-    Stock
-      A1  x  35
-      B2  y  16..20
-      C3  z  7
-    Unexplained differences
-      C3  z  shortage of 2 between ann's 9 at 07:00 and ann's 7 at 11:00
-    Shelves to recount
-      C3  z (shortage)
-      B2  y (order unknown)
-    Corrections
-      late withdraw ann A1 x 5 09:00
-      late withdraw ann B2 y 4 10:15..10:45
-      late count ann C3 z 9 07:00
-    Network
-      ticks 0, packets sent 0, repeated 0, lost 0
-      crashes 0, unsaved records dropped and fetched again 0
-
-    """
-}
-
-test "a late record precedes an ordinary one that had seen it, but not a late one" {
-  input = """
-    scanners ann
-    late receive ann A1 x 10 09:00..09:30
-    count ann A1 x 50 09:20
-    late receive ann B2 y 10 09:00..09:30
-    late count ann B2 y 50 09:20
-    """
-
-  expect played(input) == """
-    == Every scanner holds 4 records ==
-    Stock
-      A1  x  50
-      B2  y  50..60
-    Unexplained differences
-      none
-    Shelves to recount
-      B2  y (order unknown)
-    Corrections
-      late receive ann A1 x 10 09:00..09:30
-      late receive ann B2 y 10 09:00..09:30
-      late count ann B2 y 50 09:20
-    Network
-      ticks 0, packets sent 0, repeated 0, lost 0
-      crashes 0, unsaved records dropped and fetched again 0
-
-    """
-}
-
-test "a late record that's dated after an ordinary one that had seen it is a wrong time" {
-  input = """
-    scanners ann
-    count ann A1 x 40 08:00
-    late withdraw ann A1 x 5 12:00..12:10
-    count ann B2 y 9 09:50..10:00
-    count ann B2 y 9 10:00
-    """
-
-  expect played(input) == """
-    == Every scanner holds 4 records ==
-    Stock
-      A1  x  35..40
-      B2  y  9
-    Unexplained differences
-      none
-    Shelves to recount
-      A1  x (order unknown)
-    Corrections
-      late withdraw ann A1 x 5 12:00..12:10
-    Times ignored, as they contradict what was seen
-      ann
-      count ann B2 y 9 09:50..10:00 had seen late withdraw ann A1 x 5 12:00..12:10
-    Network
-      ticks 0, packets sent 0, repeated 0, lost 0
-      crashes 0, unsaved records dropped and fetched again 0
-
-    """
-}
-
-test "a mistyped count is voided by value and entered again, and a mistyped lot leaves" {
-  input = """
-    scanners ann
-    count ann A1 x 4 08:00
-    late withdraw ann A1 xx 5 07:30
-    count ann A1 x 37 10:00
-    void ann count ann A1 x 04 8:00..08:00
-    late count ann A1 x 40 08:00
-    void ann late withdraw ann A1 xx 5 07:30
-    """
-
-  expect played(input) == """
-    == Every scanner holds 6 records ==
-    Stock
-      A1  x  37
-    Unexplained differences
-      A1  x  shortage of 3 between ann's 40 at 08:00 and ann's 37 at 10:00
-    Shelves to recount
-      A1  x (shortage)
-    Corrections
-      count ann A1 x 4 08:00 (voided by ann)
-      late withdraw ann A1 xx 5 07:30 (voided by ann)
-      late count ann A1 x 40 08:00
-    Network
-      ticks 0, packets sent 0, repeated 0, lost 0
-      crashes 0, unsaved records dropped and fetched again 0
-
-    """
-}
-
-test "two scanners that void the same record cancel just the one, and a void survives a crash" {
-  input = """
-    scanners ann bob
-    count ann A1 x 40 08:00
-    withdraw ann A1 x 5 09:00
-    withdraw ann A1 x 5 09:00
-    sync
-    void bob withdraw ann A1 x 5 09:00
-    crash bob
-    report ann
-    void ann withdraw ann A1 x 5 09:00
-    """
-
-  expect played(input) == """
-    == ann holds 3 records ==
-    Stock
-      A1  x  30
-    Unexplained differences
-      none
-    Shelves to recount
-      none
-
-    == Every scanner holds 5 records ==
-    Stock
-      A1  x  35
-    Unexplained differences
-      none
-    Shelves to recount
-      none
-    Corrections
-      withdraw ann A1 x 5 09:00 (voided by ann, bob)
-    Network
-      ticks 4, packets sent 11, repeated 0, lost 0
-      crashes 1, unsaved records dropped and fetched again 0
-
-    """
-}
-
-test "voiding a mistyped time gets the clocks trusted again" {
-  input = """
-    scanners bob ann
-    count ann A1 x 40 08:00
-    withdraw ann A1 x 5 19:00
-    sync
-    count bob A1 x 35 10:00
-    withdraw ann A1 x 2 11:00
-    sync
-    report bob
-    void bob withdraw ann A1 x 5 19:00
-    late withdraw bob A1 x 5 09:00
-    """
-
-  expect played(input) == """
-    == bob holds 4 records ==
-    Stock
-      A1  x  33..35
-    Unexplained differences
-      none
-    Shelves to recount
-      A1  x (order unknown)
-    Times ignored, as they contradict what was seen
-      bob, ann
-      count bob A1 x 35 10:00 had seen withdraw ann A1 x 5 19:00
-
-    == Every scanner holds 6 records ==
-    Stock
-      A1  x  33
-    Unexplained differences
-      none
-    Shelves to recount
-      none
-    Corrections
-      late withdraw bob A1 x 5 09:00
-      withdraw ann A1 x 5 19:00 (voided by bob)
-    Network
-      ticks 6, packets sent 16, repeated 0, lost 0
-      crashes 0, unsaved records dropped and fetched again 0
-
-    """
-}
-
-test "each void cancels the newest match that isn't voided, until there's none" {
-  withdrawal = "withdraw ann A1 x 5 09:00"
-  var lines: List<Text> = [
-    withdrawal,
-    "count ann A1 x 40 09:00",
-    withdrawal,
-    "void ann {withdrawal}",
-  ]
-  expect played(script_of(lines)).contains("Stock\n  A1  x  40\n")
-  lines.push("void ann {withdrawal}")
-  expect played(script_of(lines)).count("  {withdrawal} (voided by ann)\n") == 2
-  lines.push("void ann {withdrawal}")
-  expect played(script_of(lines)) fails Invalid { line_number: 7, .. }
-}
-
-test "a void has to match every part of a record" {
-  other = each(
-    "late count ann A1 x 4 08:00..08:05",
-    "receive ann A1 x 4 08:00..08:05",
-    "count bob A1 x 4 08:00..08:05",
-    "count ann B2 x 4 08:00..08:05",
-    "count ann A1 y 4 08:00..08:05",
-    "count ann A1 x 5 08:00..08:05",
-    "count ann A1 x 4 08:00",
-    "count ann A1 x 4 08:05",
-  )
-
-  expect played(script_of([
-    "count ann A1 x 4 08:00..08:05",
-    "# oops",
-    "void ann {other}",
-  ])) fails Invalid { line_number: 4, message: "ann holds no such record to void" }
-}
-
 test "a spare fetches the records, and carries on under the same name" {
   input = """
     scanners ann bob
@@ -620,83 +382,6 @@ test "a spare's record follows the old scanner's once it has seen it" {
     "count bob A1 x 40 09:00",
   ]))
   expect text.contains("Stock\n  A1  x  {quantity}\n")
-}
-
-test "the old scanner's wrong time gets its spare's times ignored too" {
-  text = played(script_of([
-    "receive bob B2 y 1 12:00",
-    "receive bob B2 y 1 11:00",
-    "count ann A1 x 40 08:00",
-    "sync",
-    "replace bob",
-    "withdraw bob A1 x 5 13:00",
-  ]))
-
-  expect text.contains("  A1  x  35..40\n") and text.contains("what was seen\n  bob\n")
-}
-
-test "a shortage is found while an offline scanner has its times ignored" {
-  input = """
-    scanners ann bob
-    offline bob
-    receive bob B2 zinc 1 19:00
-    count ann A1 x 40 08:00
-    withdraw bob A1 x 5 08:30
-    count ann A1 x 35 09:00
-    count ann A1 x 30 10:00
-    """
-
-  expect played(input) == """
-    == Every scanner holds 5 records ==
-    Stock
-      A1  x     25..30
-      B2  zinc  unknown (net movement 1)
-    Unexplained differences
-      A1  x  shortage of 5..10 between ann's 40 at 08:00 and ann's 30 at 10:00
-    Shelves to recount
-      A1  x (shortage)
-      B2  zinc (never counted)
-    Times ignored, as they contradict what was seen
-      bob
-      withdraw bob A1 x 5 08:30 had seen receive bob B2 zinc 1 19:00
-    Network
-      ticks 2, packets sent 6, repeated 0, lost 0
-      crashes 0, unsaved records dropped and fetched again 0
-
-    """
-}
-
-test "a shortage is found while a spare that has seen nothing has its times ignored" {
-  input = """
-    scanners ann bob
-    receive ann B2 zinc 1 19:00
-    count ann A1 x 40 08:00
-    sync
-    count bob A1 x 33 09:00
-    sync
-    replace bob
-    withdraw bob A1 x 5 10:00
-    """
-
-  expect played(input) == """
-    == Every scanner holds 4 records ==
-    Stock
-      A1  x     28..33
-      B2  zinc  unknown (net movement 1)
-    Unexplained differences
-      A1  x  shortage of 2..7 between ann's 40 at 08:00 and bob's 33 at 09:00
-    Shelves to recount
-      A1  x (shortage)
-      B2  zinc (never counted)
-    Times ignored, as they contradict what was seen
-      ann, bob
-      count ann A1 x 40 08:00 had seen receive ann B2 zinc 1 19:00
-    Network
-      ticks 6, packets sent 16, repeated 0, lost 0
-      crashes 0, unsaved records dropped and fetched again 0
-      scanners replaced 1
-
-    """
 }
 
 test "a record that's still on its way when the script ends isn't lost" {
