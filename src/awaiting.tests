@@ -460,6 +460,62 @@ test "a row awaits a replaced scanner for a movement, even if that's been voided
     """
 }
 
+test "a void that a report holds may add to whom a row awaits" {
+  input = """
+    scanners ann bob cy
+    count bob A1 x 40 08:00
+    count bob A1 x 35 10:00
+    sync
+    offline ann
+    withdraw bob A1 x 5 10:00
+    sync
+    offline cy
+    online ann
+    replace bob
+    sync
+    report ann
+    receive bob B2 y 1 11:00
+    void bob receive bob B2 y 1 11:00
+    sync
+    report ann
+    """
+
+  expect played(input) == """
+    == ann holds 2 records ==
+    Stock
+      A1  x  35
+    Unexplained differences
+      A1  x  shortage of 5 between bob's 40 at 08:00 and bob's 35 at 10:00 (awaiting cy)
+    Shelves to recount
+      A1  x (shortage)
+
+    == ann holds 4 records ==
+    Stock
+      A1  x  35
+    Unexplained differences
+      A1  x  shortage of 5 between bob's 40 at 08:00 and bob's 35 at 10:00 (awaiting bob, cy)
+    Shelves to recount
+      A1  x (shortage)
+    Corrections
+      receive bob B2 y 1 11:00 (voided by bob)
+
+    == Every scanner holds 5 records ==
+    Stock
+      A1  x  30
+    Unexplained differences
+      A1  x  shortage of 5 between bob's 40 at 08:00 and bob's 35 at 10:00
+    Shelves to recount
+      A1  x (shortage)
+    Corrections
+      receive bob B2 y 1 11:00 (voided by bob)
+    Network
+      ticks 13, packets sent 40, repeated 0, lost 8
+      crashes 0, unsaved records dropped and fetched again 0
+      scanners replaced 1
+
+    """
+}
+
 // A generated day with no thief, on which each scanner reports after each of its records.
 fn honest_workday(shape: Shape, seed: Int) -> Text {
   day = workday.generate(Shape { ..shape, theft: 0 }, seed).script

@@ -1,4 +1,5 @@
 import ./model
+import ./printed { played }
 import ./samples { Room, here, random_rooms }
 
 fn stock(room: Room) -> Span? { quantity(History.of(room.events())) }
@@ -41,6 +42,32 @@ test "there's no quantity without a count, and it may go below zero" {
   expect stock(room) is none
   room.enter(0, :count, 3)
   expect stock(room) == Span { low: -2, high: 3 }
+}
+
+test "times run on past midnight, and a quantity may be more than one record can hold" {
+  input = """
+    scanners ann bob
+    withdraw bob A1 x 5 23:00..33:00
+    count bob B2 y 1 24:10
+    count ann B2 y 1 24:11
+    count ann A1 x 4294967295 23:00..33:00
+    receive ann A1 x 4294967295 33:01
+    """
+
+  expect played(input) == """
+    == Every scanner holds 5 records ==
+    Stock
+      A1  x  8589934590
+      B2  y  1
+    Unexplained differences
+      none
+    Shelves to recount
+      none
+    Network
+      ticks 2, packets sent 6, repeated 0, lost 0
+      crashes 0, unsaved records dropped and fetched again 0
+
+    """
 }
 
 test "the range is exactly that of trying every ordering" (seed: u32) {

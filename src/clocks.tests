@@ -88,6 +88,32 @@ test "voiding a mistyped time gets the clocks trusted again" {
     """
 }
 
+test "a spare that hasn't caught up hides the old scanner's wrong time" {
+  input = """
+    scanners ann bob
+    count bob A1 x 40 08:00
+    withdraw bob A1 x 5 19:00
+    sync
+    replace bob
+    count bob A1 x 35 10:00
+    """
+
+  expect played(input) == """
+    == Every scanner holds 3 records ==
+    Stock
+      A1  x  30
+    Unexplained differences
+      A1  x  shortage of 5 between bob's 40 at 08:00 and bob's 35 at 10:00
+    Shelves to recount
+      A1  x (shortage)
+    Network
+      ticks 4, packets sent 11, repeated 0, lost 0
+      crashes 0, unsaved records dropped and fetched again 0
+      scanners replaced 1
+
+    """
+}
+
 test "the old scanner's wrong time gets its spare's times ignored too" {
   text = played(script_of([
     "receive bob B2 y 1 12:00",

@@ -136,6 +136,45 @@ test "two scanners that void the same record cancel just the one, and a void sur
     """
 }
 
+test "two clerks who correct one mistake before they sync apply it twice" {
+  input = """
+    scanners ann bob
+    count ann A1 x 40 08:00
+    count ann B2 y 40 08:00
+    withdraw ann A1 x 50 09:00
+    withdraw ann B2 y 5 09:00
+    sync
+    withdraw ann B2 y 5 09:00
+    void ann withdraw ann B2 y 5 09:00
+    void bob withdraw ann B2 y 5 09:00
+    void ann withdraw ann A1 x 50 09:00
+    late withdraw ann A1 x 5 09:00
+    void bob withdraw ann A1 x 50 09:00
+    late withdraw bob A1 x 5 09:00
+    """
+
+  expect played(input) == """
+    == Every scanner holds 11 records ==
+    Stock
+      A1  x  30
+      B2  y  40
+    Unexplained differences
+      none
+    Shelves to recount
+      none
+    Corrections
+      withdraw ann A1 x 50 09:00 (voided by ann, bob)
+      withdraw ann B2 y 5 09:00 (voided by bob)
+      withdraw ann B2 y 5 09:00 (voided by ann)
+      late withdraw ann A1 x 5 09:00
+      late withdraw bob A1 x 5 09:00
+    Network
+      ticks 4, packets sent 11, repeated 0, lost 0
+      crashes 0, unsaved records dropped and fetched again 0
+
+    """
+}
+
 test "each void cancels the newest match that isn't voided, until there's none" {
   withdrawal = "withdraw ann A1 x 5 09:00"
   var lines: List<Text> = [

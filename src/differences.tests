@@ -1,4 +1,5 @@
 import ./model
+import ./printed { played }
 import ./record { Stamp }
 import ./samples { Room, busy_rooms, here, random_rooms, undecidable_room }
 
@@ -34,6 +35,31 @@ test "two counts at once that disagree are a mismatch" {
   room.enter(0, :count, 40)
   room.enter(1, :count, 38)
   expect findings(room) == [:mismatch]
+}
+
+test "boxes that are gone in every ordering are a mismatch, if no one pair of counts shows it" {
+  input = """
+    scanners ann bob
+    count ann A1 x 40 08:00
+    receive ann A1 x 5 09:00..09:05
+    count ann A1 x 45 09:00..09:05
+    receive bob A1 x 5 09:00..09:05
+    count bob A1 x 45 09:00..09:05
+    """
+
+  expect played(input) == """
+    == Every scanner holds 5 records ==
+    Stock
+      A1  x  45
+    Unexplained differences
+      A1  x  no ordering fits all 3 counts from ann's 40 at 08:00 to ann's 45 at 09:00..09:05
+    Shelves to recount
+      A1  x (counts don't add up)
+    Network
+      ticks 2, packets sent 6, repeated 0, lost 0
+      crashes 0, unsaved records dropped and fetched again 0
+
+    """
 }
 
 test "it says so when there are too many orderings to try" {

@@ -50,6 +50,40 @@ test "an empty shelf is fine, and an overdrawn one is worth recounting" {
   expect recount(room) == :below_zero
 }
 
+test "stock that may end below zero is flagged, but not if it dipped between two counts" {
+  input = """
+    scanners ann bob
+    offline bob
+    count ann A1 w 3 08:00
+    withdraw ann A1 w 5 08:10
+    receive ann A1 w 4 08:20
+    count ann A1 w 2 08:30
+    receive ann A1 x 6 08:40
+    count ann B2 y 9 09:00
+    receive bob B2 y 2 09:00
+    count ann B2 z 3 09:10
+    withdraw bob B2 z 5 09:10
+    """
+
+  expect played(input) == """
+    == Every scanner holds 9 records ==
+    Stock
+      A1  w  2
+      A1  x  unknown (net movement 6)
+      B2  y  9..11
+      B2  z  -2..3
+    Unexplained differences
+      none
+    Shelves to recount
+      B2  z (may be below zero), y (order unknown)
+      A1  x (never counted)
+    Network
+      ticks 2, packets sent 6, repeated 0, lost 0
+      crashes 0, unsaved records dropped and fetched again 0
+
+    """
+}
+
 test "an overdrawn shelf is less pressing than a shortage, and more than a surplus or a mismatch" {
   (counter, boxes, reason) =
     each((0, 0, Reason.shortage), (0, 2, Reason.below_zero), (1, 2, Reason.below_zero))
@@ -129,6 +163,33 @@ test "an earlier shortage doesn't hide later counts that don't add up" {
     .contains("4 counts from ann's 40 at 00:00 to ann's 25 at 00:30, allowing for the differences")
 }
 
+test "a mismatch allows for the shortage above it, and is the reason to recount" {
+  input = """
+    scanners ann bob
+    count ann A1 x 40 08:00
+    withdraw bob A1 x 1 08:59..09:01
+    count ann A1 x 30 09:00
+    withdraw bob A1 x 5 09:59..10:01
+    count ann A1 x 28 10:00
+    count ann A1 x 25 11:00
+    """
+
+  expect played(input) == """
+    == Every scanner holds 6 records ==
+    Stock
+      A1  x  25
+    Unexplained differences
+      A1  x  shortage of 9..10 between ann's 40 at 08:00 and ann's 30 at 09:00
+      A1  x  no ordering fits all 4 counts from ann's 40 at 08:00 to ann's 25 at 11:00, allowing for the differences above
+    Shelves to recount
+      A1  x (counts don't add up)
+    Network
+      ticks 2, packets sent 6, repeated 0, lost 0
+      crashes 0, unsaved records dropped and fetched again 0
+
+    """
+}
+
 test "a recount that agrees with neither of two counts at once doesn't clear the shelf" {
   var room = Room {}
   room.enter(0, :count, 38, (0, 0))
@@ -199,6 +260,30 @@ test "a repeat is told by its values, and another scanner or time makes it a rec
       late count ann A1 x 42 09:00
     Network
       ticks 4, packets sent 11, repeated 0, lost 0
+      crashes 0, unsaved records dropped and fetched again 0
+
+    """
+}
+
+test "a repeat is still a record, so a difference may end at it" {
+  input = """
+    scanners ann
+    count ann A1 x 40 09:00
+    receive ann A1 x 5 09:00
+    count ann A1 x 40 09:00
+    count ann A1 x 40 10:00
+    """
+
+  expect played(input) == """
+    == Every scanner holds 4 records ==
+    Stock
+      A1  x  40
+    Unexplained differences
+      A1  x  shortage of 5 between ann's 40 at 09:00 and ann's 40 at 09:00
+    Shelves to recount
+      none
+    Network
+      ticks 0, packets sent 0, repeated 0, lost 0
       crashes 0, unsaved records dropped and fetched again 0
 
     """
