@@ -25,8 +25,8 @@ pub spec fn may_be_baseline(count: Event, events: [Event]) -> Bool {
   count.is_count() and every event in events { not (event.is_count() and count.precedes(event)) }
 }
 
-// Whether an event comes after a count.
-fn follows(event: Event, count: Event) -> Choice {
+// Whether to pick an event as one that comes after a count.
+fn choice_after(event: Event, count: Event) -> Choice {
   if event.precedes(count) { :no } else if count.precedes(event) { :yes } else { :open }
 }
 
@@ -111,7 +111,7 @@ fn quantity_from(count: Event, others: [Event], history: History) -> Span {
 
   items = history.events.map(event => Item {
     weight: event.change(),
-    choice: follows_last(event, count, others),
+    choice: choice_after_last(event, count, others),
   })
 
   needs = later_too(history, 0)
@@ -131,8 +131,8 @@ fn quantity_from(count: Event, others: [Event], history: History) -> Span {
 }
 
 // What precedes any count precedes the last one.
-fn follows_last(event: Event, last: Event, others: [Event]) -> Choice {
-  known = follows(event, last)
+fn choice_after_last(event: Event, last: Event, others: [Event]) -> Choice {
+  known = choice_after(event, last)
   if known is :open and others.any(other => event.precedes(other)) { :no } else { known }
 }
 
@@ -184,7 +184,7 @@ pub fn excess_span(from: Size, to: Size, history: History) -> Span {
 }
 
 fn items_after(count: Event, sign: Int, events: [Event]) -> List<Item> {
-  events.map(event => Item { weight: sign * event.change(), choice: follows(event, count) })
+  events.map(event => Item { weight: sign * event.change(), choice: choice_after(event, count) })
 }
 
 // If an event comes after a count, so do those that follow it. Their items begin at `first_item`.

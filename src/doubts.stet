@@ -1,6 +1,8 @@
 // The movements around each count, which may be on either side of it, and what they can add up to.
 // That takes a maximum flow, so counts with the same movements around them share the answer. An
 // offline scanner's counts may all have the same ones.
+//
+// Each answer is a leeway: how far a number can be from what it is in the listed order.
 import ./balance
 import ./history { History }
 import ./order { Event }
@@ -53,7 +55,7 @@ pub fn Doubts.stock_leeway(edit self, count: Size) -> Span {
   if movements.is_empty() { return Span { low: 0, high: 0 } }
 
   events = @events
-  net = @after.get_or_insert_by(@group_of[count], () => net_after(count, movements, events))
+  net = @after.get_or_insert_by(@group_of[count], () => span_added_after(count, movements, events))
   listed = movements.sum(at => if at > count { events[at].change() } else { 0 })
   net.plus(-listed)
 }
@@ -63,35 +65,46 @@ pub fn Doubts.excess_leeway(edit self, from: Size, to: Size) -> Span {
   movements = @around_either(from, to)
   events = @events
   groups = (@group_of[from], @group_of[to])
-  net = @between.get_or_insert_by(groups, () => net_between(from, to, movements, events))
+  net = @between.get_or_insert_by(groups, () => span_added_between(from, to, movements, events))
   listed = movements.sum(at => if from < at < to { events[at].change() } else { 0 })
   net.negated().plus(listed)
 }
 
-// The part of that leeway which comes from moving the counts, with the movements left as listed.
+// The part of that leeway which comes from sliding just the two counts, with the movements left in
+// their listed order. Each way to do that is an allowed ordering, and one pass tries them all.
+//
+// The counts cut the movements into three runs, and the middle run is between them. So is any
+// movement of the first run that's known to follow `from`, and any of the last run that's known to
+// precede `to`, since it can't cross that count. As when finding a list's largest run, only the
+// extreme totals matter for what comes next. So the pass keeps the least and the most that's been
+// added between the counts so far, with no cut made yet, with one and with both.
 pub fn Doubts.sliding_leeway(self, from: Size, to: Size) -> Span {
-  // What the movements so far may add between the counts, if the last of them comes ahead of where
-  // the counts are put, inside or past it. One whose side of a count is known stays on that side.
-  var ahead = 0, inside = Span { low: 0, high: 0 }, past = Span { low: 0, high: 0 }, listed = 0
+  nothing = Span { low: 0, high: 0 }
+  var no_cut = nothing, one_cut = nothing, both_cuts = nothing, listed = 0
   for at in @around_either(from, to) {
     movement = @events[at]
     if from < at < to { listed += movement.change() }
-    if @events[from].precedes(movement) { ahead += movement.change() }
-    if movement.precedes(@events[to]) { past = past.plus(movement.change()) }
-    inside = inside.plus(movement.change()).widened(Span { low: ahead, high: ahead })
-    past = past.widened(inside)
+    if @events[from].precedes(movement) { no_cut = no_cut.plus(movement.change()) }
+    one_cut = one_cut.plus(movement.change())
+    if movement.precedes(@events[to]) { both_cuts = both_cuts.plus(movement.change()) }
+
+    // Either cut, or both, may come right after this movement.
+    one_cut = one_cut.widened(no_cut)
+    both_cuts = both_cuts.widened(one_cut)
   }
 
-  past.negated().plus(listed)
+  both_cuts.negated().plus(listed)
 }
 
-fn net_after(count: Size, movements: [Size], events: [Event]) -> Span {
+// The least and the most that these movements add after the count, over all orderings.
+fn span_added_after(count: Size, movements: [Size], events: [Event]) -> Span {
   part = History.of((movements + [count]).sorted().map(at => events[at]))
   stock = balance.quantity(part) else panic("the part has a count")
   stock.plus(-Int(events[count].boxes))
 }
 
-fn net_between(from: Size, to: Size, movements: [Size], events: [Event]) -> Span {
+// The same for what they add between two counts.
+fn span_added_between(from: Size, to: Size, movements: [Size], events: [Event]) -> Span {
   nearby = (movements + [from, to]).sorted()
   first = nearby.partition_point(at => at < from)
   second = nearby.partition_point(at => at < to)
