@@ -2,14 +2,14 @@
 part proofs/differences
 
 import ./balance
-import ./doubts { Doubts }
 import ./explanation
-import ./gaps { Gap, Side }
+import ./gaps { Gap, Gaps }
 import ./history { History }
 import ./order { Event, agrees_with }
 import ./record { Record, Scanner }
 import ./rules { rank }
 import ./selection { Span }
+import ./survey { Side }
 
 pub type Finding =
   | gap(Side, Span)  // every ordering is off on this side, by this many boxes
@@ -145,26 +145,25 @@ fn gaps_in(events: [Event]) -> List<Difference> {
     if agrees_with(ordering, events) { are_real(result, ordering, events) }
   }
 
-  stretch = History.of(events)
-  var doubts = Doubts.of(events)
-  found = gaps_on(:shortage, stretch, edit doubts) + gaps_on(:surplus, stretch, edit doubts)
-  found.sorted_by(gap => gap.end).map(gap => gap.difference)
+  found = gaps.find(History.of(events))
+  placed = gaps_on(:shortage, found, events) + gaps_on(:surplus, found, events)
+  placed.sorted_by(gap => gap.end).map(gap => gap.difference)
 }
 
 // `end` is the position of the gap's second count.
 data Placed { end: Size, difference: Difference }
 
-fn gaps_on(side: Side, stretch: History, edit doubts: Doubts) -> List<Placed> {
+fn gaps_on(side: Side, found: Gaps, events: [Event]) -> List<Placed> {
+  proved require every gap in found.on(side) { gaps.is_certain(gap, side, events) }
+  proved require gaps.are_apart(found.on(side), events)
   claim every gap in result { gap.difference.finding is :gap(own, _) and own == side }
   claim every ordering: List<Record> {
-    if agrees_with(ordering, stretch.events) {
-      are_real(result.map(gap => gap.difference), ordering, stretch.events)
+    if agrees_with(ordering, events) {
+      are_real(result.map(gap => gap.difference), ordering, events)
     }
   }
 
-  events = stretch.events
-  found = gaps.find(side, stretch, edit doubts)
-  placed = found.map(gap => {
+  placed = found.on(side).map(gap => {
     counts: List<Event> = [events[gap.from], events[gap.to]]
     Placed { end: gap.to, difference: Difference { finding: :gap(side, gap.boxes), counts } }
   })
@@ -174,7 +173,7 @@ fn gaps_on(side: Side, stretch: History, edit doubts: Doubts) -> List<Placed> {
       are_real(placed.map(gap => gap.difference), ordering, events)
     }
   } by {
-    gaps_are_real(placed.map(gap => gap.difference), found, side, ordering, events)
+    gaps_are_real(placed.map(gap => gap.difference), found.on(side), side, ordering, events)
   }
 
   placed

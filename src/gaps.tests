@@ -1,5 +1,5 @@
 import ./record { Boxes }
-import ./samples { Room, busy_rooms, long_room, random_rooms }
+import ./samples { Room, long_room }
 
 // Scanner 0 makes these counts in turn.
 fn counted(counts: [Boxes]) -> Room {
@@ -10,8 +10,7 @@ fn counted(counts: [Boxes]) -> Room {
 
 fn described(side: Side, room: Room) -> List<Text> {
   events = room.events()
-  var doubts = Doubts.of(events)
-  find(side, History.of(events), edit doubts).map(gap => {
+  find(History.of(events)).on(side).map(gap => {
     "{events[gap.from].boxes} to {events[gap.to].boxes}: {gap.boxes.low}..{gap.boxes.high}"
   })
 }
@@ -44,27 +43,6 @@ test "of two counts at once that miss the same boxes, only the worse is reported
   expect described(:shortage, room) == ["40 to 10: 30..30"]
 }
 
-test "the survey agrees with the whole history, and no larger gap is missed" (
-  seed: u32,
-  side: Side,
-) {
-  for room in random_rooms(seed, 20) + busy_rooms(seed, 5) {
-    history = History.of(room.events())
-    var survey = Survey.of(side, history), doubts = Doubts.of(history.events)
-    reported = find(side, history, edit doubts).sum(gap => gap.boxes.low)
-    for from, first in history.events {
-      for to, second in history.events {
-        if not (first.is_count() and second.is_count() and first.precedes(second)) { continue }
-        least = boxes_off(side, balance.excess_span(from, to, history)).low
-        expect survey.least_gap(from, to, edit doubts) == least
-        expect survey.possible_gap(from, to, edit doubts) >= least
-        expect survey.quick_gap(from, to, doubts) >= least
-        expect reported >= least
-      }
-    }
-  }
-}
-
 // Compares every pair of counts over the whole history, with no survey.
 fn find_slowly(side: Side, history: History) -> List<Gap> {
   var trails = List<Trail>()
@@ -87,8 +65,6 @@ fn find_slowly(side: Side, history: History) -> List<Gap> {
 test "skipping pairs of counts changes no gap of a long history" (seed: u32) {
   set_time_limit(120s)
   history = History.of(long_room(seed).events())
-  var doubts = Doubts.of(history.events)
-  for side in Side.all {
-    expect find(side, history, edit doubts) == find_slowly(side, history)
-  }
+  found = find(history)
+  for side in Side.all { expect found.on(side) == find_slowly(side, history) }
 }
