@@ -2,40 +2,67 @@
 //
 // One device's records arrive in order, so a scanner is awaited until it's been heard from since
 // the row's counts. But a spare's records and the old scanner's can arrive in either order. So the
-// reporter is told which of those it lacks, and also awaits the maker of any that may explain the
-// row. Those records are called overdue.
+// reporter is told which of those it lacks, and also awaits the maker of any movement among
+// them that may explain the row. Those movements are called overdue.
 import ./journal { Journal }
 import ./order { Event }
-import ./record { Place, Record, Scanner }
+import ./record { Place, Record, Scanner, Window }
 import ./rules
 
 // The scanner that makes a report.
 pub data Reporter { scanner: Scanner, overdue: Map<Place, List<Overdue>> = Map() }
 
-// A record is in turn if it had seen all of its scanner's that the reporter holds.
-pub data Overdue { record: Record, is_in_turn: Bool }
+// An ordinary movement that the reporter lacks. It's in turn if it had seen all of its maker's
+// records that the reporter holds, even voids and voided ones.
+pub data Overdue { maker: Scanner, window: Window, is_in_turn: Bool }
 
 pub fn Reporter.overdue_at(self, place: Place) -> [Overdue] {
   if @overdue.get(place) is some(own) { own } else { [] }
 }
 
 pub spec fn Reporter.was_told_of(self, record: Record, held: [Record]) -> Bool {
-  any overdue in @overdue_at(record.entry.place) {
-    overdue.record == record and (not overdue.is_in_turn or rules.is_in_turn(record, held))
+  entry = record.entry
+  any overdue in @overdue_at(entry.place) {
+    overdue.maker == record.stamp.scanner
+      and overdue.window == entry.window
+      and (not overdue.is_in_turn or rules.is_in_turn(record, held))
   }
 }
 
-// The scanner holds the journal's records, and lacks the overdue ones.
-pub fn Reporter.new(scanner: Scanner, journal: Journal, overdue: [Record]) -> Reporter {
+spec fn Reporter.has_only_movements_of(self, records: [Record]) -> Bool {
+  every _, own in @overdue {
+    every overdue in own {
+      any record in records {
+        record.stamp.scanner == overdue.maker and rules.is_ordinary_movement(record)
+      }
+    }
+  }
+}
+
+// The scanner holds the journal's records, and has been told that it lacks the others.
+pub fn Reporter.new(scanner: Scanner, journal: Journal, lacked: [Record]) -> Reporter {
   claim result.scanner == scanner
-  claim every record in overdue { result.was_told_of(record, journal.records) }
+
+  // It keeps every ordinary movement, and nothing else.
+  claim every record in lacked {
+    if rules.is_ordinary_movement(record) { result.was_told_of(record, journal.records) }
+  }
+
+  claim result.has_only_movements_of(lacked)
 
   var reporter = Reporter { scanner }
-  for at, record in overdue {
-    invariant every done in overdue[..at] { reporter.was_told_of(done, journal.records) }
+  for at, record in lacked {
+    invariant every done in lacked[..at] {
+      if rules.is_ordinary_movement(done) { reporter.was_told_of(done, journal.records) }
+    }
 
-    one = Overdue { record, is_in_turn: is_in_turn(record, journal) }
-    reporter.overdue.get_or_insert(record.entry.place, []).push(one)
+    entry = record.entry
+    if record.voids is not none or entry.is_late or entry.kind is :count { continue }
+    reporter.overdue.get_or_insert(entry.place, []).push(Overdue {
+      maker: record.stamp.scanner,
+      window: entry.window,
+      is_in_turn: is_in_turn(record, journal),
+    })
   }
 
   reporter
@@ -67,7 +94,7 @@ pub fn Reporter.awaited(
   }
 
   claim every one in @overdue_at(place) {
-    maker = one.record.stamp.scanner
+    maker = one.maker
     if maker < newest.size and one.may_explain(counts, ignored) {
       result.has(maker)
         or (one.is_in_turn
@@ -80,9 +107,7 @@ pub fn Reporter.awaited(
     scanner < newest.size
       and ((scanner != @scanner
           and any count in counts { not is_heard_since(count, scanner, newest[scanner]) })
-        or any one in @overdue_at(place) {
-          one.record.stamp.scanner == scanner and rules.is_ordinary_movement(one.record)
-        })
+        or any one in @overdue_at(place) { one.maker == scanner })
   }
 
   overdue = @overdue_at(place)
@@ -90,7 +115,7 @@ pub fn Reporter.awaited(
   for scanner, latest in newest {
     is_heard = counts.all(count => is_heard_since(count, scanner, latest))
     has_overdue = overdue.any(one => {
-      one.record.stamp.scanner == scanner
+      one.maker == scanner
         and not (is_heard and one.is_in_turn)
         and one.may_explain(counts, ignored)
     })
@@ -105,12 +130,10 @@ pub fn is_heard_since(count: Event, scanner: Scanner, newest: [Event]) -> Bool {
   count.stamp.scanner == scanner or newest.any(event => count.precedes(event))
 }
 
-// Whether it's an ordinary movement that isn't dated before all these counts, or after them all.
+// Whether it isn't dated before all these counts, or after them all.
 fn Overdue.may_explain(self, counts: [Event], ignored: [Scanner]) -> Bool {
-  entry = @record.entry
-  if @record.voids is not none or entry.is_late or entry.kind is :count { return false }
-  ignored.has(@record.stamp.scanner)
+  ignored.has(@maker)
     or counts.any(count => ignored.has(count.stamp.scanner))
-    or (counts.any(count => count.window.earliest <= entry.window.latest)
-      and counts.any(count => entry.window.earliest <= count.window.latest))
+    or (counts.any(count => count.window.earliest <= @window.latest)
+      and counts.any(count => @window.earliest <= count.window.latest))
 }

@@ -74,8 +74,9 @@ pub spec fn is_ordinary_movement(record: Record) -> Bool {
   record.voids is none and not record.entry.is_late and record.entry.kind is :receive | :withdraw
 }
 
-// Whether these are ordinary records that the reporter could be lacking. Apart from those that are
-// overdue, it holds all of its own, and a scanner's records arrive in order.
+// Whether these are ordinary records that the reporter could be lacking. It may lack any count, and
+// any movement that's overdue. Apart from those, it holds all of its own records, and a scanner's
+// records arrive in order.
 pub spec fn could_lack(
   reporter: Reporter,
   lacking: [Record],
@@ -86,7 +87,8 @@ pub spec fn could_lack(
     record.voids is none
       and not record.entry.is_late
       and record.stamp.scanner < scanners
-      and (reporter.was_told_of(record, held)
+      and (record.entry.kind is :count
+        or reporter.was_told_of(record, held)
         or (record.stamp.scanner != reporter.scanner and is_in_turn(record, held)))
   }
 }
