@@ -21,7 +21,7 @@ pub fn Reporter.overdue_at(self, place: Place) -> [Overdue] {
 }
 
 pub spec fn Reporter.was_told_of(self, record: Record, held: [Record]) -> Bool {
-  entry = record.entry
+  :entry(entry) = record.content else return false
   any overdue in @overdue_at(entry.place) {
     overdue.maker == record.stamp.scanner
       and overdue.window == entry.window
@@ -56,8 +56,8 @@ pub fn Reporter.new(scanner: Scanner, journal: Journal, lacked: [Record]) -> Rep
       if rules.is_ordinary_movement(done) { reporter.was_told_of(done, journal.records) }
     }
 
-    entry = record.entry
-    if record.voids is not none or entry.is_late or entry.kind is :count { continue }
+    :entry(entry) = record.content else continue
+    if entry.is_late or entry.kind is :count { continue }
     reporter.overdue.get_or_insert(entry.place, []).push(Overdue {
       maker: record.stamp.scanner,
       window: entry.window,

@@ -3,7 +3,7 @@ part proofs/clocks
 
 import ./journal { Journal }
 import ./record { Record, Scanner, Window }
-import ./rules { follows, rank }
+import ./rules { follows, has_no_voids, rank }
 
 // Unlike a Window's, these ends may cross, which shows that some clock was wrong.
 pub data Bounds { earliest: Int, latest: Int }
@@ -15,7 +15,7 @@ pub data Link { earlier: Size, later: Size }
 
 // The scanners whose times have to be ignored.
 pub fn suspects(records: [Record], links: [Link]) -> List<Scanner> {
-  proved require are_links_of(links, records)
+  proved require has_no_voids(records) and are_links_of(links, records)
 
   // If every clock could be right, none is ignored.
   claim every times: List<Int> {
@@ -41,31 +41,34 @@ pub data Contradiction { record: Record, seen: Record }
 
 // The one with the most minutes between its two times. Ties go by record order.
 pub fn worst_contradiction(records: [Record], links: [Link]) -> Contradiction? {
-  proved require are_links_of(links, records)
+  proved require has_no_voids(records) and are_links_of(links, records)
 
   narrow = narrowed(stated_bounds(records, []), links)
   keys = List.filled_by(records.size, at => {
-    (records[at].entry.window.latest - narrow[at].earliest, records[at].stamp.id())
+    (records[at].entry().window.latest - narrow[at].earliest, records[at].stamp.id())
   })
 
   record = records[try keys.find_min_by(key => key)]
   dated_later = records.filter(other => {
-    record.stamp.had_seen(other.stamp) and record.entry.window.latest < other.entry.window.earliest
+    record.stamp.had_seen(other.stamp)
+      and record.entry().window.latest < other.entry().window.earliest
   })
 
-  seen = try dated_later.min_by(other => (-other.entry.window.earliest, other.stamp.id()))
+  seen = try dated_later.min_by(other => (-other.entry().window.earliest, other.stamp.id()))
   Contradiction { record, seen }
 }
 
 fn stated_bounds(records: [Record], ignored: [Scanner]) -> List<Bounds> {
+  proved require has_no_voids(records)
+
   records.map(record => {
-    Window { earliest, latest } = record.entry.window
+    Window { earliest, latest } = record.entry().window
     if ignored.has(record.stamp.scanner) { any_time } else { Bounds { earliest, latest } }
   })
 }
 
 pub fn known_bounds(records: [Record], links: [Link], ignored: [Scanner]) -> List<Bounds> {
-  proved require are_links_of(links, records)
+  proved require has_no_voids(records) and are_links_of(links, records)
   claim result.size == records.size
   claim every ordering: List<Record> {
     if rules.keeps_order(ordering, records, ignored) {
@@ -137,7 +140,7 @@ pub fn seen_links(journal: Journal) -> List<Link> {
   for later in 0..journal.records.size {
     invariant every done in 0..later { is_linked(done, links, journal.records) }
 
-    if journal.records[later].entry.is_late { continue }
+    if journal.records[later].is_late() { continue }
     links.append(journal.last_seen_by(later).map(earlier => Link { earlier, later }))
   }
 

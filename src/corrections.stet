@@ -2,48 +2,46 @@
 part proofs/corrections
 
 import ./journal { Journal }
-import ./record { Entry, Id, Record, Scanner, Stamp }
+import ./record { Content, Entry, Id, Record, Scanner, Stamp }
 import ./rules { cancels, is_voided, stands }
 
 // The record that a void cancels: the newest of the maker's with this entry that isn't voided yet.
 pub fn to_void(maker: Scanner, entry: Entry, journal: Journal) -> Id? {
-  // It never cancels a record that the void's line doesn't give, or another void.
+  // It never cancels a record that the void's line doesn't give, a void or a voided record.
   claim if result is some(id) {
     id.scanner == maker and any record in journal.records {
-      record.stamp.id() == id and record.entry == entry and record.voids is none
+      record.stamp.id() == id
+        and record.content == :entry(entry)
+        and stands(record, journal.records)
     }
   }
 
   // It never passes over a match that still stands.
   claim every record in journal.records {
-    if record.stamp.scanner == maker and record.entry == entry and stands(record, journal.records) {
+    if record.stamp.scanner == maker
+        and record.content == :entry(entry)
+        and stands(record, journal.records) {
       result is some(id) and id >= record.stamp.id()
     }
   }
 
-  // A void comes after the record that it cancels, and has the same entry.
-  var voided = Set<Id>(), newest: Id? = none, start = 0
+  wanted = Content.entry(entry)
+  var newest: Id? = none, start = 0
   for at, record in reverse journal.records {
-    invariant every id in voided {
-      any void in journal.records { void.voids == id }
-    }
-
     // A newer match that stands is still ahead, and no further back than `start`.
     invariant every position, other in journal.records {
-      if other.stamp.scanner == maker and other.entry == entry and stands(other, journal.records) {
+      if other.stamp.scanner == maker
+          and other.content == :entry(entry)
+          and stands(other, journal.records) {
         start <= position < at or (newest is some(id) and id >= other.stamp.id())
       }
     }
 
     if at < start { break }
-    if record.entry != entry { continue }
-    if record.voids is some(id) {
-      voided.add(id)
-    } else if record.stamp.scanner == maker and not voided.has(record.stamp.id()) {
-      if newest is some(id) and id >= record.stamp.id() { continue }
-      newest = record.stamp.id()
-      start = first_by_spares(record.stamp, journal)
-    }
+    if record.content != wanted or record.stamp.scanner != maker { continue }
+    if not journal.stands(record) or (newest is some(id) and id >= record.stamp.id()) { continue }
+    newest = record.stamp.id()
+    start = first_by_spares(record.stamp, journal)
   }
 
   newest
@@ -76,7 +74,7 @@ pub data Correction { record: Record, voiders: List<Scanner> }
 
 // Whether a late or voided record has a row, which names just the scanners that voided it.
 pub spec fn is_disclosed(record: Record, rows: [Correction], records: [Record]) -> Bool {
-  needs_row = record.voids is none and (record.entry.is_late or is_voided(record, records))
+  needs_row = record.content is :entry(entry) and (entry.is_late or is_voided(record, records))
   not needs_row or any row in rows {
     row.record == record and are_voiders_of(row.voiders, record, records)
   }
@@ -99,7 +97,7 @@ pub fn list(records: [Record]) -> List<Correction> {
     invariant every done in records[..at] { is_disclosed(done, found, records) }
 
     id = record.stamp.id()
-    if record.voids is none and (record.entry.is_late or voided.has(id)) {
+    if record.content is :entry(entry) and (entry.is_late or voided.has(id)) {
       voiders = voided.get(id)?.sorted() else []
       found.push(Correction { record, voiders })
     }
@@ -112,18 +110,18 @@ pub fn list(records: [Record]) -> List<Correction> {
 // A scanner is listed once, even if a spare voided the same record as the one that it replaced.
 fn voiders_by_id(records: [Record]) -> Map<Id, List<Scanner>> {
   claim every void in records {
-    if void.voids is some(id) { result.get(id) is some(own) and own.has(void.stamp.scanner) }
+    if void.content is :void(id) { result.get(id) is some(own) and own.has(void.stamp.scanner) }
   }
 
   claim every id, own in result {
     own.size > 0 and every voider in own {
-      any void in records { void.voids == id and void.stamp.scanner == voider }
+      any void in records { void.content == :void(id) and void.stamp.scanner == voider }
     }
   }
 
   var voiders = Map<Id, List<Scanner>>()
   for record in records {
-    if record.voids is some(id) {
+    if record.content is :void(id) {
       voiders.get_or_insert(id, []).push_unique(record.stamp.scanner)
     }
   }
@@ -141,7 +139,6 @@ pub spec fn is_left_of(left: Journal, journal: Journal) -> Bool {
 pub fn without_voided(journal: Journal) -> Journal {
   claim is_left_of(result, journal)
 
-  voided = voiders_by_id(journal.records)
   var left = Journal(journal.fleet)
 
   // How many of a device's first n records are left, for each n so far.
@@ -156,11 +153,11 @@ pub fn without_voided(journal: Journal) -> Journal {
     )
 
     maker = record.stamp.serial
-    if record.voids is none and not voided.has(record.stamp.id()) {
+    if journal.stands(record) {
       seen = List.filled_by(kept.size, serial => kept[serial][record.stamp.seen[serial]])
       left.merge(Record {
         stamp: Stamp { scanner: record.stamp.scanner, serial: maker, seen },
-        entry: record.entry,
+        content: record.content,
       })
     }
 

@@ -213,11 +213,11 @@ test "a void cancels a spare's record ahead of the old scanner's, however they a
   var room = Room.with_spares([1, 1])
   for serial in [1, 3, 4] { room.enter(serial, :withdraw, 5) }
   var journal = room.merged(each(0..5))
-  entry = journal.records[0].entry
+  entry = copy journal.records[0].entry()
   for serial in [4, 3, 1] {
-    id = to_void(1, entry, journal)
-    expect id?.serial == serial
-    journal.enter(0, entry, id)
+    id = to_void(1, entry, journal) else panic("a match still stands")
+    expect id.serial == serial
+    journal.enter(0, :void(id))
   }
 
   expect to_void(1, entry, journal) is none

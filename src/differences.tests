@@ -123,7 +123,7 @@ test "the gaps on one side show as many boxes as any others could" (seed: u32, s
     }
 
     orderings = model.orderings(room.merged().records, here)
-    counts = orderings[0].filter(record => record.entry.kind is :count)
+    counts = orderings[0].filter(record => record.entry().kind is :count)
     expect shown
       == (counts.map(count => model.most_off_by(count.stamp, sign, orderings)).max() else 0)
   }

@@ -1,16 +1,18 @@
 // The records that one scanner holds. A record is only added after all that its maker had seen, so
 // one number for each device says exactly what a journal holds.
 import ./fleet { Fleet }
-import ./record { Entry, Id, Record, Serial, Stamp }
+import ./record { Content, Id, Record, Serial, Stamp }
 import ./rules { follows, saw }
 
 pub type Journal {
   pub readonly fleet: Fleet,
   pub readonly records: List<Record>,        // in the order that they were added
   pub readonly positions: List<List<Size>>,  // where each device's records are in `records`
+  first_voids: Map<Id, Size> = Map(),        // where each voided record's first void is
 }
   claim is_index_of(@positions, @records)
   claim every serial, own in @positions { own.size == made_by(serial, @records) }
+  claim are_first_voids_of(@first_voids, @records)
 
   // Each record bears the name of the device that made it.
   claim @positions.size == @fleet.scanners + @fleet.spares.size
@@ -45,6 +47,13 @@ spec fn is_index_of(positions: [List<Size>], records: [Record]) -> Bool {
     }
 }
 
+spec fn are_first_voids_of(first_voids: Map<Id, Size>, records: [Record]) -> Bool {
+  (every id, at in first_voids { at < records.size and records[at].content == :void(id) })
+    and every at, record in records {
+      if record.content is :void(id) { first_voids.get(id) is some(first) and first <= at }
+    }
+}
+
 spec fn has_all_seen(stamp: Stamp, before: Int, positions: [List<Size>]) -> Bool {
   stamp.seen.size == positions.size and every serial, seen in stamp.seen {
     seen == 0 or (seen <= positions[serial].size and positions[serial][seen - 1] < before)
@@ -63,6 +72,13 @@ pub fn Journal.new(fleet: Fleet) -> Journal {
 
 // How many of each device's records are here.
 pub fn Journal.held(self) -> List<Size> { @positions.map(own => own.size) }
+
+// Whether the record is an entry, and no void that's here cancels it.
+pub fn Journal.stands(self, record: Record) -> Bool {
+  claim result == rules.stands(record, @records)
+
+  record.content is :entry(_) and not @first_voids.has(record.stamp.id())
+}
 
 // Whether the record is its device's next one, and all that it had seen is here.
 fn Journal.is_ready_for(self, stamp: Stamp) -> Bool {
@@ -85,17 +101,18 @@ pub fn Journal.merge(edit self, record: Record) {
 
   if not @is_ready_for(record.stamp) { return }
   @positions[record.stamp.serial].push(@records.size)
+  if record.content is :void(id) and not @first_voids.has(id) { @first_voids[id] = @records.size }
   @records.push(record)
 }
 
 // Adds a new record, which has seen everything that's here.
-pub fn Journal.enter(edit self, serial: Serial, entry: Entry, voids: Id? = none) {
+pub fn Journal.enter(edit self, serial: Serial, take content: Content) {
   spec next = Stamp { scanner: old @fleet.scanner_of(serial), serial, seen: old @held() }
-  claim @records == old @records + [Record { stamp: next, entry, voids }]
+  claim @records == old @records + [Record { stamp: next, content }]
   claim every earlier in old @records { saw(@records[@records.size - 1].stamp, earlier.stamp) }
 
   stamp = Stamp { scanner: @fleet.scanner_of(serial), serial, seen: @held() }
-  @merge(Record { stamp, entry, voids })
+  @merge(Record { stamp, content })
 }
 
 // Keeps just the first `size` records.
@@ -106,6 +123,9 @@ pub fn Journal.truncate(edit self, size: Size) {
   while @records.size > size {
     last = @records.remove(@records.size - 1)
     _ = @positions[last.stamp.serial].pop()
+    if last.content is :void(id) and @first_voids.get(id) == @records.size {
+      _ = @first_voids.swap_remove(id)
+    }
   }
 }
 
@@ -125,7 +145,7 @@ pub fn Journal.last_seen_by(self, position: Size) -> List<Size> {
 
   stamp = @records[position].stamp
   made_before = @positions[stamp.serial][..stamp.seen[stamp.serial]]
-  previous = made_before.last_where(at => not @records[at].entry.is_late)
+  previous = made_before.last_where(at => not @records[at].is_late())
   var found = List<Size>()
   for serial, seen in stamp.seen {
     invariant if previous is some(at) and stamp.serial < serial { found.has(at) }
@@ -139,7 +159,7 @@ pub fn Journal.last_seen_by(self, position: Size) -> List<Size> {
     // Without this, a long run of late records would be listed for each record that had seen it.
     known = if previous is some(at) { min(@records[at].stamp.seen[serial], seen) } else { 0 }
     news = @positions[serial][known..seen]
-    start = news.find_last_where(at => not @records[at].entry.is_late) else 0
+    start = news.find_last_where(at => not @records[at].is_late()) else 0
     found.extend(news[start..])
   }
 

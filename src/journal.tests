@@ -37,6 +37,17 @@ test "truncating forgets the newest records, which can then be merged again" {
   expect journal == three_records()
 }
 
+test "a record stands again once truncating has forgotten each void of it" {
+  var journal = three_records()
+  record = copy journal.records[0]
+  for serial in 0..2 { journal.enter(serial, :void(record.stamp.id())) }
+  expect not journal.stands(journal.records[4])
+  journal.truncate(4)
+  expect not journal.stands(record)
+  journal.truncate(3)
+  expect journal.stands(record) and journal == three_records()
+}
+
 test "finds what another journal lacks, oldest first" {
   journal = three_records()
   expect journal.missing_from([0, 0], 2) == [0, 1]
@@ -49,7 +60,7 @@ expect three_records().last_seen_by(2) == [0, 1]
 
 test "a run of late records is listed just for a scanner's first record to have seen it" {
   var journal = Journal(pair)
-  for is_late in [true, false, true, true] { journal.enter(0, Entry { ..receipt(1), is_late }) }
+  for is_late in [true, false, true, true] { journal.enter(0, receipt(1, is_late)) }
   for _ in 0..2 { journal.enter(1, receipt(2)) }
   expect journal.last_seen_by(4) == [1, 2, 3]
   expect journal.last_seen_by(5) == [4]

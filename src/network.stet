@@ -3,7 +3,7 @@
 import random
 import ./fleet { Fleet }
 import ./node { Node, Packet }
-import ./record { Entry, Id, Record, Scanner, Serial }
+import ./record { Content, Record, Scanner, Serial }
 
 // A network that lost everything could never bring the nodes together.
 pub type Percent = Int where 0 <= it <= 99
@@ -64,12 +64,12 @@ pub fn Network.new(fleet: Fleet, faults: Faults, seed: Int) -> Network {
   Network { devices, fleet, faults, rng: random.new(seed) }
 }
 
-pub fn Network.enter(edit self, scanner: Scanner, entry: Entry, voids: Id? = none) {
+pub fn Network.enter(edit self, scanner: Scanner, take content: Content) {
   require @devices[scanner].is_running
   claim @devices[scanner].node.saved == old @devices[scanner].node.journal.records.size + 1
-  claim @devices[scanner].node.journal.records[@devices[scanner].node.saved - 1].entry == entry
+  claim @devices[scanner].node.journal.records[@devices[scanner].node.saved - 1].content == content
 
-  @devices[scanner].node.enter(entry, voids)
+  @devices[scanner].node.enter(content)
 }
 
 pub fn Network.set_online(edit self, scanner: Scanner, is_online: Bool) {

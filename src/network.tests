@@ -33,7 +33,7 @@ test "whatever fails, every node ends with each record once, in the same timelin
 
   network.heal()
   for device in network.devices {
-    expect device.node.journal.records.map(record => record.entry.boxes).sorted() == entered
+    expect device.node.journal.records.map(record => record.entry().boxes).sorted() == entered
     expect Timeline.of(device.node.journal) == Timeline.of(network.devices[0].node.journal)
   }
 }
@@ -88,7 +88,7 @@ type Change = replace(Who) | other(Action)
 type Changes = List<Change> where it.size <= 40
 
 fn Network.boxes_on(self, who: Scanner) -> List<Boxes> {
-  @devices[who].node.journal.records.map(record => record.entry.boxes).sorted()
+  @devices[who].node.journal.records.map(record => record.entry().boxes).sorted()
 }
 
 // Each spare records at once, before it can know how many records the old scanner made.

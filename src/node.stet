@@ -4,7 +4,7 @@
 // remembered about a peer, so the next request makes up for any lost message or crash.
 import ./fleet { Fleet }
 import ./journal { Journal }
-import ./record { Entry, Id, Record, Scanner, Serial }
+import ./record { Content, Record, Scanner, Serial }
 import ./rules { saw }
 
 const records_per_message = 100
@@ -37,10 +37,9 @@ pub fn Node.new(serial: Serial, fleet: Fleet) -> Node {
 
 // A new record is saved before any peer can hear of it. Otherwise a crash could lose it, and its
 // number would be given to a different record.
-pub fn Node.enter(edit self, entry: Entry, voids: Id? = none) {
+pub fn Node.enter(edit self, take content: Content) {
   claim @saved == @journal.records.size == old @journal.records.size + 1
-  claim @journal.records[@saved - 1].entry == entry
-  claim @journal.records[@saved - 1].voids == voids
+  claim @journal.records[@saved - 1].content == content
 
   // It says who made it, and that it had seen all that this scanner held.
   claim @journal.records[@saved - 1].stamp.scanner == old @scanner
@@ -48,7 +47,7 @@ pub fn Node.enter(edit self, entry: Entry, voids: Id? = none) {
     saw(@journal.records[@saved - 1].stamp, earlier.stamp)
   }
 
-  @journal.enter(@serial, entry, voids)
+  @journal.enter(@serial, content)
   @save()
 }
 

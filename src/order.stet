@@ -2,7 +2,7 @@
 import ./clocks { Bounds, Contradiction }
 import ./journal { Journal }
 import ./record { Boxes, Entry, Kind, Place, Record, Scanner, Stamp, Window }
-import ./rules { rank }
+import ./rules { has_no_voids, rank }
 
 // A record of one place. Its bounds are its window, narrowed by the records of every place.
 pub data Event {
@@ -43,10 +43,8 @@ pub data Timeline {
 }
 
 pub spec fn Event.record(self, place: Place) -> Record {
-  Record {
-    stamp: @stamp,
-    entry: Entry { kind: @kind, place, boxes: @boxes, window: @window, is_late: @is_late },
-  }
+  entry = Entry { kind: @kind, place, boxes: @boxes, window: @window, is_late: @is_late }
+  Record { stamp: @stamp, content: :entry(entry) }
 }
 
 // Whether the events are the place's records, each once.
@@ -100,10 +98,10 @@ pub spec fn agrees_across(ordering: [Record], events: [Event], slots: [List<Even
 }
 
 pub fn Timeline.of(journal: Journal) -> Timeline {
-  proved require every record in journal.records { record.voids is none }
+  proved require has_no_voids(journal.records)
 
   // No record is left out, repeated or put in another place.
-  claim every record in journal.records { result.events.has(record.entry.place) }
+  claim every record in journal.records { result.events.has(record.entry().place) }
   claim every place, events in result.events { are_all_of(events, place, journal.records) }
 
   // Times are only ignored if some are wrong, and the rest allow some ordering.
@@ -157,6 +155,7 @@ pub fn Timeline.of(journal: Journal) -> Timeline {
 }
 
 fn newest_by_scanner(journal: Journal, bounds: [Bounds]) -> List<List<Event>> {
+  proved require has_no_voids(journal.records)
   claim result.size == journal.fleet.scanners
   claim every scanner, slot in result {
     every event in slot {
@@ -175,11 +174,12 @@ fn newest_by_scanner(journal: Journal, bounds: [Bounds]) -> List<List<Event>> {
 // `own` are the positions of one device's records. Its last ordinary one follows all that any of
 // them had seen, but a late one may be dated after that.
 fn newest_of(own: [Size], records: [Record], bounds: [Bounds]) -> List<Event> {
+  proved require has_no_voids(records)
   claim every event in result {
     is_made_from(event, records, bounds) and any at in own { records.get(at)?.stamp == event.stamp }
   }
 
-  last_ordinary = own.find_last_where(at => not records[at].entry.is_late)
+  last_ordinary = own.find_last_where(at => not records[at].is_late())
   last_dated = own.find_max_by(at => bounds[at].earliest)
   [last_ordinary, last_dated].filter_map(index => {
     at = own[try index]
@@ -188,22 +188,24 @@ fn newest_of(own: [Size], records: [Record], bounds: [Bounds]) -> List<Event> {
 }
 
 fn Event.of(record: Record, bounds: Bounds) -> Event {
-  Entry { kind, boxes, window, is_late, .. } = record.entry
+  proved require not rules.is_void(record)
+
+  Entry { kind, boxes, window, is_late, .. } = record.entry()
   Event { stamp: record.stamp, kind, boxes, window, is_late, bounds }
 }
 
 spec fn is_made_from(event: Event, records: [Record], bounds: [Bounds]) -> Bool {
   any at, record in records {
     event.stamp == record.stamp
-      and event.is_late == record.entry.is_late
+      and event.is_late == rules.is_late(record)
       and bounds.get(at) == event.bounds
   }
 }
 
 fn by_place(records: [Record], bounds: [Bounds]) -> Map<Place, List<Event>> {
   require bounds.size == records.size
-  proved require every record in records { record.voids is none }
-  claim every record in records { result.has(record.entry.place) }
+  proved require has_no_voids(records)
+  claim every record in records { result.has(record.entry().place) }
   claim every place, events in result { are_all_of(events, place, records) }
   claim every _, events in result {
     every event in events { is_made_from(event, records, bounds) }
@@ -211,17 +213,17 @@ fn by_place(records: [Record], bounds: [Bounds]) -> Map<Place, List<Event>> {
 
   var events = Map<Place, List<Event>>()
   for at, record in records {
-    invariant every done in records[..at] { events.has(done.entry.place) }
+    invariant every done in records[..at] { events.has(done.entry().place) }
     invariant every place, list in events {
       list.map(event => event.record(place))
-        == records[..at].filter(done => done.entry.place == place)
+        == records[..at].filter(done => rules.is_at(done, place))
     }
 
     invariant every _, list in events {
       every event in list { is_made_from(event, records, bounds) }
     }
 
-    events.get_or_insert(record.entry.place, []).push(Event.of(record, bounds[at]))
+    events.get_or_insert(record.entry().place, []).push(Event.of(record, bounds[at]))
   }
 
   events

@@ -18,14 +18,14 @@ pub fn play(script: Script, faults: Faults, seed: Int) -> Outcome {
   var network = Network(Fleet { scanners: script.names.size, spares }, faults, seed), text = ""
   for step in script.steps {
     match step {
-      :enter(scanner, entry) => network.enter(scanner, entry)
+      :enter(scanner, entry) => network.enter(scanner, :entry(entry))
       :void(scanner, Void { maker, entry, line_number }) => {
         id = corrections.to_void(maker, entry, network.devices[scanner].node.journal) else {
           message = "{script.names[scanner]} holds no such record to void"
           fail Invalid { line_number, message }
         }
 
-        network.enter(scanner, entry, voids: id)
+        network.enter(scanner, :void(id))
       }
       :act(scanner, :offline) => network.set_online(scanner, false)
       :act(scanner, :online) => network.set_online(scanner, true)

@@ -61,7 +61,7 @@ test "names counts that don't add up, and a clock that ran backward" {
 }
 
 fn stock_row(place: Place, records: [Record]) -> Text? {
-  own = records.map(record => record.entry).filter(entry => entry.place == place)
+  own = records.map(record => record.entry()).filter(entry => entry.place == place)
   if own.is_empty() { return none }
 
   stocks = model.orderings(records, place).filter_map(model.stock_after)

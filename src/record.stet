@@ -43,11 +43,28 @@ pub fn Entry.line(self, maker: Str) -> Text {
 // Says who made a record, and how many of each device's records it held just before.
 pub data Stamp { scanner: Scanner, serial: Serial, seen: List<Size> } where serial < seen.size
 
-// A void names the record that it cancels, and repeats that record's entry.
-pub data Record { stamp: Stamp, entry: Entry, voids: Id? = none }
+// A void only names the record that it cancels.
+pub type Content = entry(Entry) | void(Id)
 
-// `names` are the scanners' names.
-pub fn Record.line(self, names: [Text]) -> Text { @entry.line(names[@stamp.scanner]) }
+pub data Record { stamp: Stamp, content: Content }
+
+// This is for code that never meets a void, which each caller has to prove.
+pub fn Record.entry(self) -> read Entry {
+  proved require @content is :entry(_)
+
+  :entry(entry) = @content else panic("a void has no entry")
+  entry
+}
+
+// A void is neither late nor ordinary.
+pub fn Record.is_late(self) -> Bool { @content is :entry(entry) and entry.is_late }
+pub fn Record.is_ordinary(self) -> Bool { @content is :entry(entry) and not entry.is_late }
+
+// The script line of a record that isn't a void. `names` are the scanners' names.
+pub fn Record.line(self, names: [Text]) -> Text {
+  :entry(entry) = @content else panic("a report never shows a void's own line")
+  entry.line(names[@stamp.scanner])
+}
 
 // Each device numbers its own records from 1.
 pub fn Stamp.number(self) -> Int { @seen[@serial] + 1 }

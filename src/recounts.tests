@@ -122,7 +122,7 @@ test "a lot needs no recount only if its stock is certain, and its last count ca
       expect stock is some(boxes) and boxes >= 0
       expect orderings.all(ordering => model.stock_after(ordering) == stock)
       expect orderings.any(ordering => {
-        ordering.last_where(record => record.entry.kind is :count) is some(last)
+        ordering.last_where(record => record.entry().kind is :count) is some(last)
           and not model.counts_that_differ(ordering).has(last.stamp)
       })
     }

@@ -74,7 +74,7 @@ pub fn Rehearsal.replace(edit self, who: Who) {
 fn Rehearsal.void(edit self, who: Who, choice: Int) {
   held = @room.journals[@serials[who]].records
   standing = held.filter(record => {
-    record.voids is none and not held.any(other => other.voids == record.stamp.id())
+    record.content is :entry(_) and not held.any(other => other.content == :void(record.stamp.id()))
   })
 
   if standing.is_empty() { return }

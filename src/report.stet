@@ -43,7 +43,7 @@ spec fn is_true(
   (first, second) = (difference.counts[0].record(place), difference.counts[1].record(place))
   excess = rules.excess(first, second, ordering, own)
   difference.counts.size == 2
-    and (every count in [first, second] { count.entry.kind is :count and own.has(count) })
+    and (every count in [first, second] { rules.is_count(count) and own.has(count) })
     and rules.rank(first.stamp, ordering) < rules.rank(second.stamp, ordering)
     and 0 < boxes.low <= (if side is :shortage { -excess } else { excess }) <= boxes.high
 }
@@ -100,9 +100,7 @@ pub fn Report.of(journal: Journal) -> Report {
   }
 
   // A journal with nothing to correct needn't be copied or searched.
-  if journal.records.all(record => record.voids is none and not record.entry.is_late) {
-    return Report.of_standing(journal)
-  }
+  if journal.records.all(record => record.is_ordinary()) { return Report.of_standing(journal) }
 
   report = Report.of_standing(corrections.without_voided(journal))
   Report { ..report, corrections: corrections.list(journal.records) }
@@ -110,11 +108,11 @@ pub fn Report.of(journal: Journal) -> Report {
 
 // All of a report but its corrections, from just the records that no void has canceled.
 fn Report.of_standing(journal: Journal) -> Report {
-  proved require every record in journal.records { record.voids is none }
+  proved require rules.has_no_voids(journal.records)
 
   // Each place that has a record is listed, and only once.
   claim every record in journal.records {
-    any lot in result.lots { lot.place == record.entry.place }
+    any lot in result.lots { rules.is_at(record, lot.place) }
   }
 
   claim every a, first in result.lots {

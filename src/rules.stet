@@ -4,20 +4,42 @@ import ./awaiting { Reporter }
 import ./record { Place, Record, Scanner, Stamp }
 import ./selection { Span }
 
+pub spec fn is_void(record: Record) -> Bool { record.content is :void(_) }
+
+pub spec fn has_no_voids(records: [Record]) -> Bool {
+  every record in records { not is_void(record) }
+}
+
+pub spec fn is_late(record: Record) -> Bool { record.content is :entry(entry) and entry.is_late }
+
+pub spec fn is_count(record: Record) -> Bool {
+  record.content is :entry(entry) and entry.kind is :count
+}
+
+pub spec fn is_at(record: Record, place: Place) -> Bool {
+  record.content is :entry(entry) and entry.place == place
+}
+
+spec fn boxes(record: Record) -> Int {
+  if record.content is :entry(entry) { entry.boxes } else { 0 }
+}
+
 pub spec fn saw(later: Stamp, earlier: Stamp) -> Bool {
   earlier.serial < later.seen.size and earlier.seen[earlier.serial] < later.seen[earlier.serial]
 }
 
 // What a late record had seen says nothing about its order.
 pub spec fn follows(later: Record, earlier: Record) -> Bool {
-  not later.entry.is_late and saw(later.stamp, earlier.stamp)
+  not is_late(later) and saw(later.stamp, earlier.stamp)
 }
 
 // `ignored` are the scanners whose times count for nothing.
 pub spec fn is_dated_before(first: Record, second: Record, ignored: [Scanner]) -> Bool {
   not ignored.has(first.stamp.scanner)
     and not ignored.has(second.stamp.scanner)
-    and first.entry.window.latest < second.entry.window.earliest
+    and first.content is :entry(earlier)
+    and second.content is :entry(later)
+    and earlier.window.latest < later.window.earliest
 }
 
 // Either the second follows the first, or a pair of dates on any shelves lies between them.
@@ -38,8 +60,9 @@ pub spec fn is_known_before(
 // Whether the records could have been made at these times.
 pub spec fn could_be_times(times: [Int], records: [Record], ignored: [Scanner]) -> Bool {
   times.size == records.size and every at, record in records {
-    window = record.entry.window
-    (ignored.has(record.stamp.scanner) or window.earliest <= times[at] <= window.latest)
+    record.content is :entry(entry)
+      and (ignored.has(record.stamp.scanner)
+        or entry.window.earliest <= times[at] <= entry.window.latest)
       and every earlier, other in records {
         if follows(record, other) { times[earlier] <= times[at] }
       }
@@ -69,9 +92,8 @@ pub spec fn keeps_order(ordering: [Record], records: [Record], ignored: [Scanner
   }
 }
 
-// A void repeats the entry of the record that it cancels, but moves no boxes.
 pub spec fn is_ordinary_movement(record: Record) -> Bool {
-  record.voids is none and not record.entry.is_late and record.entry.kind is :receive | :withdraw
+  record.content is :entry(entry) and not entry.is_late and entry.kind is :receive | :withdraw
 }
 
 // Whether these are ordinary records that the reporter could be lacking. It may lack any count, and
@@ -84,10 +106,10 @@ pub spec fn could_lack(
   scanners: Size,
 ) -> Bool {
   every record in lacking {
-    record.voids is none
-      and not record.entry.is_late
+    not is_void(record)
+      and not is_late(record)
       and record.stamp.scanner < scanners
-      and (record.entry.kind is :count
+      and (is_count(record)
         or reporter.was_told_of(record, held)
         or (record.stamp.scanner != reporter.scanner and is_in_turn(record, held)))
   }
@@ -101,7 +123,7 @@ pub spec fn is_in_turn(record: Record, held: [Record]) -> Bool {
 }
 
 pub spec fn cancels(void: Record, record: Record) -> Bool {
-  void.voids is some(id)
+  void.content is :void(id)
     and id.scanner == record.stamp.scanner
     and id.serial == record.stamp.serial
     and id.number == record.stamp.seen[record.stamp.serial] + 1
@@ -112,21 +134,22 @@ pub spec fn is_voided(record: Record, held: [Record]) -> Bool {
 }
 
 pub spec fn stands(record: Record, held: [Record]) -> Bool {
-  record.voids is none and not is_voided(record, held)
+  not is_void(record) and not is_voided(record, held)
 }
 
 // Whether one count could be just the other, entered again.
 pub spec fn is_repeat(count: Record, other: Record) -> Bool {
   count.stamp.scanner == other.stamp.scanner
-    and count.entry.boxes == other.entry.boxes
-    and count.entry.window == other.entry.window
+    and count.content is :entry(again)
+    and other.content is :entry(first)
+    and again.boxes == first.boxes
+    and again.window == first.window
 }
 
 // Whether the two lists differ just in how their records are numbered.
 pub spec fn are_alike(records: [Record], others: [Record]) -> Bool {
   records.size == others.size and every a, record in records {
-    record.entry == others[a].entry
-      and record.voids == others[a].voids
+    record.content == others[a].content
       and record.stamp.scanner == others[a].stamp.scanner
       and record.stamp.serial == others[a].stamp.serial
       and every b, seen in records {
@@ -137,14 +160,15 @@ pub spec fn are_alike(records: [Record], others: [Record]) -> Bool {
 
 // The functions below take these as `own`.
 pub spec fn made_at(place: Place, records: [Record]) -> [Record] {
-  records.filter(record => record.entry.place == place)
+  records.filter(record => is_at(record, place))
 }
 
 pub spec fn change(record: Record) -> Int {
-  match record.entry.kind {
+  :entry(entry) = record.content else return 0
+  match entry.kind {
     :count => 0
-    :receive => record.entry.boxes
-    :withdraw => 0 - record.entry.boxes
+    :receive => entry.boxes
+    :withdraw => 0 - entry.boxes
   }
 }
 
@@ -155,12 +179,12 @@ pub spec fn net_after(start: Int, ordering: [Record], own: [Record]) -> Int {
 
 // The stock at the end, going by this count and the movements after it.
 pub spec fn stock_from(count: Record, ordering: [Record], own: [Record]) -> Int {
-  count.entry.boxes + net_after(rank(count.stamp, ordering), ordering, own)
+  boxes(count) + net_after(rank(count.stamp, ordering), ordering, own)
 }
 
 pub spec fn is_last_count(count: Record, ordering: [Record], own: [Record]) -> Bool {
-  count.entry.kind is :count and every other in own {
-    other.entry.kind is not :count or rank(other.stamp, ordering) <= rank(count.stamp, ordering)
+  is_count(count) and every other in own {
+    not is_count(other) or rank(other.stamp, ordering) <= rank(count.stamp, ordering)
   }
 }
 
@@ -177,13 +201,18 @@ pub spec fn covers(quantity: Span?, ordering: [Record], own: [Record]) -> Bool {
 pub spec fn excess(first: Record, second: Record, ordering: [Record], own: [Record]) -> Int {
   (start, end) = (rank(first.stamp, ordering), rank(second.stamp, ordering))
   moved = net_after(start, ordering, own) - net_after(end, ordering, own)
-  second.entry.boxes - (first.entry.boxes + moved)
+  boxes(second) - (boxes(first) + moved)
 }
 
 // Whether this is a count that no other of its place is known to follow.
-pub spec fn may_be_baseline(count: Record, records: [Record], ignored: [Scanner]) -> Bool {
-  count.entry.kind is :count and every other in made_at(count.entry.place, records) {
-    not (other.entry.kind is :count and is_known_before(count, other, records, ignored))
+pub spec fn may_be_baseline(
+  count: Record,
+  place: Place,
+  records: [Record],
+  ignored: [Scanner],
+) -> Bool {
+  is_count(count) and every other in made_at(place, records) {
+    not (is_count(other) and is_known_before(count, other, records, ignored))
   }
 }
 
@@ -202,9 +231,15 @@ pub spec fn on_top(
   if end is :low { min(change(movement), 0) } else { max(change(movement), 0) }
 }
 
-pub spec fn limit(count: Record, end: End, records: [Record], ignored: [Scanner]) -> Int {
-  own = made_at(count.entry.place, records)
-  count.entry.boxes + own.sum(movement => on_top(movement, count, end, records, ignored))
+pub spec fn limit(
+  count: Record,
+  place: Place,
+  end: End,
+  records: [Record],
+  ignored: [Scanner],
+) -> Int {
+  own = made_at(place, records)
+  boxes(count) + own.sum(movement => on_top(movement, count, end, records, ignored))
 }
 
 // Whether each end of the range is within the limit of a count that may be the last.
@@ -214,7 +249,8 @@ pub spec fn is_within_limits(
   records: [Record],
   ignored: [Scanner],
 ) -> Bool {
-  baselines = made_at(place, records).filter(count => may_be_baseline(count, records, ignored))
-  (any count in baselines { range.low >= limit(count, :low, records, ignored) })
-    and (any count in baselines { range.high <= limit(count, :high, records, ignored) })
+  baselines =
+    made_at(place, records).filter(count => may_be_baseline(count, place, records, ignored))
+  (any count in baselines { range.low >= limit(count, place, :low, records, ignored) })
+    and (any count in baselines { range.high <= limit(count, place, :high, records, ignored) })
 }

@@ -3,7 +3,7 @@ import random
 import ./fleet { Fleet }
 import ./journal { Journal }
 import ./order { Event, Timeline }
-import ./record { Boxes, Entry, Kind, Place, Record, Scanner, Serial, Window }
+import ./record { Boxes, Content, Entry, Kind, Place, Record, Scanner, Serial, Window }
 
 pub type Few = Int where 1 <= it <= 5
 
@@ -12,8 +12,9 @@ pub const names: List<Text> = ["ann", "bob", "cy"]
 pub const here = Place { shelf: "A1", lot: "amox" }
 pub const elsewhere = Place { shelf: "B2", lot: "amox" }
 
-pub fn receipt(boxes: Boxes) -> Entry {
-  Entry { kind: :receive, place: here, boxes, window: Window { earliest: 0, latest: 0 } }
+pub fn receipt(boxes: Boxes, is_late: Bool = false) -> Content {
+  window = Window { earliest: 0, latest: 0 }
+  :entry(Entry { kind: :receive, place: here, boxes, window, is_late })
 }
 
 // Three scanners, which only hear of each other's records when a test says so.
@@ -35,11 +36,11 @@ pub fn Room.enter(
   is_late: Bool = false,
 ) {
   window = Window { earliest: minutes.0, latest: minutes.1 }
-  @journals[serial].enter(serial, Entry { kind, place, boxes, window, is_late })
+  @journals[serial].enter(serial, :entry(Entry { kind, place, boxes, window, is_late }))
 }
 
 pub fn Room.void(edit self, serial: Serial, record: Record) {
-  @journals[serial].enter(serial, record.entry, record.stamp.id())
+  @journals[serial].enter(serial, :void(record.stamp.id()))
 }
 
 pub fn Room.tell(edit self, from: Serial, to: Serial) {

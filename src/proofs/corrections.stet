@@ -36,9 +36,7 @@ spec fn is_restamped(fresh: Stamp, stamp: Stamp, kept: [List<Size>]) -> Bool {
 
 spec fn is_renumbered(left: [Record], standing: [Record], kept: [List<Size>]) -> Bool {
   left.size == standing.size and every at, record in left {
-    record.entry == standing[at].entry
-      and record.voids == standing[at].voids
-      and is_restamped(record.stamp, standing[at].stamp, kept)
+    record.content == standing[at].content and is_restamped(record.stamp, standing[at].stamp, kept)
   }
 }
 

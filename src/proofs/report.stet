@@ -84,9 +84,10 @@ proof fn quantity_is_limited(lot: Lot, events: [Event], records: [Record], ignor
   prove every count in events {
     if balance.may_be_baseline(count, events) {
       record = count.record(lot.place)
-      rules.may_be_baseline(record, records, ignored)
-        and balance.floor(count, events) >= rules.limit(record, :low, records, ignored)
-        and balance.ceiling(count, events) <= rules.limit(record, :high, records, ignored)
+      rules.may_be_baseline(record, lot.place, records, ignored)
+        and balance.floor(count, events) >= rules.limit(record, lot.place, :low, records, ignored)
+        and balance.ceiling(count, events)
+          <= rules.limit(record, lot.place, :high, records, ignored)
     }
   } by {
     limits_are_no_wider(count, events, lot.place, records, ignored)
@@ -104,8 +105,10 @@ proof fn limits_are_no_wider(
     order.show_known_order(events, place, records, ignored)
   require events.has(count),
     every event in events { not (event.precedes(count) and count.precedes(event)) }
-  claim balance.floor(count, events) >= rules.limit(count.record(place), :low, records, ignored)
-  claim balance.ceiling(count, events) <= rules.limit(count.record(place), :high, records, ignored)
+  claim balance.floor(count, events)
+    >= rules.limit(count.record(place), place, :low, records, ignored)
+  claim balance.ceiling(count, events)
+    <= rules.limit(count.record(place), place, :high, records, ignored)
 
   baseline = count.record(place)
   sum_le(
@@ -161,7 +164,7 @@ proof fn comes_later(
   require any other in held { other.stamp == count.stamp }
   require order.are_by_scanner(newest, held), record.stamp.scanner < newest.size
   require rules.keeps_order(ordering, held + lacking, [])
-  require lacking.has(record), not record.entry.is_late, rules.is_in_turn(record, held)
+  require lacking.has(record), not rules.is_late(record), rules.is_in_turn(record, held)
   require record.stamp.scanner == count.stamp.scanner or any event in newest[record.stamp.scanner] {
     rules.rank(count.stamp, ordering) < rules.rank(event.stamp, ordering)
   }
@@ -171,8 +174,8 @@ proof fn comes_later(
 
 // Whether the record moves none of the place's boxes between the gap's two counts.
 spec fn is_outside(record: Record, gap: Difference, place: Place, ordering: [Record]) -> Bool {
-  record.entry.place != place
-    or record.entry.kind is :count
+  not rules.is_at(record, place)
+    or rules.is_count(record)
     or rules.rank(record.stamp, ordering) < gap.start(ordering)
     or gap.end(ordering) < rules.rank(record.stamp, ordering)
 }
@@ -217,7 +220,7 @@ proof fn unawaited_is_outside(
   if rules.is_in_turn(record, held)
       and awaiting.is_heard_since(second, maker, report.newest[maker]) {
     comes_later(record, second, report.newest, ordering, held, lacking)
-  } else if record.entry.place == place and record.entry.kind is not :count {
+  } else if rules.is_at(record, place) and not rules.is_count(record) {
     prove rules.is_dated_before(record, first.record(place), [])
       or rules.is_dated_before(second.record(place), record, [])
   }
