@@ -1,15 +1,20 @@
 // A slow model, written from the spec, that tries every ordering. It calls none of the program.
-import ./record { Boxes, Place, Record, Scanner, Stamp, Window }
+import ./record { Boxes, Entry, Place, Record, Scanner, Stamp, Window }
+
+fn entry_of(record: Record) -> read Entry {
+  :entry(entry) = record.content else panic("the model is only given records that stand")
+  entry
+}
 
 // Every order in which the records could have happened, with just one place's records kept.
 pub fn orderings(records: [Record], place: Place) -> List<List<Record>> {
   all = orderings_from(0, records, suspect_clocks(records))
-  all.map(ordering => ordering.filter(record => record.entry().place == place))
+  all.map(ordering => ordering.filter(record => entry_of(record).place == place))
 }
 
 fn orderings_from(now: Int, left: [Record], suspects: [Scanner]) -> List<List<Record>> {
   if left.is_empty() { return [[]] }
-  if left.any(record => is_timed(record, suspects) and record.entry().window.latest < now) {
+  if left.any(record => is_timed(record, suspects) and entry_of(record).window.latest < now) {
     return []
   }
 
@@ -17,7 +22,7 @@ fn orderings_from(now: Int, left: [Record], suspects: [Scanner]) -> List<List<Re
   for next in left {
     if left.any(other => is_after(next, other)) { continue }
     others = left.filter(other => other != next)
-    then = if is_timed(next, suspects) { max(now, next.entry().window.earliest) } else { now }
+    then = if is_timed(next, suspects) { max(now, entry_of(next).window.earliest) } else { now }
     for rest in orderings_from(then, others, suspects) { found.push([next] + rest) }
   }
 
@@ -26,7 +31,7 @@ fn orderings_from(now: Int, left: [Record], suspects: [Scanner]) -> List<List<Re
 
 // Whether the record is an ordinary one that had seen the other.
 fn is_after(record: Record, other: Record) -> Bool {
-  if record.entry().is_late { return false }
+  if entry_of(record).is_late { return false }
   other.stamp.seen[other.stamp.serial] < record.stamp.seen[other.stamp.serial]
 }
 
@@ -37,7 +42,8 @@ pub fn suspect_clocks(records: [Record]) -> List<Scanner> {
   var suspects = Set<Scanner>()
   for record in records {
     for other in records {
-      if is_after(record, other) and record.entry().window.latest < other.entry().window.earliest {
+      if is_after(record, other)
+          and entry_of(record).window.latest < entry_of(other).window.earliest {
         suspects.extend([record.stamp.scanner, other.stamp.scanner])
       }
     }
@@ -52,7 +58,7 @@ pub fn worst_contradiction(records: [Record]) -> (Record, Record)? {
   var worst: (Record, Record)? = none, most = 0
   for record in in_record_order(records) {
     for other in in_record_order(records) {
-      minutes = other.entry().window.earliest - record.entry().window.latest
+      minutes = entry_of(other).window.earliest - entry_of(record).window.latest
       if is_after(record, other) and minutes > most {
         worst = (record, other)
         most = minutes
@@ -72,8 +78,8 @@ fn in_record_order(records: [Record]) -> List<Record> {
 pub fn stock_after(ordering: [Record]) -> Int? {
   var stock: Int? = none
   for record in ordering {
-    boxes = Int(record.entry().boxes)
-    stock = match record.entry().kind {
+    boxes = Int(entry_of(record).boxes)
+    stock = match entry_of(record).kind {
       :count => boxes
       :receive => stock.map(had => had + boxes)
       :withdraw => stock.map(had => had - boxes)
@@ -87,9 +93,9 @@ pub fn stock_after(ordering: [Record]) -> Int? {
 pub fn excess_in(ordering: [Record], from: Stamp, to: Stamp) -> Int {
   first = position(ordering, from)
   last = position(ordering, to)
-  movements = ordering[first..last].filter(record => record.entry().kind is not :count)
+  movements = ordering[first..last].filter(record => entry_of(record).kind is not :count)
   expected = stock_after([ordering[first]] + movements) else panic("`from` is a count")
-  Int(ordering[last].entry().boxes) - expected
+  Int(entry_of(ordering[last]).boxes) - expected
 }
 
 pub fn position(ordering: [Record], stamp: Stamp) -> Int {
@@ -101,7 +107,9 @@ pub fn counts_that_differ(ordering: [Record]) -> List<Stamp> {
   var found = List<Stamp>()
   for at, record in ordering {
     books = stock_after(ordering[..at]) else continue
-    if record.entry().kind is :count and books != record.entry().boxes { found.push(record.stamp) }
+    if entry_of(record).kind is :count and books != entry_of(record).boxes {
+      found.push(record.stamp)
+    }
   }
 
   found
@@ -113,7 +121,7 @@ pub fn explains_every_count(ordering: [Record]) -> Bool { counts_that_differ(ord
 // count. `sign` is 1 for surpluses and -1 for shortages.
 pub fn most_off_by(count: Stamp, sign: Int, orderings: [List<Record>]) -> Int {
   var most = 0
-  for earlier in orderings[0].filter(record => record.entry().kind is :count) {
+  for earlier in orderings[0].filter(record => entry_of(record).kind is :count) {
     from = earlier.stamp
     if orderings.any(ordering => position(ordering, from) >= position(ordering, count)) { continue }
     certain = orderings.map(ordering => sign * excess_in(ordering, from, count)).min()
@@ -149,7 +157,7 @@ pub fn awaited(
 pub fn is_recounted(counts: [Stamp], orderings: [List<Record>]) -> Bool {
   made = orderings[0].filter(record => counts.has(record.stamp)).map(values_of)
   orderings[0].any(record => {
-    record.entry().kind is :count
+    entry_of(record).kind is :count
       and not made.has(values_of(record))
       and orderings.all(ordering => {
         counts.all(count => position(ordering, count) < position(ordering, record.stamp))
@@ -158,5 +166,5 @@ pub fn is_recounted(counts: [Stamp], orderings: [List<Record>]) -> Bool {
 }
 
 fn values_of(count: Record) -> (Scanner, Boxes, Window) {
-  (count.stamp.scanner, count.entry().boxes, count.entry().window)
+  (count.stamp.scanner, entry_of(count).boxes, entry_of(count).window)
 }

@@ -51,6 +51,7 @@ pub data Record { stamp: Stamp, content: Content }
 // This is for code that never meets a void, which each caller has to prove.
 pub fn Record.entry(self) -> read Entry {
   proved require @content is :entry(_)
+  claim @content == :entry(result)
 
   :entry(entry) = @content else panic("a void has no entry")
   entry

@@ -233,6 +233,15 @@ fn Lot.of(place: Place, events: [Event]) -> Lot {
   }
 }
 
+// Whether the two differ in nothing but whom their differences await.
+spec fn Lot.differs_just_in_awaited(self, other: Lot) -> Bool {
+  self == Lot { ..other, differences: @differences }
+    and @differences.size == other.differences.size
+    and every at, difference in @differences {
+      difference == Difference { ..other.differences[at], awaited: difference.awaited }
+    }
+}
+
 // The same report as one scanner's own, which may lack records, so that each difference says whom
 // it awaits.
 pub fn Report.made_by(take self, reporter: Reporter) -> Report {
@@ -242,6 +251,11 @@ pub fn Report.made_by(take self, reporter: Reporter) -> Report {
         == reporter.awaited(difference.counts, lot.place, result.newest, result.suspect_clocks)
     }
   }
+
+  // Nothing else changes.
+  claim result == Report { ..old self, lots: result.lots }
+  claim result.lots.size == old @lots.size
+    and every at, lot in old @lots { result.lots[at].differs_just_in_awaited(lot) }
 
   for edit lot in @lots {
     for edit difference in lot.differences {
