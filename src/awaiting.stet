@@ -2,8 +2,8 @@
 //
 // One device's records arrive in order, so a scanner is awaited until it's been heard from since
 // the row's counts. But a spare's records and the old scanner's can arrive in either order. So the
-// reporter is told which of those it lacks, and also awaits the maker of any movement among
-// them that may explain the row. Those movements are called overdue.
+// reporter is told which of those it lacks, and also awaits the maker of any movement among them
+// that may explain the row. Those movements are called overdue.
 import ./journal { Journal }
 import ./order { Event }
 import ./record { Place, Record, Scanner, Window }
@@ -94,11 +94,10 @@ pub fn Reporter.awaited(
   }
 
   claim every one in @overdue_at(place) {
-    maker = one.maker
-    if maker < newest.size and one.may_explain(counts, ignored) {
-      result.has(maker)
+    if one.maker < newest.size and one.may_explain(counts, ignored) {
+      result.has(one.maker)
         or (one.is_in_turn
-          and every count in counts { is_heard_since(count, maker, newest[maker]) })
+          and every count in counts { is_heard_since(count, one.maker, newest[one.maker]) })
     }
   }
 

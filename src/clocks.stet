@@ -138,6 +138,7 @@ pub fn seen_links(journal: Journal) -> List<Link> {
 
   var links = List<Link>()
   for later in 0..journal.records.size {
+    // Adding this record's links leaves the earlier records linked.
     invariant every done in 0..later { is_linked(done, links, journal.records) }
 
     if journal.records[later].is_late() { continue }

@@ -7,7 +7,7 @@ import ./rules { cancels, is_voided, stands }
 
 // The record that a void cancels: the newest of the maker's with this entry that isn't voided yet.
 pub fn to_void(maker: Scanner, entry: Entry, journal: Journal) -> Id? {
-  // It never cancels a record that the void's line doesn't give, a void or a voided record.
+  // It never cancels a record that the void's line doesn't give, or one that no longer stands.
   claim if result is some(id) {
     id.scanner == maker and any record in journal.records {
       record.stamp.id() == id

@@ -96,7 +96,8 @@ fn best_trail(end: Size, trails: [Trail], edit survey: Survey) -> Trail {
     }
   }
 
-  start = trails[best_start(end, best.boxes, trails, edit survey) else return best]
+  at = best_start(end, best.boxes, trails, edit survey) else return best
+  start = trails[at]
   gap = gap_between(start.end, end, survey.side, survey.history)
     else panic("the survey found this gap")
   Trail { end, gaps: start.gaps + [gap], boxes: start.boxes + gap.boxes.low }

@@ -7,9 +7,9 @@
 //     lower_bound <= least_gap <= upper_bound <= listed_gap
 //                    least_gap <= sliding_gap <= listed_gap
 //
-// A count's level is how far off it is from all the movements before it, so a gap is the second
-// count's level less the first's. Doubts gives the leeway of a level or a gap, which is how far
-// other orderings can take it from what it is in the listed order.
+// A count's level is its gap from an imagined count of zero before everything else. So the gap of
+// two counts is the second's level less the first's. The leeway of a level or a gap is how far
+// other orderings can take it from what it is in the listed order, and Doubts works that out.
 //
 // The clash of two counts is least_gap - lower_bound. There's one only if some movement is around
 // both, and would have to be before the first count and yet after the second. It never grows as the
