@@ -25,42 +25,37 @@
 14. A script is refused for a lost record only if waiting couldn't save it.
 
 ## Other rules
-- An ordering may take the stock below zero, even one that explains a shortage away. A count of 3
-  beside a withdrawal of 5 gives -2..3.
+### Quantities and differences
 - A lot's stock is unknown before its first count. So a first count never shows a difference, and a
   lot with no count has no quantity.
-- A count that's short in some orderings and over in the rest is a difference, and isn't a shortage.
-- When an ordinary record is dated before one that it had seen, all the times of both scanners are
-  ignored, on every shelf, for as long as neither record is voided.
-- An ordinary record is made at the moment that the boxes are counted or moved, and so after all it
-  had seen. One that's back-dated without `late` can't be told from a slow clock, so it's a wrong time.
-- A late record shows that its scanner was heard from since a count only if it is that count, or its
-  time puts it after the count.
-- Any running scanner may void any record that it holds, even while the record's maker has crashed.
-- The whole script is read before it's played, so any other mistake in it is named ahead of a void
-  that has no record to cancel. A `replace` that loses a record is named last of all.
 - Time bounds include both ends, so two records in the same minute aren't ordered by their times.
-- A record holds from 0 to 4,294,967,295 boxes. Names are single words, compared exactly.
-- A script's lines end with LF or CR LF. Any other line break between words is refused, even in a
-  comment.
-- An invisible character isn't a space, so a line with one before its `#` isn't a comment. It's named
-  ahead of any other mistake in its line, apart from a wrong line break.
-- A count is compared with any count known to precede it, so one withdrawal can't excuse two drops.
-- Of shortages that may be about the same boxes, we print those that show the most boxes missing.
-  The same goes for surpluses.
-- "No ordering fits" names a whole run of counts, up to one whose turn is certain. A count that may
-  lie within a printed shortage or surplus doesn't have to fit, but every other one does. If the
-  search for a fit passes 100,000 steps, plus 20 for each record, the report says that it can't tell.
-- A row about a run of counts awaits a scanner until it's been heard from since each of them, and
-  not just the two that the row names.
+- An ordering may take the stock below zero, even one that explains a shortage away. A count of 3
+  beside a withdrawal of 5 gives -2..3.
+- A count is compared with any count known to precede it, so one withdrawal can't excuse two drops. Of
+  shortages that may be about the same boxes, those that show the most boxes missing are printed. The
+  same goes for surpluses.
+- A count that's short in some orderings and over in the rest isn't a shortage, but gives "no ordering
+  fits". That names a whole run of counts, up to one whose turn is certain. A count that may lie within
+  a printed shortage or surplus doesn't have to fit, but every other one does. If the search for a fit
+  passes 100,000 steps, plus 20 for each record, the report says that it can't tell.
 - A lot is worth recounting for the first of these that applies, and shelves are listed in the same
   order: a shortage, stock that may be below zero, counts that don't add up, a surplus, counts not
   fully checked, a quantity that's a range, or no count at all.
+
+### Scanners and spares
 - A crashed scanner can't record, report or crash again until it's restarted or replaced. A restart
   doesn't bring an offline scanner online.
-- A spare can record at once. Its record has seen just what the spare held, so it isn't known to
-  follow even the old scanner's records, unless it had seen them or its time says so.
-- A spare's records count as entered after the old scanner's, in "Corrections" and for a void.
-- Times are ignored by name, so a spare's and the old scanner's are ignored together.
+- Any running scanner may void any record that it holds, even while the record's maker has crashed.
+- A spare's records count as entered after the old scanner's, in "Corrections" and for a void. But they
+  aren't known to follow those, unless they had seen them or their times say so.
 - Packets that are on their way outlast a `replace`, and those for the old scanner go to the spare.
-- If several `replace` lines threw away a record that ends up lost, the last of them is named.
+
+### Scripts
+- A record holds from 0 to 4,294,967,295 boxes. Names are single words, compared exactly.
+- A script's lines end with LF or CR LF. Any other line break between words is refused, even in a
+  comment.
+- An invisible character isn't a space, so a line with one before its `#` isn't a comment.
+- Of the mistakes in a line, a wrong line break is named first, and an invisible character next. The
+  whole script is read before it's played, so any such mistake, or any other in reading it, is named
+  ahead of a void that has no record to cancel. A `replace` that loses a record is named last of all.
+  If several threw away a record that ends up lost, the last of them is named.
