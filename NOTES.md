@@ -55,7 +55,7 @@
 - A script's lines end with LF or CR LF. Any other line break between words is refused, even in a
   comment.
 - An invisible character isn't a space, so a line with one before its `#` isn't a comment.
-- Of the mistakes in a line, a wrong line break is named first, and an invisible character next. The
-  whole script is read before it's played, so any such mistake, or any other in reading it, is named
-  ahead of a void that has no record to cancel. A `replace` that loses a record is named last of all.
-  If several threw away a record that ends up lost, the last of them is named.
+- Of the mistakes in a line, a wrong line break is named first, and an invisible character next.
+- The whole script is read before it's played, so any other mistake in it is named ahead of a void that
+  has no record to cancel. A `replace` that loses a record is named last of all, and if several threw
+  away a record that ends up lost, it's the last of them.

@@ -48,8 +48,8 @@ You can also have the program make up a day:
     tmp/main generate --records 20 | tmp/main run    # a random workday as a script
     tmp/main simulate --help                         # the network's and the workday's options
 
-It exits with 0 after any report, 1 for a mistake in a script, 2 for a wrong option or an unreadable
-file, and 3 if a report or a script couldn't be written.
+The program exits with 0 after any report, 1 for a mistake in a script, 2 for a wrong option or an
+unreadable file, and 3 if a report or a script couldn't be written.
 
 ## The daily job
 ### Recording the day
@@ -94,8 +94,8 @@ Enter a forgotten record with `late`. To correct a mistaken one, void it, and en
     void ann count ann A1 x 4 08:00
     late count ann A1 x 40 08:00
 
-A report that holds a void works as if neither it nor its record had been made. But it lists each late
-or voided record, by maker and then as entered:
+A report that holds a void works as if neither it nor its record had been made, apart from one case
+under "Whom a row awaits". But it lists each late or voided record, by maker and then as entered:
 
     Corrections
       count ann A1 x 4 08:00 (voided by ann)
@@ -146,7 +146,7 @@ record, which cancels just the one. A void can't be voided.
 A row awaits each other scanner, in the order of the `scanners` line, unless that scanner has been
 heard from since all of the row's counts, even those that the row doesn't name. It's been heard from
 since a count if the report holds a record of that scanner's, on any shelf, that is the count or is
-known to follow it. So any other late record shows that only by its time. Ignored times show nothing,
+known to follow it. A late record can follow a count only by its time. Ignored times show nothing,
 and nor does a void or its record. Only the records that are held decide this, so an idle scanner is
 awaited even after a `sync`.
 
@@ -204,7 +204,7 @@ script may still begin with a byte order mark.
 ### Time and memory
 Doubt within one lot costs roughly by its square, and many scanners are costly too. Each `replace` makes
 every record a little larger, and has a spare fetch them all. A void searches back from the newest
-record. These costs were measured on different machines, and a blank wasn't recorded.
+record. These costs are rough, and a blank means that it wasn't measured.
 
 | The work | Seconds | GB |
 |-|-:|-:|
@@ -229,9 +229,9 @@ These were measured on days from `generate`, with one such time and a thief:
 |-|-:|-:|
 | One scanner stays offline | 4,000 | 0.5 |
 | | 20,000 | 10 |
-| | 40,000 | 65 |
+| | 40,000 | 65 to 120 |
 | One `replace`, nine tenths of the way through | 20,000 | 2 |
-| | 100,000 | 80 |
+| | 100,000 | 80 to 130 |
 | A `replace` after every 500 records | 10,000 | 6 |
 
 ## What's proved
